@@ -1,0 +1,41 @@
+// rotation [FILE]
+//
+// Reads a shift from the named file, or from standard input if there's none.
+import cli
+import io
+import system
+import ./shift_file
+import ./times { Span }
+
+// Drafts a rotation of controllers through tower positions and breaks.
+data Options { file: cli.File? }
+
+Options is cli.Cli { file as "FILE" }
+
+const exit_bad_input: u8 = 2
+const exit_output_lost: u8 = 3
+
+// Prints the message on standard error, with any control characters escaped, and returns the code.
+fn report_error(exit_code: u8, message: Str) -> u8 {
+  io.report(exit_code, "rotation: {system.unquoted_line(message)}")
+}
+
+fn main() -> u8 {
+  options = cli.read<Options>("rotation") catch e { return cli.report(e) }
+  bytes = io.reader_or_stdin(options.file?.path()).read_all() catch e {
+    return report_error(exit_bad_input, "{e}")
+  }
+
+  text = bytes.utf8() else return report_error(exit_bad_input, "the shift isn't UTF-8 text")
+  shift = shift_file.parse(text) catch e {
+    place = if e.line is some(line) { "line {line}: " } else { "" }
+    return report_error(exit_bad_input, place + e.message)
+  }
+
+  output = "Draft rotation for {shift.format_span(Span { start: 0, end: shift.length })}\n"
+  io.with_stdout(add => add(output)) catch e {
+    return report_error(exit_output_lost, "the output is incomplete: {e.text()}")
+  }
+
+  0
+}

@@ -1,0 +1,38 @@
+// These tests run the real main on a simulated machine.
+import server/scenarios { CommandResult, run_command }
+
+const small_shift = """
+  shift 06:00-09:00
+  max-work 2h
+  min-break 20m
+  handover 5m
+  position LC
+  controller Ana LC
+
+  """
+
+fn with_tool(scene: fn()) {
+  scenarios.run(main, autostart: false, files: [("shift.txt", small_shift)], scene)
+}
+
+fn refusal(message: Str) -> CommandResult {
+  CommandResult { exit_code: 2, stderr: "rotation: {message}\n" }
+}
+
+test "a shift comes from a file or from standard input" with scenarios {
+  with_tool(() => {
+    expect run_command("shift.txt").stdout.starts_with("Draft rotation for 06:00-09:00\n")
+    expect run_command("", input: small_shift) == run_command("shift.txt")
+  })
+}
+
+test "bad input prints no rotation" with scenarios {
+  with_tool(() => {
+    expect run_command("x") == refusal(`"x": no such file or folder`)
+    expect run_command("") == refusal("there's no line 'shift PERIOD'")
+    expect run_command("", input: "\nshift 6")
+      == refusal("line 2: '6' isn't a period like 06:00-14:00")
+    scenarios.write_file("latin1.txt", [u8(0xe9)])
+    expect run_command("latin1.txt") == refusal("the shift isn't UTF-8 text")
+  })
+}

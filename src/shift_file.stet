@@ -1,0 +1,182 @@
+// Reads the shift file, which has one fact on each line. README.md describes it.
+import unicode
+import ./shift { Controller, Limits, Position, Shift }
+import ./times { Span }
+
+// What's wrong with the file. There's no line number if the mistake is something that's missing.
+pub data Mistake { line: Int?, message: Text }
+
+// A mistake on the line that's being read.
+data BadLine { message: Text }
+
+table Keyword | word: Str    | operands: Str {
+  shift       | "shift"      | "PERIOD"
+  max_work    | "max-work"   | "LENGTH"
+  min_break   | "min-break"  | "LENGTH"
+  handover    | "handover"   | "LENGTH"
+  position    | "position"   | "NAME [PERIOD...]"
+  max_time    | "max-time"   | "POSITION LENGTH"
+  controller  | "controller" | "NAME [POSITION...]"
+  duty        | "duty"       | "CONTROLLER PERIOD..."
+}
+
+// The facts that have been read so far.
+type Reader {
+  hours: Span? = none,
+  max_work: Int? = none,
+  min_break: Int? = none,
+  handover: Int? = none,
+  positions: List<Position> = [],
+  controllers: List<Controller> = [],
+}
+
+pub fn parse(text: Str) -> Shift {
+  var reader = Reader {}
+  for index, line in text.trim_prefix("\u{feff}").lines() {
+    (content, _) = line.cut('#')
+    words = unicode.words(content)
+    if words.is_empty() { continue }
+    reader.read_line(words[0], words[1..]) catch e {
+      fail Mistake { line: index + 1, message: e.message }
+    }
+  }
+
+  reader.finish()
+}
+
+fn Reader.read_line(edit self, word: Str, operands: [Str]) {
+  keyword = Keyword.all.first_where(known => known.word == word) else {
+    known = Keyword.all.map(known => known.word).join(", ")
+    fail BadLine { message: "'{word}' isn't one of {known}" }
+  }
+
+  match (keyword, operands) {
+    (:shift, [period]) => set_once(edit @hours, parse_period(period))
+    (:max_work, [length]) => set_once(edit @max_work, parse_length(length))
+    (:min_break, [length]) => set_once(edit @min_break, parse_length(length))
+    (:handover, [length]) => set_once(edit @handover, parse_length(length))
+    (:position, [name, ..]) => @add_position(name, operands[1..])
+    (:max_time, [name, length]) => {
+      position = @find_position(name)
+      set_once(edit @positions[position].max_time, parse_length(length))
+    }
+    (:controller, [name, ..]) => @add_controller(name, operands[1..])
+    (:duty, [name, _, ..]) => @add_duty(name, operands[1..])
+    else => fail BadLine { message: "expected '{keyword.word} {keyword.operands}'" }
+  }
+}
+
+fn Reader.add_position(edit self, name: Str, periods: [Str]) {
+  check_new_name(name, @positions.map(position => position.name))
+  open = periods.map(period => @period_in_shift(period))
+  @positions.push(Position { name, open })
+}
+
+fn Reader.add_controller(edit self, name: Str, positions: [Str]) {
+  check_new_name(name, @controllers.map(controller => controller.name))
+  qualified = @find_positions(positions)
+  @controllers.push(Controller { name, duty: [], qualified })
+}
+
+fn Reader.add_duty(edit self, name: Str, periods: [Str]) {
+  who = @find_controller(name)
+  spans = periods.map(period => @period_in_shift(period))
+  @controllers[who].duty.extend(spans)
+}
+
+fn Reader.finish(take self) -> Shift {
+  hours = @hours else fail missing(:shift)
+  limits = Limits {
+    max_work: @max_work else fail missing(:max_work),
+    min_break: @min_break else fail missing(:min_break),
+    handover: @handover else fail missing(:handover),
+  }
+
+  if @positions.is_empty() { fail missing(:position) }
+
+  // Where no periods were given, the whole shift is meant.
+  whole_shift = Span { start: 0, end: hours.length() }
+  var positions = take @positions, controllers = take @controllers
+  for edit position in positions {
+    if position.open.is_empty() { position.open.push(whole_shift) }
+  }
+
+  for edit controller in controllers {
+    if controller.duty.is_empty() { controller.duty.push(whole_shift) }
+  }
+
+  Shift { starts_at: hours.start, length: hours.length(), limits, positions, controllers }
+}
+
+fn missing(keyword: Keyword) -> Mistake {
+  Mistake { line: none, message: "there's no line '{keyword.word} {keyword.operands}'" }
+}
+
+// Returns the period in minutes from the start of the shift.
+fn Reader.period_in_shift(self, text: Str) -> Span {
+  hours = @hours else fail BadLine { message: "the shift line has to come before any other period" }
+  period = parse_period(text)
+  start = (period.start - hours.start).floor_mod(times.minutes_per_day)
+  end = start + period.length()
+  if end > hours.length() { fail BadLine { message: "{text} isn't within the shift" } }
+  Span { start, end }
+}
+
+fn Reader.find_position(self, name: Str) -> Int {
+  @positions.find_where(position => is_same_name(position.name, name))
+    else fail BadLine { message: "no earlier line declares the position '{name}'" }
+}
+
+fn Reader.find_positions(self, names: [Str]) -> List<Int> {
+  var found = List<Int>()
+  for name in names {
+    position = @find_position(name)
+    if found.has(position) { fail BadLine { message: "'{name}' is listed twice" } }
+    found.push(position)
+  }
+
+  found
+}
+
+fn Reader.find_controller(self, name: Str) -> Int {
+  @controllers.find_where(controller => is_same_name(controller.name, name))
+    else fail BadLine { message: "no earlier line declares the controller '{name}'" }
+}
+
+fn is_same_name(a: Str, b: Str) -> Bool { unicode.name_key(a) == unicode.name_key(b) }
+
+// The rotation uses punctuation and GAP as marks, so a name mustn't look like one.
+fn check_new_name(name: Str, taken: [Text]) {
+  chars = name.char_list()
+  starts_well = unicode.is_letter(chars[0]) or chars[0].is_digit()
+  if not starts_well or chars.any(c => c is '+' | '>' | ',' | ':' or c.is_unsafe_to_print()) {
+    fail BadLine { message: "a name starts with a letter or a digit, and has none of + > , :" }
+  }
+
+  if name == "GAP" {
+    fail BadLine { message: "GAP marks a gap, so it can't be a name" }
+  }
+
+  if taken.any(other => is_same_name(other, name)) {
+    fail BadLine { message: "'{name}' is already declared" }
+  }
+}
+
+fn set_once<T>(edit setting: T?, take value: T) {
+  if setting is not none {
+    fail BadLine { message: "an earlier line already sets this" }
+  }
+
+  setting = value
+}
+
+fn parse_period(text: Str) -> Span {
+  times.parse_period(text) else fail BadLine { message: "'{text}' isn't a period like 06:00-14:00" }
+}
+
+fn parse_length(text: Str) -> Int {
+  minutes = times.parse_length(text)
+    else fail BadLine { message: "'{text}' isn't a length like 20m, 2h or 1h30m" }
+  if minutes == 0 { fail BadLine { message: "a length has to be at least 1m" } }
+  minutes
+}

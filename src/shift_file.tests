@@ -1,0 +1,61 @@
+// Its lines are numbered 1 to 7.
+const night = """
+  shift 22:00-06:00  # over midnight
+  max-work 2h
+  min-break 20m
+  handover 5m
+  position LC
+  position GC 22:00-00:30 05:00-06:00
+  controller Ana LC gc
+
+  """
+
+// Returns the message for a file that has these lines after those of `night`.
+fn mistake_in(lines: Str) -> Text {
+  _ = parse(night + lines) catch e { return "{e.line else 0}: {e.message}" }
+  "accepted"
+}
+
+test "a shift is read in minutes from its start" {
+  shift = parse(night + "max-time LC 1h\n\ncontroller Ben GC\nduty ben 23:00-01:00\n")
+  expect shift.starts_at == 22 * 60 and shift.length == 480
+  expect shift.limits == Limits { max_work: 120, min_break: 20, handover: 5 }
+  expect shift.positions == [
+    Position { name: "LC", open: [Span { start: 0, end: 480 }], max_time: 60 },
+    Position { name: "GC", open: [Span { start: 0, end: 150 }, Span { start: 420, end: 480 }] },
+  ]
+
+  expect shift.controllers == [
+    Controller { name: "Ana", duty: [Span { start: 0, end: 480 }], qualified: [0, 1] },
+    Controller { name: "Ben", duty: [Span { start: 60, end: 180 }], qualified: [1] },
+  ]
+}
+
+test "a file from Windows reads the same" {
+  expect parse("\u{feff}" + night.replace("\n", "\r\n")) == parse(night)
+}
+
+test "a mistake is reported with its line" {
+  expect mistake_in("lunch 12:00").starts_with("8: 'lunch' isn't one of shift, max-work, ")
+  expect mistake_in("duty Ana") == "8: expected 'duty CONTROLLER PERIOD...'"
+  expect mistake_in("handover 3m") == "8: an earlier line already sets this"
+  expect mistake_in("max-time LC 60") == "8: '60' isn't a length like 20m, 2h or 1h30m"
+  expect mistake_in("max-time LC 0m") == "8: a length has to be at least 1m"
+  expect mistake_in("duty Ana 22-23") == "8: '22-23' isn't a period like 06:00-14:00"
+  expect mistake_in("duty Ana 21:59-23:00") == "8: 21:59-23:00 isn't within the shift"
+  expect mistake_in("duty Ana 02:00-01:00") == "8: 02:00-01:00 isn't within the shift"
+  expect mistake_in("duty Bo 22:00-23:00") == "8: no earlier line declares the controller 'Bo'"
+  expect mistake_in("controller Bo CD") == "8: no earlier line declares the position 'CD'"
+  expect mistake_in("controller Bo LC LC") == "8: 'LC' is listed twice"
+  expect mistake_in("controller ANA") == "8: 'ANA' is already declared"
+  expect mistake_in("controller GAP") == "8: GAP marks a gap, so it can't be a name"
+  expect mistake_in(each("position LC+GC", "controller -", "controller A\u{1b}"))
+    == "8: a name starts with a letter or a digit, and has none of + > , :"
+}
+
+test "no limit is made up" {
+  expect parse(night.replace("min-break 20m", "")) fails Mistake {
+    line: none,
+    message: "there's no line 'min-break LENGTH'",
+  }
+}

@@ -1,0 +1,54 @@
+// Times of day and lengths of time, as a supervisor writes and reads them.
+
+pub const minutes_per_day = 24 * 60
+
+// The minutes from `start` up to, but not including, `end`.
+pub data Span { start: Int, end: Int }
+
+pub fn Span.length(self) -> Int { @end - @start }
+pub fn Span.has(self, minute: Int) -> Bool { @start <= minute < @end }
+pub fn Span.overlaps(self, other: Span) -> Bool { @start < other.end and other.start < @end }
+
+// Reads a time such as 06:30 as minutes after midnight. 24:00 is the same as 00:00.
+fn parse_time(text: Str) -> Int? {
+  (hour_digits, some(minute_digits)) = text.cut(':') else return none
+  if hour_digits.size > 2 or minute_digits.size != 2 { return none }
+  hours = try u8.of(try hour_digits.parse_digits(10))
+  minutes = try u8.of(try minute_digits.parse_digits(10))
+  total = Int(hours) * 60 + minutes
+  if minutes >= 60 or total > minutes_per_day { return none }
+  total % minutes_per_day
+}
+
+// Reads a period such as 06:00-14:00 as minutes after midnight. An end that isn't later than the
+// start is on the next day.
+pub fn parse_period(text: Str) -> Span? {
+  (first, some(second)) = text.cut('-') else return none
+  start = try parse_time(first)
+  end = try parse_time(second)
+  Span { start, end: if end > start { end } else { end + minutes_per_day } }
+}
+
+// Reads a length such as 90m, 2h or 1h30m as minutes. A bare number could mean either unit, so it's
+// refused.
+pub fn parse_length(text: Str) -> u32? {
+  (hour_digits, minute_part) = match text.cut('h') {
+    (before, some(after)) => (before, if after.is_empty() { "0m" } else { after })
+    (_, none) => ("0", text)
+  }
+
+  hours = try u32.of(try hour_digits.parse_digits(10))
+  minute_digits = try minute_part.strip_suffix("m")
+  minutes = try u32.of(try minute_digits.parse_digits(10))
+  u32.of(Int(hours) * 60 + minutes)
+}
+
+pub fn format_time(minutes_after_midnight: Int) -> Text {
+  minute = minutes_after_midnight % minutes_per_day
+  "{(minute / 60).zero_pad(2)}:{(minute % 60).zero_pad(2)}"
+}
+
+pub fn format_length(minutes: Int) -> Text {
+  if minutes < 60 { return "{minutes}m" }
+  if minutes % 60 == 0 { "{minutes / 60}h" } else { "{minutes / 60}h{(minutes % 60).zero_pad(2)}m" }
+}
