@@ -2,6 +2,8 @@
 // and positions and controllers are named by their places in the shift's lists.
 import ./times { Span }
 
+pub type Length = Int where 1 <= it <= u32.max_value()  // in minutes
+
 pub data Shift {
   starts_at: Int,  // in minutes after midnight
   length: Int,
@@ -11,15 +13,15 @@ pub data Shift {
 }
 
 pub data Limits {
-  max_work: Int,  // the longest time from the end of one full break to the start of the next
-  min_break: Int,
-  handover: Int,
+  max_work: Length,  // the longest time from the end of one full break to the start of the next
+  min_break: Length,
+  handover: Length,
 }
 
 pub data Position {
   name: Text,
   open: List<Span>,
-  max_time: Int? = none,  // the most minutes that one person may spend here between full breaks
+  max_time: Length? = none,  // the most minutes that one person may spend here between full breaks
 }
 
 pub data Controller { name: Text, duty: List<Span>, qualified: List<Int> }

@@ -1,6 +1,6 @@
 // Reads the shift file, which has one fact on each line. README.md describes it.
 import unicode
-import ./shift { Controller, Limits, Position, Shift }
+import ./shift { Controller, Length, Limits, Position, Shift }
 import ./times { Span }
 
 // What's wrong with the file. There's no line number if the mistake is something that's missing.
@@ -23,9 +23,9 @@ table Keyword | word: Str    | operands: Str {
 // The facts that have been read so far.
 type Reader {
   hours: Span? = none,
-  max_work: Int? = none,
-  min_break: Int? = none,
-  handover: Int? = none,
+  max_work: Length? = none,
+  min_break: Length? = none,
+  handover: Length? = none,
   positions: List<Position> = [],
   controllers: List<Controller> = [],
 }
@@ -174,9 +174,8 @@ fn parse_period(text: Str) -> Span {
   times.parse_period(text) else fail BadLine { message: "'{text}' isn't a period like 06:00-14:00" }
 }
 
-fn parse_length(text: Str) -> Int {
+fn parse_length(text: Str) -> Length {
   minutes = times.parse_length(text)
     else fail BadLine { message: "'{text}' isn't a length like 20m, 2h or 1h30m" }
-  if minutes == 0 { fail BadLine { message: "a length has to be at least 1m" } }
-  minutes
+  Length.of(minutes) else fail BadLine { message: "a length has to be at least 1m" }
 }

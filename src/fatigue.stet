@@ -1,0 +1,97 @@
+// The time limits, for one person. Each list has an item for every minute of the shift.
+
+// Any two minutes of work that are too far apart have a full break between them.
+pub spec fn rests_in_time(worked: [Bool], max_work: Int, min_break: Int) -> Bool {
+  every last in 0..worked.size { is_rested_at(worked, last, max_work, min_break) }
+}
+
+spec fn is_rested_at(worked: [Bool], last: Int, max_work: Int, min_break: Int) -> Bool {
+  every first in 0..last - max_work + 1 {
+    if worked.get(first) == true and worked.get(last) == true {
+      has_break(worked, first, last, min_break)
+    }
+  }
+}
+
+// Any period with too many minutes at the position includes a full break.
+pub spec fn leaves_in_time(worked: [Bool], present: [Bool], max_time: Int, min_break: Int) -> Bool {
+  every to in 0..present.size + 1 {
+    every from in 0..to {
+      if present[from..to].count(it => it) > max_time { has_break(worked, from, to, min_break) }
+    }
+  }
+}
+
+// Whether the minutes in `from..to` include a full break.
+spec fn has_break(worked: [Bool], from: Int, to: Int, min_break: Int) -> Bool {
+  any end in from + min_break..to + 1 { is_idle(worked, end - min_break, end) }
+}
+
+spec fn is_idle(worked: [Bool], from: Int, to: Int) -> Bool {
+  every minute in from..to { worked.get(minute) != true }
+}
+
+pub fn keeps_max_work(worked: [Bool], max_work: Int, min_break: Int) -> Bool {
+  require max_work > 0 and min_break > 0
+  claim if result { rests_in_time(worked, max_work, min_break) }
+
+  var idle = 0, first_since_break: Int? = none
+  spec var break_end = 0
+  for minute, is_working in worked {
+    invariant 0 <= idle <= minute and is_idle(worked, minute - idle, minute)
+    invariant 0 <= break_end <= minute and is_idle(worked, break_end - min_break, break_end)
+    invariant is_idle(worked, break_end, first_since_break else minute)
+    invariant every last in 0..minute { is_rested_at(worked, last, max_work, min_break) }
+
+    if is_working {
+      first = first_since_break else minute
+      if minute - first >= max_work { return false }
+      first_since_break = first
+      idle = 0
+    } else {
+      idle += 1
+      if idle >= min_break {
+        first_since_break = none
+        spec break_end = minute + 1
+      }
+    }
+  }
+
+  true
+}
+
+pub fn keeps_max_time(worked: [Bool], present: [Bool], max_time: Int, min_break: Int) -> Bool {
+  require max_time > 0 and min_break > 0 and worked.size == present.size
+  require every minute in 0..worked.size {
+    if present[minute] { worked[minute] }
+  }
+
+  claim if result { leaves_in_time(worked, present, max_time, min_break) }
+
+  var idle = 0, total = 0
+  spec var break_end = 0
+  for minute, is_working in worked {
+    invariant 0 <= idle <= minute and is_idle(worked, minute - idle, minute)
+    invariant 0 <= break_end <= minute and is_idle(worked, break_end - min_break, break_end)
+    invariant 0 <= total <= max_time
+    invariant every from in max(break_end - min_break, 0)..minute + 1 {
+      present[from..minute].count(it => it) <= total
+    }
+
+    invariant every to in 0..minute + 1 {
+      every from in 0..to {
+        if present[from..to].count(it => it) > max_time { has_break(worked, from, to, min_break) }
+      }
+    }
+
+    if present[minute] { total += 1 }
+    if total > max_time { return false }
+    idle = if is_working { 0 } else { idle + 1 }
+    if idle >= min_break {
+      total = 0
+      spec break_end = minute + 1
+    }
+  }
+
+  true
+}

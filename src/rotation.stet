@@ -1,0 +1,141 @@
+// A rotation that keeps the rules in NOTES.md. The planner only proposes one. Nothing is printed
+// unless `approve` accepts it, and the claims on Rotation say what that guarantees.
+import ./fatigue
+import ./shift { Shift }
+
+// Who is at one position during one minute. An open position with nobody responsible is a gap.
+pub data Seat {
+  responsible: Int? = none,
+  incoming: Int? = none,  // sitting through the handover before taking over
+}
+
+// Whether this person is working here, in any role.
+pub fn Seat.has(self, who: Int) -> Bool { @responsible == who or @incoming == who }
+
+// A row for each minute of the shift, with a seat for each position.
+pub type Rows = List<List<Seat>>
+
+pub type Rotation { pub readonly shift: Shift, pub readonly rows: Rows }
+  claim has_shape(@shift, @rows)
+  claim everyone_is_fit(@shift, @rows)
+  claim every_handover_is_whole(@shift, @rows)
+  claim nobody_is_in_two_places(@shift, @rows)
+  claim everyone_rests_in_time(@shift, @rows)
+  claim everyone_leaves_in_time(@shift, @rows)
+
+pub type Violation = wrong_shape | unfit | short_handover | in_two_places | overworked | overstayed
+
+pub fn approve(take shift: Shift, take rows: Rows) -> Rotation {
+  claim if succeeds { result.shift == old shift and result.rows == old rows }
+
+  if not has_shape(shift, rows) { fail Violation.wrong_shape }
+  if not everyone_is_fit(shift, rows) { fail Violation.unfit }
+  if not every_handover_is_whole(shift, rows) { fail Violation.short_handover }
+  if not nobody_is_in_two_places(shift, rows) { fail Violation.in_two_places }
+  if not keeps_max_work(shift, rows) { fail Violation.overworked }
+  if not keeps_max_times(shift, rows) { fail Violation.overstayed }
+  Rotation { shift, rows }
+}
+
+fn has_shape(shift: Shift, rows: Rows) -> Bool {
+  rows.size == shift.length and rows.all(row => row.size == shift.positions.size)
+}
+
+// Only open positions are staffed, by people who are on duty and qualified.
+fn everyone_is_fit(shift: Shift, rows: Rows) -> Bool {
+  require has_shape(shift, rows)
+
+  every minute, row in rows {
+    every position, seat in row {
+      (shift.positions[position].is_open(minute) or seat == Seat {})
+        and is_fit(shift, seat.responsible, position, minute)
+        and is_fit(shift, seat.incoming, position, minute)
+        and (seat.incoming is none or seat.incoming != seat.responsible)
+    }
+  }
+}
+
+fn is_fit(shift: Shift, occupant: Int?, position: Int, minute: Int) -> Bool {
+  who = occupant else return true
+  controller = shift.controllers.get(who) else return false
+  controller.is_on_duty(minute) and controller.qualified.has(position)
+}
+
+// Whoever takes over a position that was already open has sat through the whole handover. That goes
+// for the end of a gap too, since the person who fills the gap has to hand over.
+fn every_handover_is_whole(shift: Shift, rows: Rows) -> Bool {
+  require has_shape(shift, rows)
+
+  every minute in 1..rows.size {
+    every position, seat in rows[minute] {
+      seat.responsible is none
+        or seat.responsible == rows[minute - 1][position].responsible
+        or not shift.positions[position].is_open(minute - 1)
+        or (minute >= shift.limits.handover
+          and every earlier in minute - shift.limits.handover..minute {
+            rows[earlier][position].incoming == seat.responsible
+          })
+    }
+  }
+}
+
+fn nobody_is_in_two_places(shift: Shift, rows: Rows) -> Bool {
+  rows.all(row => {
+    every who in 0..shift.controllers.size { row.count(seat => seat.has(who)) <= 1 }
+  })
+}
+
+// Whether this person works in each minute.
+pub fn minutes_worked(rows: Rows, who: Int) -> List<Bool> {
+  rows.map(row => row.any(seat => seat.has(who)))
+}
+
+// Whether this person is at this position in each minute.
+fn minutes_present(rows: Rows, who: Int, position: Int) -> List<Bool> {
+  rows.map(row => row.get(position) is some(seat) and seat.has(who))
+}
+
+spec fn everyone_rests_in_time(shift: Shift, rows: Rows) -> Bool {
+  every who in 0..shift.controllers.size {
+    fatigue.rests_in_time(minutes_worked(rows, who), shift.limits.max_work, shift.limits.min_break)
+  }
+}
+
+fn keeps_max_work(shift: Shift, rows: Rows) -> Bool {
+  claim if result { everyone_rests_in_time(shift, rows) }
+
+  every who in 0..shift.controllers.size {
+    fatigue.keeps_max_work(minutes_worked(rows, who), shift.limits.max_work, shift.limits.min_break)
+  }
+}
+
+spec fn everyone_leaves_in_time(shift: Shift, rows: Rows) -> Bool {
+  every who in 0..shift.controllers.size {
+    every position, details in shift.positions {
+      if details.max_time is some(max_time) {
+        fatigue.leaves_in_time(
+          minutes_worked(rows, who),
+          minutes_present(rows, who, position),
+          max_time,
+          shift.limits.min_break,
+        )
+      }
+    }
+  }
+}
+
+fn keeps_max_times(shift: Shift, rows: Rows) -> Bool {
+  claim if result { everyone_leaves_in_time(shift, rows) }
+
+  every who in 0..shift.controllers.size {
+    every position, details in shift.positions {
+      details.max_time is not some(max_time)
+        or fatigue.keeps_max_time(
+          minutes_worked(rows, who),
+          minutes_present(rows, who, position),
+          max_time,
+          shift.limits.min_break,
+        )
+    }
+  }
+}

@@ -1,0 +1,68 @@
+import ./shift_file
+
+const tower = """
+  shift 00:00-00:08
+  max-work 6m
+  min-break 2m
+  handover 2m
+  position LC
+  position GC 00:00-00:06
+  controller A LC GC
+  controller B LC GC
+  controller C GC
+
+  """
+
+// Each position is drawn as "responsible incoming", with a letter or a dot for each minute. A role
+// that's left out is empty.
+fn draw(positions: [Str]) -> Rows {
+  List.filled_by(8, minute => positions.map(roles => Seat {
+    responsible: occupant(roles, 0, minute),
+    incoming: occupant(roles, 1, minute),
+  }))
+}
+
+fn occupant(roles: Str, role: Int, minute: Int) -> Int? {
+  letter = (try roles.split(' ').get(role))[minute]
+  if letter == '.' { none } else { Int(letter - 'A') }
+}
+
+// Returns the rule that's broken, given these lines after those of `tower`.
+fn violation(lc: Str, gc: Str = "........", facts: Str = "") -> Violation? {
+  shift = shift_file.parse(tower + facts) catch e { panic("{e.message}") }
+  _ = approve(shift, draw([lc, gc])) catch broken { return broken }
+  none
+}
+
+test "a relief with a whole handover is approved, and so is a gap" {
+  expect violation("AAAABBBB ..BB....", "CCCCCC..") is none
+  expect violation("AA...BBB ...BB...") is none
+}
+
+test "every minute and position needs a seat" {
+  expect approve(shift_file.parse(tower), draw(["........"])) fails :wrong_shape
+  expect approve(shift_file.parse(tower), []) fails :wrong_shape
+}
+
+test "only someone who is qualified and on duty may work, and only where it's open" {
+  expect violation(each("CC......", "AA...... CC......", "ZZ......", "AA...... AA......")) == :unfit
+  expect violation("AAAA....", facts: "duty A 00:00-00:03") == :unfit
+  expect violation("........", "....CCC. ..CC....") == :unfit
+}
+
+test "a handover can't be skipped, cut short or done by someone else" {
+  lc = each("AAAABBBB", "AAAABBBB ...B....", "AAAABBBB .BB.....", "AAA.BBBB", ".B...... B.......")
+  expect violation(lc) == :short_handover
+  expect violation("........", "AAAABB.. ..CC....") == :short_handover
+}
+
+test "nobody works or learns two positions at once" {
+  expect violation("AA......", each("AA......", "CCA..... AA......")) == :in_two_places
+}
+
+test "handover minutes count toward both people's limits" {
+  expect violation("AAAAAAAB .....BB.") == :overworked
+  expect violation("AAABBBBB .BB.....") == :overworked
+  expect violation("AAAABBBB ..BB....", facts: "max-time LC 5m") == :overstayed
+  expect violation("AAAABBBB ..BB....", facts: "max-time LC 6m") is none
+}
