@@ -1,0 +1,39 @@
+// The shift, with tables of when things next change. The planner asks these questions all the time.
+import ./shift { Shift }
+
+// For each minute, the first minute from then on at which some condition is false.
+type Deadlines = List<Int>
+
+pub type Outlook { pub readonly shift: Shift, open: List<Deadlines>, on_duty: List<Deadlines> }
+
+pub fn Outlook.new(take shift: Shift) -> Outlook {
+  length = shift.length
+  Outlook {
+    open: shift.positions.map(position => deadlines(length, minute => position.is_open(minute))),
+    on_duty: shift.controllers.map(
+      person => deadlines(length, minute => person.is_on_duty(minute))
+    ),
+    shift,
+  }
+}
+
+fn deadlines(length: Int, holds: fn(Int) -> Bool) -> Deadlines {
+  var ends = List.filled(length + 1, length)
+  for minute in reverse 0..length {
+    ends[minute] = if holds(minute) { ends[minute + 1] } else { minute }
+  }
+
+  ends
+}
+
+// Each of these returns `now` if the condition is already false.
+pub fn Outlook.open_until(self, position: Int, now: Int) -> Int { @open[position][now] }
+pub fn Outlook.on_duty_until(self, who: Int, now: Int) -> Int { @on_duty[who][now] }
+
+pub fn Outlook.is_open(self, position: Int, now: Int) -> Bool { @open_until(position, now) > now }
+
+pub fn Outlook.is_opening(self, position: Int, now: Int) -> Bool {
+  @is_open(position, now) and (now == 0 or not @is_open(position, now - 1))
+}
+
+expect deadlines(5, minute => minute != 2) == [2, 2, 2, 5, 5, 5]

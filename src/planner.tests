@@ -1,0 +1,49 @@
+import ./examples { World, shift_from, usual_limits }
+
+fn plan_for(hours: Str, facts: Str) -> Rotation {
+  plan(shift_from("shift {hours}\n{usual_limits}{facts}"))
+}
+
+// Says who is responsible for a position through the shift, as in "Ana 120, GAP 25".
+fn stints(rotation: Rotation, position: Int) -> Text {
+  runs = rotation.rows.chunks_by(row => row[position].responsible)
+  runs
+    .map(run => {
+      name = if run[0][position].responsible is some(who) {
+        rotation.shift.controllers[who].name[..]
+      } else {
+        "GAP"
+      }
+
+      "{name} {run.size}"
+    })
+    .join(", ")
+}
+
+test "two people take turns at one position" {
+  rotation = plan_for("06:00-09:55", "position LC\ncontroller Ana LC\ncontroller Ben LC")
+  expect stints(rotation, 0) == "Ana 120, Ben 115"
+}
+
+test "someone who is alone still gets a break, and a handover after it" {
+  rotation = plan_for("06:00-10:20", "position LC\ncontroller Ana LC")
+  expect stints(rotation, 0) == "Ana 120, GAP 25, Ana 115"
+}
+
+test "a position stays empty if nobody is qualified" {
+  rotation =
+    plan_for("06:00-07:00", "position LC\nposition GC\ncontroller Ana GC\ncontroller Ben GC")
+  expect stints(rotation, 0) == "GAP 60"
+}
+
+test "every shift gets a rotation that passes the check" (world: World) {
+  rotation = plan(shift_from(world.file()))
+
+  // The check allows a handover that leads nowhere, but it would waste someone's time.
+  for minute, row in rotation.rows {
+    for position, seat in row {
+      who = seat.incoming else continue
+      expect rotation.rows[minute + 1][position].has(who)
+    }
+  }
+}

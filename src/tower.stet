@@ -1,0 +1,96 @@
+// The tower as the planner steps through the shift: who is where, and how long they may stay.
+// Whoever reaches a limit leaves, even if that opens a gap, so no choice of reliefs can overrun
+// one.
+import ./outlook { Outlook }
+import ./rotation { Seat }
+
+pub data Person {
+  working_since: Int? = none,  // the first minute of work since the last full break
+  last_worked: Int = 0,
+  time_at: List<Int>,  // minutes at each position since the last full break
+  total_work: Int = 0,
+}
+
+pub fn Person.is_rested(self) -> Bool { @working_since is none }
+
+pub type Tower {
+  pub readonly now: Int = 0,
+  pub readonly seats: List<Seat>,
+  // For each position, when its latest handover ends or ended.
+  pub readonly taken_at: List<Int>,
+  pub readonly people: List<Person>,
+}
+
+pub fn Tower.new(outlook: Outlook) -> Tower {
+  positions = outlook.shift.positions.size
+  Tower {
+    seats: List.filled(positions, Seat {}),
+    taken_at: List.filled(positions, 0),
+    people: outlook.shift.controllers.map(_ => Person { time_at: List.filled(positions, 0) }),
+  }
+}
+
+pub fn Tower.is_working(self, who: Int) -> Bool { @seats.any(seat => seat.has(who)) }
+
+// The minute at which this person would have to leave this position, if they were there from now.
+pub fn Tower.stay_until(self, outlook: Outlook, who: Int, position: Int) -> Int {
+  person = @people[who]
+  break_due = (person.working_since else @now) + outlook.shift.limits.max_work
+  end = min(break_due, outlook.on_duty_until(who, @now))
+  max_time = outlook.shift.positions[position].max_time else return end
+  min(end, @now + max_time - person.time_at[position])
+}
+
+// The minute from which a relief that starts now would be responsible.
+pub fn Tower.takeover_minute(self, outlook: Outlook, position: Int) -> Int {
+  if outlook.is_opening(position, @now) { @now } else { @now + outlook.shift.limits.handover }
+}
+
+pub fn Tower.start_relief(edit self, outlook: Outlook, who: Int, position: Int) {
+  @taken_at[position] = @takeover_minute(outlook, position)
+  if @taken_at[position] == @now {
+    @seats[position].responsible = who
+  } else {
+    @seats[position].incoming = who
+  }
+}
+
+// Records that the seats were as they are for this minute, and moves to the next.
+pub fn Tower.advance(edit self, outlook: Outlook) {
+  for position, seat in @seats {
+    if seat.responsible is some(who) { @people[who].work(position, @now) }
+    if seat.incoming is some(who) { @people[who].work(position, @now) }
+  }
+
+  for edit person in @people {
+    if not person.is_rested() and @now - person.last_worked >= outlook.shift.limits.min_break {
+      person.working_since = none
+      for edit minutes in person.time_at { minutes = 0 }
+    }
+  }
+
+  @now += 1
+  for position in 0..@seats.size { @update_seat(outlook, position) }
+}
+
+fn Person.work(edit self, position: Int, now: Int) {
+  @total_work += 1
+  @working_since = @working_since else now
+  @last_worked = now
+  @time_at[position] += 1
+}
+
+fn Tower.update_seat(edit self, outlook: Outlook, position: Int) {
+  if not outlook.is_open(position, @now) {
+    @seats[position] = Seat {}
+    return
+  }
+
+  if @taken_at[position] == @now {
+    @seats[position].responsible = @seats[position].incoming.take()
+  }
+
+  if @seats[position].responsible is some(who) and @stay_until(outlook, who, position) <= @now {
+    @seats[position].responsible = none
+  }
+}
