@@ -1,17 +1,20 @@
 // rotation [FILE]
 //
-// Reads a shift from the named file, or from standard input if there's none.
+// Reads a shift from the named file, or from standard input if there's none, and prints a draft
+// rotation.
 import cli
 import io
 import system
+import ./planner
+import ./report
 import ./shift_file
-import ./times { Span }
 
 // Drafts a rotation of controllers through tower positions and breaks.
 data Options { file: cli.File? }
 
 Options is cli.Cli { file as "FILE" }
 
+const exit_gaps: u8 = 1
 const exit_bad_input: u8 = 2
 const exit_output_lost: u8 = 3
 
@@ -32,10 +35,10 @@ fn main() -> u8 {
     return report_error(exit_bad_input, place + e.message)
   }
 
-  output = "Draft rotation for {shift.format_span(Span { start: 0, end: shift.length })}\n"
-  io.with_stdout(add => add(output)) catch e {
+  rotation = planner.plan(shift)
+  io.with_stdout(add => add(report.render(rotation))) catch e {
     return report_error(exit_output_lost, "the output is incomplete: {e.text()}")
   }
 
-  0
+  if rotation.is_fully_covered() { 0 } else { exit_gaps }
 }

@@ -26,6 +26,29 @@ test "a shift comes from a file or from standard input" with scenarios {
   })
 }
 
+test "a gap is flagged, and the exit code says so" with scenarios {
+  expected = """
+    Draft rotation for 06:00-09:00
+
+    NEEDS ANOTHER PERSON
+      08:00-08:25  LC  25m
+
+    BOARD ("A > B" is a handover from A to B)
+      From   LC
+      06:00  Ana
+      08:00  GAP
+      08:20  GAP > Ana
+      08:25  Ana
+
+    """
+
+  with_tool(() => {
+    expect run_command("shift.txt") == CommandResult { exit_code: 1, stdout: expected }
+    covered = run_command("", input: small_shift + "controller Ben LC")
+    expect covered.exit_code == 0 and covered.stdout.contains("Every open position is covered.")
+  })
+}
+
 test "bad input prints no rotation" with scenarios {
   with_tool(() => {
     expect run_command("x") == refusal(`"x": no such file or folder`)

@@ -2,6 +2,7 @@
 // unless `approve` accepts it, and the claims on Rotation say what that guarantees.
 import ./fatigue
 import ./shift { Shift }
+import ./times { Span }
 
 // Who is at one position during one minute. An open position with nobody responsible is a gap.
 pub data Seat {
@@ -35,6 +36,25 @@ pub fn approve(take shift: Shift, take rows: Rows) -> Rotation {
   if not keeps_max_work(shift, rows) { fail Violation.overworked }
   if not keeps_max_times(shift, rows) { fail Violation.overstayed }
   Rotation { shift, rows }
+}
+
+// The periods in which this position needs another person.
+pub fn Rotation.gaps(self, position: Int) -> List<Span> {
+  require 0 <= position < @shift.positions.size
+
+  // No open minute is left out, and none is flagged in vain.
+  claim every minute, row in @rows {
+    result.any(gap => gap.has(minute))
+      == (@shift.positions[position].is_open(minute) and row[position].responsible is none)
+  }
+
+  times.marked_spans(List.filled_by(@rows.size, minute => {
+    @shift.positions[position].is_open(minute) and @rows[minute][position].responsible is none
+  }))
+}
+
+pub fn Rotation.is_fully_covered(self) -> Bool {
+  every position in 0..@shift.positions.size { @gaps(position).is_empty() }
 }
 
 fn has_shape(shift: Shift, rows: Rows) -> Bool {

@@ -52,3 +52,25 @@ pub fn format_length(minutes: Int) -> Text {
   if minutes < 60 { return "{minutes}m" }
   if minutes % 60 == 0 { "{minutes / 60}h" } else { "{minutes / 60}h{(minutes % 60).zero_pad(2)}m" }
 }
+
+// Joins the minutes that are marked into periods.
+pub fn marked_spans(is_marked: [Bool]) -> List<Span> {
+  claim every minute: Int {
+    result.any(span => span.has(minute)) == (is_marked.get(minute) == true)
+  }
+
+  var spans = List<Span>(), start = 0
+  for minute in 0..is_marked.size {
+    invariant 0 <= start <= minute and every open in start..minute { is_marked[open] }
+    invariant every done: Int {
+      spans.any(span => span.has(done)) == (done < start and is_marked.get(done) == true)
+    }
+
+    if is_marked[minute] { continue }
+    if start < minute { spans.push(Span { start, end: minute }) }
+    start = minute + 1
+  }
+
+  if start < is_marked.size { spans.push(Span { start, end: is_marked.size }) }
+  spans
+}

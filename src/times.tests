@@ -21,3 +21,6 @@ test "a length that's printed reads back" (minutes: u32) {
 }
 
 expect format_time(25 * 60 + 5) == "01:05"
+
+expect marked_spans([true, true, false, false, true])
+  == [Span { start: 0, end: 2 }, Span { start: 4, end: 5 }]

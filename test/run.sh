@@ -26,8 +26,12 @@ handover 5m
 position LC
 controller Ana LC
 END
+expect_exit 1 "$PROGRAM" shift.txt
+expect_text out 'NEEDS ANOTHER PERSON'
+
+echo 'controller Ben LC' >> shift.txt
 expect_exit 0 "$PROGRAM" shift.txt
-expect_text out 'Draft rotation for 06:00-09:00'
+expect_text out 'Every open position is covered.'
 
 expect_exit 2 "$PROGRAM" missing
 expect_text err 'no such file or folder'

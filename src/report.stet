@@ -1,0 +1,60 @@
+// Prints a rotation for the supervisor.
+import unicode
+import ./rotation { Rotation }
+import ./times { Span }
+
+type Table = List<List<Text>>
+
+pub fn render(rotation: Rotation) -> Text {
+  whole_shift = Span { start: 0, end: rotation.shift.length }
+  var text = "Draft rotation for {rotation.shift.format_span(whole_shift)}\n"
+  if rotation.is_fully_covered() { text.add("\nEvery open position is covered.\n") }
+  text.add(section("NEEDS ANOTHER PERSON", gap_table(rotation)))
+  text.add(section(`BOARD ("A > B" is a handover from A to B)`, board(rotation)))
+  text
+}
+
+// A section with no rows is left out.
+fn section(title: Str, rows: Table) -> Text {
+  if rows.is_empty() { return "" }
+  var text = "\n{title}\n"
+  for line in unicode.format_table(rows, []).lines() { text.add("  {line}\n") }
+  text
+}
+
+fn gap_table(rotation: Rotation) -> Table {
+  shift = rotation.shift
+  var gaps = List<(Span, Int)>()
+  for position in 0..shift.positions.size {
+    for span in rotation.gaps(position) { gaps.push((span, position)) }
+  }
+
+  gaps.sort_by(((span, _)) => span.start)
+  gaps.map(((span, position)) => {
+    [shift.format_span(span), shift.positions[position].name, times.format_length(span.length())]
+  })
+}
+
+// A column for each position, and a row for each minute at which anything changes.
+fn board(rotation: Rotation) -> Table {
+  shift = rotation.shift
+  var rows: Table = [["From"]]
+  rows[0].extend(shift.positions.map(position => position.name))
+  var previous = List<Text>()
+  for minute in 0..shift.length {
+    cells = List.filled_by(shift.positions.size, position => board_cell(rotation, minute, position))
+    if cells != previous { rows.push([shift.format_time(minute)] + cells) }
+    previous = cells
+  }
+
+  rows
+}
+
+fn board_cell(rotation: Rotation, minute: Int, position: Int) -> Text {
+  shift = rotation.shift
+  if not shift.positions[position].is_open(minute) { return "-" }
+  seat = rotation.rows[minute][position]
+  var cell: Text = if seat.responsible is some(who) { shift.controllers[who].name } else { "GAP" }
+  if seat.incoming is some(who) { cell.add(" > {shift.controllers[who].name}") }
+  cell
+}

@@ -1,0 +1,111 @@
+// Reads the printed rotation back, and holds it to SPEC.md's rules. The rules are written here
+// afresh, from the generated facts, so they don't rely on the program's parser or on its check.
+import ./examples { Periods, World, shift_from, world_length, world_start }
+import ./planner
+
+data Cell { is_open: Bool, responsible: Int?, incoming: Int? }
+type Board = List<List<Cell>>
+
+fn section_lines(output: Str, title: Str) -> List<Str> {
+  text = output.split_text("\n\n").first_where(text => text.starts_with(title)) else return []
+  copy text.lines()[1..]
+}
+
+fn columns(line: Str) -> List<Str> {
+  line.split_text("  ").map(cell => cell.trim()).filter(cell => not cell.is_empty())
+}
+
+fn read_minute(time: Str) -> Int {
+  hours = time[..2].to_int() else panic("not a time")
+  minutes = time[3..5].to_int() else panic("not a time")
+  (hours * 60 + minutes - world_start).floor_mod(24 * 60)
+}
+
+fn read_person(name: Str) -> Int? {
+  if name == "GAP" or name == "-" { none } else { name[1..].to_int() else panic("not a name") }
+}
+
+fn read_cell(text: Str) -> Cell {
+  words = text.words().list()
+  Cell {
+    is_open: text != "-",
+    responsible: read_person(words[0]),
+    incoming: if words.find(">") is some(at) { read_person(words[at + 1]) } else { none },
+  }
+}
+
+fn read_board(output: Str) -> Board {
+  changes = section_lines(output, "BOARD")[1..].map(line => columns(line))
+  List.filled_by(world_length, minute => {
+    latest = changes.last_where(row => read_minute(row[0]) <= minute) else panic("no first row")
+    latest[1..].map(cell => read_cell(cell))
+  })
+}
+
+fn is_flagged(output: Str, position: Int, minute: Int) -> Bool {
+  section_lines(output, "NEEDS ANOTHER PERSON").any(line => {
+    row = columns(line)
+    row[1] == "P{position}" and read_minute(row[0]) <= minute < read_minute(row[0][6..])
+  })
+}
+
+fn is_during(periods: Periods, minute: Int) -> Bool {
+  periods.is_empty() or periods.any(((a, b)) => min(a, b) <= minute <= max(a, b))
+}
+
+fn Cell.people(self) -> List<Int> { [@responsible, @incoming].filter_map(person => person) }
+
+fn expect_cover(world: World, output: Str, board: Board) {
+  for minute, row in board {
+    for position, cell in row {
+      expect cell.is_open == is_during(world.positions[position].open, minute)
+      expect is_flagged(output, position, minute) == (cell.is_open and cell.responsible is none)
+      for who in cell.people() {
+        expect world.people[who].is_qualified[position]
+        expect is_during(world.people[who].duty, minute)
+        expect row.flat_map(other => other.people()).count(other => other == who) == 1
+      }
+    }
+  }
+
+  expect output.contains("Every open position is covered.") != output.contains("GAP")
+}
+
+fn expect_handovers(world: World, board: Board) {
+  for minute in 1..world_length {
+    for position, cell in board[minute] {
+      before = board[minute - 1][position]
+      if cell.responsible is none or not before.is_open { continue }
+      if cell.responsible == before.responsible { continue }
+      for ago in 1..=world.handover {
+        expect board[minute - ago][position].incoming == cell.responsible
+      }
+    }
+  }
+}
+
+fn expect_breaks(world: World, board: Board) {
+  for who in 0..world.people.size {
+    worked = List
+      .filled_by(world_length, minute => minute)
+      .filter(minute => board[minute].any(cell => cell.people().has(who)))
+    var stretch = List<Int>()
+    for minute in worked {
+      if stretch.last() is some(last) and minute - last > world.min_break { stretch.clear() }
+      stretch.push(minute)
+      expect minute - stretch[0] < world.max_work
+      for position, details in world.positions {
+        max_time = details.max_time else continue
+        expect stretch.count(earlier => board[earlier][position].people().has(who)) <= max_time
+      }
+    }
+  }
+}
+
+test "the printed rotation keeps every rule" (world: World) {
+  output = render(planner.plan(shift_from(world.file())))
+  board = read_board(output)
+  expect_cover(world, output, board)
+  expect_handovers(world, board)
+  expect_breaks(world, board)
+}
