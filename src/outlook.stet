@@ -4,17 +4,32 @@ import ./shift { Shift }
 // For each minute, the first minute from then on at which some condition is false.
 type Deadlines = List<Int>
 
-pub type Outlook { pub readonly shift: Shift, open: List<Deadlines>, on_duty: List<Deadlines> }
+pub type Outlook {
+  pub readonly shift: Shift,
+  open: List<Deadlines>,
+  closed: List<Deadlines>,
+  qualified: List<List<Int>>,
+  on_duty: List<Deadlines>,
+}
 
 pub fn Outlook.new(take shift: Shift) -> Outlook {
   length = shift.length
   Outlook {
     open: shift.positions.map(position => deadlines(length, minute => position.is_open(minute))),
+    closed: shift.positions.map(position => {
+      deadlines(length, minute => not position.is_open(minute))
+    }),
+    qualified: List.filled_by(shift.positions.size, position => qualified_for(shift, position)),
     on_duty: shift.controllers.map(
       person => deadlines(length, minute => person.is_on_duty(minute))
     ),
     shift,
   }
+}
+
+fn qualified_for(shift: Shift, position: Int) -> List<Int> {
+  everyone = List.filled_by(shift.controllers.size, who => who)
+  everyone.filter(who => shift.controllers[who].qualified.has(position))
 }
 
 fn deadlines(length: Int, holds: fn(Int) -> Bool) -> Deadlines {
@@ -26,8 +41,11 @@ fn deadlines(length: Int, holds: fn(Int) -> Bool) -> Deadlines {
   ends
 }
 
+pub fn Outlook.qualified_for(self, position: Int) -> [Int] { @qualified[position] }
+
 // Each of these returns `now` if the condition is already false.
 pub fn Outlook.open_until(self, position: Int, now: Int) -> Int { @open[position][now] }
+pub fn Outlook.closed_until(self, position: Int, now: Int) -> Int { @closed[position][now] }
 pub fn Outlook.on_duty_until(self, who: Int, now: Int) -> Int { @on_duty[who][now] }
 
 pub fn Outlook.is_open(self, position: Int, now: Int) -> Bool { @open_until(position, now) > now }

@@ -36,6 +36,36 @@ test "a position stays empty if nobody is qualified" {
   expect stints(rotation, 0) == "GAP 60"
 }
 
+// Only Ben can follow Ana, only Cy can follow Ben, and only Dee can follow Cy.
+const ladder = """
+  position LC
+  position GC
+  position CD
+  controller Ana LC
+  controller Ben LC GC
+  controller Cy GC CD
+  controller Dee CD
+
+  """
+
+test "a chain of reliefs frees the only person who is qualified" {
+  rotation = plan_for("06:00-08:00", ladder + "duty Ana 06:00-07:00\nduty Dee 06:45-08:00")
+  expect stints(rotation, 2) == "Cy 50, Dee 70"
+  expect stints(rotation, 1) == "Ben 55, Cy 65"
+  expect stints(rotation, 0) == "Ana 60, Ben 60"
+}
+
+test "a chain frees someone to open a position" {
+  facts = ladder.replace("position LC", "position LC 07:00-08:00").replace("Ana LC", "Ana")
+  expect plan_for("06:00-08:00", facts + "duty Dee 06:50-08:00").is_fully_covered()
+}
+
+test "the first people are placed so that every position is covered" {
+  facts = "position LC\nposition GC\ncontroller Ana LC GC\ncontroller Ben LC"
+  rotation = plan_for("06:00-07:00", facts)
+  expect stints(rotation, 0) == "Ben 60" and stints(rotation, 1) == "Ana 60"
+}
+
 test "every shift gets a rotation that passes the check" (world: World) {
   rotation = plan(shift_from(world.file()))
 

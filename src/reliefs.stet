@@ -1,49 +1,109 @@
 // Decides which reliefs start in one minute.
+//
+// If nobody who's free can take a position, a chain may: someone returning from a break relieves a
+// colleague, who relieves the next, until one of them takes the position in need. Only the first
+// link is started. When it has freed its person, the next search finds the rest of the chain.
 import ./outlook { Outlook }
 import ./tower { Tower }
 
 // A position that will be a gap from the minute `due`, unless someone takes it over.
 data Need { position: Int, due: Int }
 
+// The first link of a chain: `who` takes `position`. A direct relief is a chain of one link.
+data Chain { who: Int, position: Int, links: Int }
+
+// What the search for chains reads, and whom it has set aside in this minute.
+type Dispatcher { outlook: read Outlook, reserved: List<Int> = [] }
+
 pub fn start_reliefs(edit tower: Tower, outlook: Outlook) {
-  var needs = List<Need>()
+  var dispatcher = Dispatcher { outlook }, needs = List<Need>()
   for position in 0..tower.seats.size {
-    if need_at(tower, outlook, position) is some(need) { needs.push(need) }
+    if dispatcher.need_at(tower, position) is some(need) { needs.push(need) }
   }
 
   needs.sort_by(need => need.due)
-  for need in needs {
-    if best_relief(tower, outlook, need) is some(who) {
-      tower.start_relief(outlook, who, need.position)
+  for need in needs { dispatcher.meet(edit tower, need.position) }
+}
+
+fn Dispatcher.need_at(self, tower: Tower, position: Int) -> Need? {
+  seat = tower.seats[position]
+  if seat.incoming is not none { return none }
+  due = match seat.responsible {
+    some(who) => tower.stay_until(@outlook, who, position)
+    none => @outlook.closed_until(position, tower.now)
+  }
+
+  if seat.responsible is not none and due >= @outlook.open_until(position, tower.now) {
+    return none
+  }
+
+  if due >= @outlook.shift.length { return none }
+  Need { position, due }
+}
+
+fn Dispatcher.meet(edit self, edit tower: Tower, position: Int) {
+  // A link to a position that's just opening takes no time, so the next link follows at once.
+  for _ in 0..tower.seats.size {
+    need = @need_at(tower, position) else return
+    chain = @shortest_chain(tower, need) else return
+    if not @is_urgent(tower, need, chain.links) { return }
+    if not tower.is_free(chain.who) or not @outlook.is_open(chain.position, tower.now) {
+      @reserved.push(chain.who)
+      return
+    }
+
+    displaced = tower.seats[chain.position].responsible
+    tower.start_relief(@outlook, chain.who, chain.position)
+    if chain.links == 1 { return }
+    if displaced is some(next) and not tower.is_free(next) {
+      @reserved.push(next)
+      return
     }
   }
 }
 
-// Returns the position's need, if it's time to meet it.
-fn need_at(tower: Tower, outlook: Outlook, position: Int) -> Need? {
-  seat = tower.seats[position]
-  if seat.incoming is not none { return none }
-  due = if seat.responsible is some(who) {
-    tower.stay_until(outlook, who, position)
-  } else {
-    tower.now
-  }
-
-  takeover = tower.takeover_minute(outlook, position)
-  if due > takeover or takeover >= outlook.open_until(position, tower.now) { return none }
-  Need { position, due }
+// Whether a chain of this length has to start now.
+fn Dispatcher.is_urgent(self, tower: Tower, need: Need, links: Int) -> Bool {
+  need.due - tower.now <= links * @outlook.shift.limits.handover
 }
 
-// Prefers whoever can stay longest, and then whoever has worked least.
-fn best_relief(tower: Tower, outlook: Outlook, need: Need) -> Int? {
-  var best: Int? = none, best_rank = (0, 0)
-  for who, controller in outlook.shift.controllers {
-    if tower.is_working(who) or not controller.qualified.has(need.position) { continue }
-    until = tower.stay_until(outlook, who, need.position)
-    if until <= tower.takeover_minute(outlook, need.position) { continue }
-    rank = (until, -tower.people[who].total_work)
-    if best is none or rank > best_rank { (best, best_rank) = (who, rank) }
+// Searches outward from the position in need, through the positions of those who could take it.
+fn Dispatcher.shortest_chain(self, tower: Tower, need: Need) -> Chain? {
+  var frontier: List<Int> = [need.position], visited = List<Int>(), links = 1
+  while not frontier.is_empty() {
+    var best: Chain? = none, best_rank = (0, 0), further = List<Int>()
+    for position in frontier {
+      for who in @outlook.qualified_for(position) {
+        if @reserved.has(who) or visited.has(who) { continue }
+        until = @useful_stay(tower, need, who, position) else continue
+        if tower.is_free(who) or tower.is_being_relieved(who) {
+          // Prefer whoever can stay longest, and then whoever has worked least.
+          rank = (until, -tower.people[who].total_work)
+          if best is none or rank > best_rank {
+            (best, best_rank) = (Chain { who, position, links }, rank)
+          }
+        } else if tower.position_held_by(who) is some(held) and held != need.position {
+          visited.push(who)
+          further.push(held)
+        }
+      }
+    }
+
+    if best is not none { return best }
+    frontier = further
+    links += 1
   }
 
-  best
+  none
+}
+
+// Returns how long this person could stay, if that's past both the handover and the need.
+fn Dispatcher.useful_stay(self, tower: Tower, need: Need, who: Int, position: Int) -> Int? {
+  takeover = tower.takeover_minute(@outlook, position)
+  if takeover >= @outlook.open_until(position, @outlook.closed_until(position, tower.now)) {
+    return none
+  }
+
+  until = tower.stay_until(@outlook, who, position)
+  if until > max(takeover, need.due) { until } else { none }
 }

@@ -30,7 +30,16 @@ pub fn Tower.new(outlook: Outlook) -> Tower {
   }
 }
 
-pub fn Tower.is_working(self, who: Int) -> Bool { @seats.any(seat => seat.has(who)) }
+pub fn Tower.is_free(self, who: Int) -> Bool { not @seats.any(seat => seat.has(who)) }
+
+// Whether this person is working, but will be free when the current handovers end.
+pub fn Tower.is_being_relieved(self, who: Int) -> Bool {
+  @seats.any(seat => seat.responsible == who and seat.incoming is not none)
+}
+
+pub fn Tower.position_held_by(self, who: Int) -> Int? {
+  @seats.find_where(seat => seat.responsible == who)
+}
 
 // The minute at which this person would have to leave this position, if they were there from now.
 pub fn Tower.stay_until(self, outlook: Outlook, who: Int, position: Int) -> Int {
@@ -41,8 +50,10 @@ pub fn Tower.stay_until(self, outlook: Outlook, who: Int, position: Int) -> Int 
   min(end, @now + max_time - person.time_at[position])
 }
 
-// The minute from which a relief that starts now would be responsible.
+// The minute from which a relief that starts now would be responsible. Whoever opens a position
+// needs no handover.
 pub fn Tower.takeover_minute(self, outlook: Outlook, position: Int) -> Int {
+  if not outlook.is_open(position, @now) { return outlook.closed_until(position, @now) }
   if outlook.is_opening(position, @now) { @now } else { @now + outlook.shift.limits.handover }
 }
 
