@@ -1,4 +1,4 @@
-// rotation [FILE]
+// rotation [FILE] [--searches N]
 //
 // Reads a shift from the named file, or from standard input if there's none, and prints a draft
 // rotation.
@@ -10,9 +10,12 @@ import ./report
 import ./shift_file
 
 // Drafts a rotation of controllers through tower positions and breaks.
-data Options { file: cli.File? }
+data Options {
+  file: cli.File?,                 // the shift; standard input if it's left out
+  searches: planner.Searches = 8,  // more take longer, and may find a better rotation
+}
 
-Options is cli.Cli { file as "FILE" }
+Options is cli.Cli { file as "FILE", searches as "--searches N" }
 
 const exit_gaps: u8 = 1
 const exit_bad_input: u8 = 2
@@ -35,7 +38,7 @@ fn main() -> u8 {
     return report_error(exit_bad_input, place + e.message)
   }
 
-  rotation = planner.plan(shift)
+  rotation = planner.plan(shift, options.searches)
   io.with_stdout(add => add(report.render(rotation))) catch e {
     return report_error(exit_output_lost, "the output is incomplete: {e.text()}")
   }

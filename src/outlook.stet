@@ -43,6 +43,12 @@ fn deadlines(length: Int, holds: fn(Int) -> Bool) -> Deadlines {
 
 pub fn Outlook.qualified_for(self, position: Int) -> [Int] { @qualified[position] }
 
+pub fn Outlook.duty_minutes(self, who: Int) -> Int {
+  var minutes = 0
+  for minute in 0..@shift.length { minutes += Int(@on_duty_until(who, minute) > minute) }
+  minutes
+}
+
 // Each of these returns `now` if the condition is already false.
 pub fn Outlook.open_until(self, position: Int, now: Int) -> Int { @open[position][now] }
 pub fn Outlook.closed_until(self, position: Int, now: Int) -> Int { @closed[position][now] }

@@ -1,18 +1,101 @@
 // Drafts a rotation for a shift.
+//
+// The shift is cut into blocks, each with its own tactic for choosing reliefs. A search goes
+// through the blocks in order, tweaks the tactics from there on, plays out the rest of the shift,
+// and keeps the tweak unless the rotation got worse. The seeds are fixed, so a shift always gets
+// the same draft.
+import random
+import ./cost { Cost, Meter }
 import ./outlook { Outlook }
 import ./reliefs
 import ./rotation { Rotation, Rows }
 import ./shift { Shift }
+import ./tactic { Tactic, Tweak }
 import ./tower { Tower }
 
-pub fn plan(shift: Shift) -> Rotation {
+// How many independent searches to run. More of them helps more than longer ones do.
+pub type Searches = u16 where it >= 1
+
+const block_minutes = 15
+const sweeps = 2
+const tries_per_block = 20
+const most_blocks_in_a_short_tweak = 6
+
+// A tactic for each block, and the cost of the rotation that they give.
+data Strategy { tactics: List<Tactic>, cost: Cost }
+
+// The shift, played as far as the start of some block.
+data Playout { tower: Tower, meter: Meter }
+
+pub fn plan(shift: Shift, searches: Searches) -> Rotation {
   outlook = Outlook(shift)
-  var tower = Tower(outlook), rows: Rows = []
-  for _ in 0..shift.length {
-    reliefs.start_reliefs(edit tower, outlook)
-    rows.push(tower.seats)
-    tower.advance(outlook)
+  var strategies = List.filled(searches, Strategy.plain(outlook))
+  strategies.parallel_each((seed, edit strategy) => strategy.improve(outlook, seed))
+  best = strategies.min_by(strategy => strategy.cost) else panic("there's at least one search")
+
+  var playout = Playout(outlook), rows: Rows = []
+  for tactic in best.tactics {
+    playout.play_block(outlook, tactic, tower => rows.push(tower.seats))
   }
 
   rotation.approve(shift, rows) catch broken { panic("the planner broke a rule: {broken}") }
+}
+
+fn Strategy.plain(outlook: Outlook) -> Strategy {
+  tactics = List.filled(outlook.shift.length.ceil_div(block_minutes), Tactic.plain(outlook.shift))
+  cost = Playout(outlook).final_cost(outlook, tactics, none) else panic("there's no limit to pass")
+  Strategy { tactics, cost }
+}
+
+fn Strategy.improve(edit self, outlook: Outlook, seed: Int) {
+  var rng = random.new(seed)
+  for _ in 0..sweeps {
+    var playout = Playout(outlook)
+    for block in 0..@tactics.size {
+      for _ in 0..tries_per_block {
+        rest = tweaked(@tactics[block..], edit rng, outlook.shift)
+        @cost = (copy playout).final_cost(outlook, rest, @cost) else continue
+        @tactics.truncate(block)
+        @tactics.append(rest)
+      }
+
+      playout.play_block(outlook, @tactics[block], _ => {})
+    }
+  }
+}
+
+// Makes one or more tweaks, each to the first few tactics or to them all.
+fn tweaked(tactics: [Tactic], edit rng: random.Rng, shift: Shift) -> List<Tactic> {
+  var changed = copy tactics
+  loop {
+    tweak = Tweak.random(edit rng, shift)
+    most_blocks = min(most_blocks_in_a_short_tweak, changed.size)
+    blocks = if rng.chance(0.25) { changed.size } else { rng.between(1, most_blocks) }
+    for edit tactic in changed[..blocks] { tactic.apply(tweak) }
+    if rng.chance(0.5) { return changed }
+  }
+}
+
+fn Playout.new(outlook: Outlook) -> Playout {
+  Playout { tower: Tower(outlook), meter: Meter(outlook) }
+}
+
+fn Playout.play_block(edit self, outlook: Outlook, tactic: Tactic, each_minute: fn(Tower)) {
+  for _ in 0..min(block_minutes, outlook.shift.length - @tower.now) {
+    reliefs.start_reliefs(edit @tower, outlook, tactic)
+    @meter.add_minute(outlook, @tower)
+    each_minute(@tower)
+    @tower.advance(outlook)
+  }
+}
+
+// Plays the rest of the shift. Returns none as soon as the cost is known to be above the limit.
+fn Playout.final_cost(take self, outlook: Outlook, tactics: [Tactic], limit: Cost?) -> Cost? {
+  for tactic in tactics {
+    @play_block(outlook, tactic, _ => {})
+    if @tower.now == outlook.shift.length { @meter.add_totals(outlook, @tower) }
+    if limit is some(most) and @meter.cost > most { return none }
+  }
+
+  @meter.cost
 }

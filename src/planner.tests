@@ -1,7 +1,7 @@
 import ./examples { World, shift_from, usual_limits }
 
 fn plan_for(hours: Str, facts: Str) -> Rotation {
-  plan(shift_from("shift {hours}\n{usual_limits}{facts}"))
+  plan(shift_from("shift {hours}\n{usual_limits}{facts}"), 2)
 }
 
 // Says who is responsible for a position through the shift, as in "Ana 120, GAP 25".
@@ -22,7 +22,7 @@ fn stints(rotation: Rotation, position: Int) -> Text {
 
 test "two people take turns at one position" {
   rotation = plan_for("06:00-09:55", "position LC\ncontroller Ana LC\ncontroller Ben LC")
-  expect stints(rotation, 0) == "Ana 120, Ben 115"
+  expect ["Ana 120, Ben 115", "Ben 120, Ana 115"].has(stints(rotation, 0))
 }
 
 test "someone who is alone still gets a break, and a handover after it" {
@@ -66,8 +66,33 @@ test "the first people are placed so that every position is covered" {
   expect stints(rotation, 0) == "Ben 60" and stints(rotation, 1) == "Ana 60"
 }
 
+// With one spare person, each of the others needs a break and a handover while the spare works,
+// and the spare needs a handover to leave too.
+test "one spare person is enough exactly when the breaks fit in the work limit" {
+  positions = each(1..=5)
+  names = List.filled_by(positions, position => "P{position}")
+  var facts = "shift 06:00-12:00\nmin-break 15m\nhandover 3m\n"
+  for name in names { facts.add("position {name}\n") }
+  for who in 0..=positions { facts.add("controller C{who} {names.join(" ")}\n") }
+
+  needed = positions * (15 + 3) + 3
+  expect plan(shift_from(facts + "max-work {needed}m"), 2).is_fully_covered()
+  expect not plan(shift_from(facts + "max-work {needed - 1}m"), 1).is_fully_covered()
+}
+
+test "someone is rested early for a time when nobody else can work" {
+  facts = "position LC\ncontroller Ana LC\ncontroller Ben LC\nduty Ben 07:00-08:05"
+  expect plan_for("06:00-10:00", facts).is_fully_covered()
+}
+
+test "work is shared evenly" {
+  rotation = plan_for("06:00-09:00", "position LC\ncontroller Ana LC\ncontroller Ben LC")
+  worked = [0, 1].map(who => rotation.rows.count(row => row[0].has(who)))
+  expect worked.sorted() == [90, 95]
+}
+
 test "every shift gets a rotation that passes the check" (world: World) {
-  rotation = plan(shift_from(world.file()))
+  rotation = plan(shift_from(world.file()), 1)
 
   // The check allows a handover that leads nowhere, but it would waste someone's time.
   for minute, row in rotation.rows {

@@ -103,7 +103,7 @@ fn expect_breaks(world: World, board: Board) {
 }
 
 test "the printed rotation keeps every rule" (world: World) {
-  output = render(planner.plan(shift_from(world.file())))
+  output = render(planner.plan(shift_from(world.file()), 1))
   board = read_board(output)
   expect_cover(world, output, board)
   expect_handovers(world, board)

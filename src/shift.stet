@@ -29,6 +29,8 @@ pub data Controller { name: Text, duty: List<Span>, qualified: List<Int> }
 pub fn Position.is_open(self, minute: Int) -> Bool { @open.any(span => span.has(minute)) }
 pub fn Controller.is_on_duty(self, minute: Int) -> Bool { @duty.any(span => span.has(minute)) }
 
+pub fn Shift.is_round_time(self, minute: Int) -> Bool { (@starts_at + minute) % 5 == 0 }
+
 pub fn Shift.format_time(self, minute: Int) -> Text { times.format_time(@starts_at + minute) }
 
 pub fn Shift.format_span(self, span: Span) -> Text {

@@ -1,0 +1,65 @@
+// How the planner compares two rotations.
+import ./outlook { Outlook }
+import ./tower { Tower }
+
+// Lower is better. Cover comes first, so no comfort is worth a minute of gap.
+pub data Cost { gaps: Int = 0, discomfort: Int = 0 }
+
+pub Cost is Ordered
+
+// The weights of the discomforts. Only their ratios matter.
+const per_handover = 150
+const per_minute_of_workload = 4
+const per_fleeting_stint = 600
+const per_odd_time = 30
+
+// A stint is hardly worth its handover if more than this many would fit in the work limit.
+const stints_per_limit = 4
+
+// Adds up the cost as the shift goes on. It never falls, so a poor attempt can be dropped early.
+pub type Meter { pub readonly cost: Cost = Cost {}, stints: List<Stint?> }
+
+// The current run of minutes with one person responsible for an open position, or with nobody.
+data Stint { who: Int?, start: Int }
+
+pub fn Meter.new(outlook: Outlook) -> Meter {
+  Meter { stints: outlook.shift.positions.map(_ => none) }
+}
+
+pub fn Meter.add_minute(edit self, outlook: Outlook, tower: Tower) {
+  for position, seat in tower.seats {
+    if not outlook.is_open(position, tower.now) {
+      @stints[position] = none
+      continue
+    }
+
+    if seat.responsible is none { @cost.gaps += 1 }
+    if @stints[position] is some(stint) {
+      if stint.who == seat.responsible { continue }
+      @cost.discomfort += change_cost(outlook, stint, tower.now)
+    }
+
+    // Whoever fills a gap needs a handover too, so one long gap is better than several short ones.
+    if seat.responsible is none { @cost.gaps += outlook.shift.limits.handover }
+    @stints[position] = Stint { who: seat.responsible, start: tower.now }
+  }
+}
+
+fn change_cost(outlook: Outlook, ended: Stint, now: Int) -> Int {
+  shift = outlook.shift
+  worthwhile = min(shift.limits.max_work, shift.length).ceil_div(stints_per_limit)
+  too_short = max(worthwhile - (now - ended.start), 0)
+  brevity = per_fleeting_stint * too_short * too_short / (worthwhile * worthwhile)
+  per_handover
+    + brevity
+    + if shift.is_round_time(now - shift.limits.handover) { 0 } else { per_odd_time }
+}
+
+// Adds what can only be judged at the end of the shift. Work is squared, so that it's cheapest when
+// everyone works the same share of their time on duty.
+pub fn Meter.add_totals(edit self, outlook: Outlook, tower: Tower) {
+  for who, person in tower.people {
+    work = person.total_work
+    @cost.discomfort += per_minute_of_workload * work * work / outlook.duty_minutes(who)
+  }
+}

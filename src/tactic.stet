@@ -1,0 +1,58 @@
+// The choices that a supervisor makes by judgment. The planner tries many of them.
+import random
+import ./shift { Shift }
+
+// How to choose reliefs for a while. No tactic can break a rule: a bad one only leaves more gaps.
+pub data Tactic {
+  leads: List<Int>,  // for each position, how many minutes before it's due a relief may start
+  favor: List<Int>,  // for each person, minutes to add when comparing how long people can stay
+  shortest_stint: Int = 1,  // nobody takes a position for less, unless it's about to close
+  keeps_round_times: Bool = true,  // whether a relief that isn't urgent waits for a round time
+  moves_on: Bool = false,  // whether someone just relieved may go on to a relief that isn't urgent
+  cuts_breaks: Bool = true,  // whether an urgent relief may call someone back before they're rested
+}
+
+// Relieves people at the last moment.
+pub fn Tactic.plain(shift: Shift) -> Tactic {
+  Tactic {
+    leads: List.filled(shift.positions.size, 0),
+    favor: List.filled(shift.controllers.size, 0),
+  }
+}
+
+pub type Tweak =
+  | all_leads(Int)
+  | lead(Int, Int)
+  | favor(Int, Int)
+  | shortest_stint(Int)
+  | keeps_round_times(Bool)
+  | moves_on(Bool)
+  | cuts_breaks(Bool)
+
+pub fn Tweak.random(edit rng: random.Rng, shift: Shift) -> Tweak {
+  longest = min(shift.limits.max_work, shift.length)
+  lead = if rng.chance(0.25) { 0 } else { rng.between(0, longest) }
+  match rng.below(11) {
+    0..=1 => :all_leads(lead)
+    2..=3 if shift.controllers.size > 0 => {
+      :favor(rng.below(shift.controllers.size), rng.between(-longest, longest))
+    }
+    4 => :shortest_stint(rng.between(1, longest.ceil_div(3)))
+    5 => :moves_on(rng.chance(0.5))
+    6 => :cuts_breaks(rng.chance(0.5))
+    7 => :keeps_round_times(rng.chance(0.5))
+    else => :lead(rng.below(shift.positions.size), lead)
+  }
+}
+
+pub fn Tactic.apply(edit self, tweak: Tweak) {
+  match tweak {
+    :all_leads(minutes) => for edit lead in @leads { lead = minutes }
+    :lead(position, minutes) => @leads[position] = minutes
+    :favor(who, minutes) => @favor[who] = minutes
+    :shortest_stint(minutes) => @shortest_stint = minutes
+    :keeps_round_times(is_on) => @keeps_round_times = is_on
+    :moves_on(is_on) => @moves_on = is_on
+    :cuts_breaks(is_on) => @cuts_breaks = is_on
+  }
+}
