@@ -20,11 +20,11 @@ pub type Rotation { pub readonly shift: Shift, pub readonly rows: Rows }
   claim has_shape(@shift, @rows)
   claim everyone_is_fit(@shift, @rows)
   claim every_handover_is_whole(@shift, @rows)
-  claim nobody_is_in_two_places(@shift, @rows)
+  claim merges_only_when_quiet(@shift, @rows)
   claim everyone_rests_in_time(@shift, @rows)
   claim everyone_leaves_in_time(@shift, @rows)
 
-pub type Violation = wrong_shape | unfit | short_handover | in_two_places | overworked | overstayed
+pub type Violation = wrong_shape | unfit | short_handover | bad_merge | overworked | overstayed
 
 pub fn approve(take shift: Shift, take rows: Rows) -> Rotation {
   claim if succeeds { result.shift == old shift and result.rows == old rows }
@@ -32,7 +32,7 @@ pub fn approve(take shift: Shift, take rows: Rows) -> Rotation {
   if not has_shape(shift, rows) { fail Violation.wrong_shape }
   if not everyone_is_fit(shift, rows) { fail Violation.unfit }
   if not every_handover_is_whole(shift, rows) { fail Violation.short_handover }
-  if not nobody_is_in_two_places(shift, rows) { fail Violation.in_two_places }
+  if not merges_only_when_quiet(shift, rows) { fail Violation.bad_merge }
   if not keeps_max_work(shift, rows) { fail Violation.overworked }
   if not keeps_max_times(shift, rows) { fail Violation.overstayed }
   Rotation { shift, rows }
@@ -99,10 +99,17 @@ fn every_handover_is_whole(shift: Shift, rows: Rows) -> Bool {
   }
 }
 
-fn nobody_is_in_two_places(shift: Shift, rows: Rows) -> Bool {
-  rows.all(row => {
-    every who in 0..shift.controllers.size { row.count(seat => seat.has(who)) <= 1 }
-  })
+// Anyone at several positions, even just for a handover, is within one combination that's quiet.
+fn merges_only_when_quiet(shift: Shift, rows: Rows) -> Bool {
+  every minute, row in rows {
+    every who in 0..shift.controllers.size {
+      row.count(seat => seat.has(who)) <= 1 or shift.combinations.any(combination => {
+        shift.is_quiet(combination, minute) and every position, seat in row {
+          not seat.has(who) or combination.positions.has(position)
+        }
+      })
+    }
+  }
 }
 
 // Whether this person works in each minute.

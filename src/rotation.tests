@@ -57,7 +57,14 @@ test "a handover can't be skipped, cut short or done by someone else" {
 }
 
 test "nobody works or learns two positions at once" {
-  expect violation("AA......", each("AA......", "CCA..... AA......")) == :in_two_places
+  expect violation("AA......", each("AA......", "CCA..... AA......")) == :bad_merge
+}
+
+test "positions merge only while their total traffic is known to be below the limit" {
+  facts = "combine LC GC below 10\ntraffic 00:00-00:02 LC 5 GC 4\n"
+  expect violation("AAA.....", "AA......", facts) is none
+  later = each("", "traffic 00:02-00:08 LC 0", "traffic 00:02-00:08 LC 5 GC 5")
+  expect violation("AAA.....", "AAA.....", facts + later) == :bad_merge
 }
 
 test "handover minutes count toward both people's limits" {

@@ -10,6 +10,7 @@ pub data Shift {
   limits: Limits,
   positions: List<Position>,
   controllers: List<Controller>,
+  combinations: List<Combination>,
 }
 
 pub data Limits {
@@ -22,12 +23,57 @@ pub data Position {
   name: Text,
   open: List<Span>,
   max_time: Length? = none,  // the most minutes that one person may spend here between full breaks
+  traffic: List<Traffic> = [],
 }
+
+pub data Traffic { span: Span, movements: u32 }  // movements an hour
+
+// One person may work any of these positions together while the traffic of them all is below the
+// limit.
+pub data Combination { positions: List<Int>, limit: u32 }
 
 pub data Controller { name: Text, duty: List<Span>, qualified: List<Int> }
 
 pub fn Position.is_open(self, minute: Int) -> Bool { @open.any(span => span.has(minute)) }
 pub fn Controller.is_on_duty(self, minute: Int) -> Bool { @duty.any(span => span.has(minute)) }
+
+// An open position with no forecast has unknown traffic, which isn't the same as no traffic.
+pub fn Position.traffic_at(self, minute: Int) -> u32? {
+  claim if @traffic.any(entry => entry.span.has(minute)) {
+    @traffic.any(entry => entry.span.has(minute) and result == entry.movements)
+  } else if @is_open(minute) {
+    result is none
+  } else {
+    result == 0
+  }
+
+  if @traffic.first_where(entry => entry.span.has(minute)) is some(entry) { return entry.movements }
+  if @is_open(minute) { none } else { 0 }
+}
+
+pub fn Shift.is_quiet(self, combination: Combination, minute: Int) -> Bool {
+  require combination.positions.all(member => 0 <= member < @positions.size)
+  claim result
+    == (combination.positions.all(member => @positions[member].traffic_at(minute) is not none)
+      and combination.positions.sum(member => Int(@positions[member].traffic_at(minute) else 0))
+        < combination.limit)
+
+  // Missing figures never pass for quiet, and nor does one busy position beside idle ones.
+  claim if result {
+    every member in combination.positions {
+      not @positions[member].is_open(minute) or @positions[member].traffic.any(entry => {
+        entry.span.has(minute) and entry.movements < combination.limit
+      })
+    }
+  }
+
+  var total = 0
+  for member in combination.positions {
+    total += @positions[member].traffic_at(minute) else return false
+  }
+
+  total < combination.limit
+}
 
 pub fn Shift.is_round_time(self, minute: Int) -> Bool { (@starts_at + minute) % 5 == 0 }
 

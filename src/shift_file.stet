@@ -1,6 +1,6 @@
 // Reads the shift file, which has one fact on each line. README.md describes it.
 import unicode
-import ./shift { Controller, Length, Limits, Position, Shift }
+import ./shift { Combination, Controller, Length, Limits, Position, Shift, Traffic }
 import ./times { Span }
 
 // What's wrong with the file. There's no line number if the mistake is something that's missing.
@@ -18,6 +18,8 @@ table Keyword | word: Str    | operands: Str {
   max_time    | "max-time"   | "POSITION LENGTH"
   controller  | "controller" | "NAME [POSITION...]"
   duty        | "duty"       | "CONTROLLER PERIOD..."
+  traffic     | "traffic"    | "PERIOD POSITION COUNT [POSITION COUNT...]"
+  combine     | "combine"    | "POSITION POSITION... below COUNT"
 }
 
 // The facts that have been read so far.
@@ -28,6 +30,7 @@ type Reader {
   handover: Length? = none,
   positions: List<Position> = [],
   controllers: List<Controller> = [],
+  combinations: List<Combination> = [],
 }
 
 pub fn parse(text: Str) -> Shift {
@@ -62,6 +65,11 @@ fn Reader.read_line(edit self, word: Str, operands: [Str]) {
     }
     (:controller, [name, ..]) => @add_controller(name, operands[1..])
     (:duty, [name, _, ..]) => @add_duty(name, operands[1..])
+    (:traffic, [period, _, _, ..]) if operands.size % 2 == 1 => @add_traffic(period, operands[1..])
+    (:combine, [_, _, .., "below", count]) => {
+      positions = @find_positions(operands[..operands.size - 2])
+      @combinations.push(Combination { positions, limit: parse_count(count) })
+    }
     else => fail BadLine { message: "expected '{keyword.word} {keyword.operands}'" }
   }
 }
@@ -82,6 +90,19 @@ fn Reader.add_duty(edit self, name: Str, periods: [Str]) {
   who = @find_controller(name)
   spans = periods.map(period => @period_in_shift(period))
   @controllers[who].duty.extend(spans)
+}
+
+fn Reader.add_traffic(edit self, period: Str, pairs: [Str]) {
+  span = @period_in_shift(period)
+  for pair in pairs.chunks(2) {
+    index = @find_position(pair[0])
+    edit position = @positions[index]
+    if position.traffic.any(earlier => earlier.span.overlaps(span)) {
+      fail BadLine { message: "{position.name} already has traffic for part of {period}" }
+    }
+
+    position.traffic.push(Traffic { span, movements: parse_count(pair[1]) })
+  }
 }
 
 fn Reader.finish(take self) -> Shift {
@@ -105,7 +126,14 @@ fn Reader.finish(take self) -> Shift {
     if controller.duty.is_empty() { controller.duty.push(whole_shift) }
   }
 
-  Shift { starts_at: hours.start, length: hours.length(), limits, positions, controllers }
+  Shift {
+    starts_at: hours.start,
+    length: hours.length(),
+    limits,
+    positions,
+    controllers,
+    combinations: take @combinations,
+  }
 }
 
 fn missing(keyword: Keyword) -> Mistake {
@@ -178,4 +206,9 @@ fn parse_length(text: Str) -> Length {
   minutes = times.parse_length(text)
     else fail BadLine { message: "'{text}' isn't a length like 20m, 2h or 1h30m" }
   Length.of(minutes) else fail BadLine { message: "a length has to be at least 1m" }
+}
+
+fn parse_count(text: Str) -> u32 {
+  number = text.parse_digits(10) else fail BadLine { message: "'{text}' isn't a whole number" }
+  u32.of(number) else fail BadLine { message: "{text} is too large" }
 }

@@ -59,3 +59,21 @@ test "no limit is made up" {
     message: "there's no line 'min-break LENGTH'",
   }
 }
+
+test "traffic and combinations are read" {
+  shift =
+    parse(night + "traffic 22:00-23:00 LC 4 GC 0\ntraffic 23:00-00:00 LC 9\ncombine GC LC below 8")
+  expect shift.combinations == [Combination { positions: [1, 0], limit: 8 }]
+  expect [59, 60, 120].map(minute => shift.positions[0].traffic_at(minute)) == [4, 9, none]
+  expect [59, 60, 150].map(minute => shift.positions[1].traffic_at(minute)) == [0, none, 0]
+}
+
+test "traffic has to be clear" {
+  expect mistake_in("traffic 22:00-23:00 LC 4\ntraffic 22:59-00:00 LC 1")
+    == "9: LC already has traffic for part of 22:59-00:00"
+  expect mistake_in("traffic 22:00-23:00 LC -1") == "8: '-1' isn't a whole number"
+  expect mistake_in("traffic 22:00-23:00 LC 5000000000") == "8: 5000000000 is too large"
+  expect mistake_in("traffic 22:00-23:00 LC 4 GC").starts_with("8: expected 'traffic PERIOD ")
+  expect mistake_in(each("combine LC below 5", "combine LC GC", "combine LC GC above 5"))
+    == "8: expected 'combine POSITION POSITION... below COUNT'"
+}
