@@ -1,4 +1,5 @@
 // Shifts for the tests: written out, or built from generated values.
+import arrays
 import ./shift { Shift }
 import ./shift_file
 import ./times
@@ -16,11 +17,15 @@ pub data World {
   handover: FewMinutes,
   positions: [WorldPosition; 3],
   people: List<WorldPerson>,
+  combinations: List<WorldCombination>,
 }
 
-pub data WorldPosition { open: Periods, max_time: Minutes? }
+pub data WorldPosition { open: Periods, max_time: Minutes?, traffic: [Movements?; 4] }
+pub data WorldCombination { left_out: WorldIndex?, limit: Minutes }
 pub data WorldPerson { duty: Periods, is_qualified: [Bool; 3] }
 
+pub type WorldIndex = Int where 0 <= it < 3
+pub type Movements = Int where 0 <= it <= 5
 pub type Minutes = Int where 1 <= it <= 40
 pub type FewMinutes = Int where 1 <= it <= 8
 pub type Minute = Int where 0 <= it < world_length
@@ -48,6 +53,15 @@ pub fn World.file(self) -> Text {
   for index, position in @positions {
     text.add("position P{index} {periods_text(position.open)}\n")
     if position.max_time is some(minutes) { text.add("max-time P{index} {minutes}m\n") }
+    for quarter, traffic in position.traffic {
+      movements = traffic else continue
+      text.add("traffic {period_text(15 * quarter, 15 * quarter + 14)} P{index} {movements}\n")
+    }
+  }
+
+  for combination in @combinations {
+    names = position_names(arrays.map([0, 1, 2], position => combination.left_out != position))
+    text.add("combine {names} below {combination.limit}\n")
   }
 
   for index, person in @people {

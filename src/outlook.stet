@@ -10,6 +10,7 @@ pub type Outlook {
   closed: List<Deadlines>,
   qualified: List<List<Int>>,
   on_duty: List<Deadlines>,
+  quiet: List<Deadlines>,
 }
 
 pub fn Outlook.new(take shift: Shift) -> Outlook {
@@ -23,6 +24,9 @@ pub fn Outlook.new(take shift: Shift) -> Outlook {
     on_duty: shift.controllers.map(
       person => deadlines(length, minute => person.is_on_duty(minute))
     ),
+    quiet: shift.combinations.map(combination => {
+      deadlines(length, minute => shift.is_quiet(combination, minute))
+    }),
     shift,
   }
 }
@@ -58,6 +62,23 @@ pub fn Outlook.is_open(self, position: Int, now: Int) -> Bool { @open_until(posi
 
 pub fn Outlook.is_opening(self, position: Int, now: Int) -> Bool {
   @is_open(position, now) and (now == 0 or not @is_open(position, now - 1))
+}
+
+// The minute at which one person could no longer have all these positions.
+pub fn Outlook.together_until(self, positions: [Int], now: Int) -> Int {
+  var end = now
+  for index, combination in @shift.combinations {
+    if positions.all(position => combination.positions.has(position)) {
+      end = max(end, @quiet[index][now])
+    }
+  }
+
+  // A merge needn't be split if all but one of its positions have closed by then.
+  if positions.count(position => @open_until(position, now) > end) > 1 {
+    end
+  } else {
+    @shift.length
+  }
 }
 
 expect deadlines(5, minute => minute != 2) == [2, 2, 2, 5, 5, 5]

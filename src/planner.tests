@@ -91,6 +91,41 @@ test "work is shared evenly" {
   expect worked.sorted() == [90, 95]
 }
 
+const two_positions = "position LC\nposition GC\ncombine LC GC below 10\ncontroller Ana LC GC\n"
+
+test "a merge ends when traffic reaches the limit" {
+  traffic = "traffic 06:00-06:40 LC 5 GC 4\ntraffic 06:40-07:00 LC 5 GC 5\n"
+  alone = plan_for("06:00-07:00", two_positions + traffic)
+  expect stints(alone, 0) == "Ana 60" and stints(alone, 1) == "Ana 40, GAP 20"
+
+  // The position that's split off is the one that the relief can work.
+  helped =
+    plan_for("06:00-07:00", two_positions + traffic + "controller Ben LC\nduty Ben 06:35-07:00")
+  expect stints(helped, 0) == "Ana 40, Ben 20" and stints(helped, 1) == "Ana 60"
+}
+
+test "a quiet spell gives two people their breaks" {
+  facts = two_positions + "controller Ben LC GC\n"
+  expect plan_for("06:00-09:55", facts + "traffic 07:25-08:30 LC 3 GC 3").is_fully_covered()
+  expect not plan_for("06:00-09:55", facts).is_fully_covered()
+}
+
+test "a chain can relieve a merged desk" {
+  facts = """
+    position LC
+    position GC
+    position CD
+    traffic 06:00-08:00 GC 1 CD 1
+    combine GC CD below 5
+    controller Ana LC
+    controller Ben LC GC CD
+    controller Cy GC CD
+    duty Ana 06:00-07:00
+    duty Cy 06:50-08:00
+    """
+  expect plan_for("06:00-08:00", facts).is_fully_covered()
+}
+
 test "every shift gets a rotation that passes the check" (world: World) {
   rotation = plan(shift_from(world.file()), 1)
 

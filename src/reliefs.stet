@@ -2,16 +2,28 @@
 //
 // If nobody who's free can take a position, a chain may: someone returning from a break relieves a
 // colleague, who relieves the next, until one of them takes the position in need. Only the first
-// link is started. When it has freed its person, the next search finds the rest of the chain.
+// link is started. When it has freed its person, the next search finds the rest of the chain. A
+// chain can also begin with someone who merges a quiet position with their own.
 import ./outlook { Outlook }
 import ./tactic { Tactic }
-import ./tower { Tower }
+import ./tower { Desk, Tower }
 
 // A position that will be a gap from the minute `due`, unless someone takes it over.
 data Need { position: Int, due: Int }
 
-// The first link of a chain: `who` takes `position`. A direct relief is a chain of one link.
-data Chain { who: Int, position: Int, links: Int }
+// The first link of a chain: `who` takes `desk`. A direct relief is a chain of one link.
+data Chain {
+  who: Int,
+  desk: Desk,
+  links: Int,
+  is_ready: Bool,  // false if `who` is still handing over, or the desk hasn't opened
+  rank: Rank,
+}
+
+// Higher is better. Fields are compared in order.
+data Rank { merge_preference: Int, score: Int, freshness: Int }
+
+Rank is Ordered
 
 // What the search for chains reads, and whom it has set aside in this minute.
 type Dispatcher { outlook: read Outlook, tactic: read Tactic, reserved: List<Int> = [] }
@@ -29,17 +41,17 @@ pub fn start_reliefs(edit tower: Tower, outlook: Outlook, tactic: Tactic) {
 fn Dispatcher.need_at(self, tower: Tower, position: Int) -> Need? {
   seat = tower.seats[position]
   if seat.incoming is not none { return none }
-  due = match seat.responsible {
-    some(who) => tower.stay_until(@outlook, who, position)
-    none => @outlook.closed_until(position, tower.now)
+  who = seat.responsible else {
+    due = @outlook.closed_until(position, tower.now)
+    return if due < @outlook.shift.length { Need { position, due } } else { none }
   }
 
-  if seat.responsible is not none and due >= @outlook.open_until(position, tower.now) {
-    return none
+  var due = tower.stay_until(@outlook, who, position)
+  if tower.is_merged(who) {
+    due = min(due, @outlook.together_until(tower.kept_by(who), tower.now))
   }
 
-  if due >= @outlook.shift.length { return none }
-  Need { position, due }
+  if due < @outlook.open_until(position, tower.now) { Need { position, due } } else { none }
 }
 
 fn Dispatcher.meet(edit self, edit tower: Tower, position: Int) {
@@ -51,13 +63,13 @@ fn Dispatcher.meet(edit self, edit tower: Tower, position: Int) {
     if @slack(tower, need, tower.seats.size) > @lead(tower, position) { return }
     chain = @shortest_chain(tower, need) else return
     if @slack(tower, need, chain.links) > @lead(tower, position) { return }
-    if not tower.is_free(chain.who) or not @outlook.is_open(chain.position, tower.now) {
+    if not chain.is_ready {
       @reserved.push(chain.who)
       return
     }
 
-    displaced = tower.seats[chain.position].responsible
-    tower.start_relief(@outlook, chain.who, chain.position)
+    displaced = tower.seats[chain.desk[0]].responsible
+    for taken in chain.desk { tower.start_relief(@outlook, chain.who, taken) }
     if chain.links == 1 { return }
     if displaced is some(next) and not tower.is_free(next) {
       @reserved.push(next)
@@ -77,38 +89,27 @@ fn Dispatcher.slack(self, tower: Tower, need: Need, links: Int) -> Int {
   need.due - tower.now - links * @outlook.shift.limits.handover
 }
 
-// Whether someone who is free, or soon will be, may start a chain that has this much slack.
-fn Dispatcher.may_call(self, tower: Tower, need: Need, who: Int, slack: Int) -> Bool {
-  person = tower.people[who]
-  if person.is_rested() { return true }
-  has_begun_break = person.last_worked < tower.now - 1
-  if has_begun_break and @outlook.is_open(need.position, tower.now) {
-    slack <= 0 and @tactic.cuts_breaks
-  } else {
-    slack <= 0 or @tactic.moves_on
-  }
-}
-
-// Searches outward from the position in need, through the positions of those who could take it.
+// Searches outward from the position in need, through the desks of those who could take it.
 fn Dispatcher.shortest_chain(self, tower: Tower, need: Need) -> Chain? {
-  var frontier: List<Int> = [need.position], visited = List<Int>(), links = 1
+  var frontier: List<Desk> = [[need.position]], visited = List<Int>(), links = 1
+  if tower.seats[need.position].responsible is some(holder) { visited.push(holder) }
   while not frontier.is_empty() {
-    var best: Chain? = none, best_rank = (0, 0), further = List<Int>()
-    for position in frontier {
-      for who in @outlook.qualified_for(position) {
+    var best: Chain? = none, further = List<Desk>()
+    for desk in frontier {
+      for who in @outlook.qualified_for(desk[0]) {
         if @reserved.has(who) or visited.has(who) { continue }
-        until = @useful_stay(tower, need, who, position) else continue
-        if tower.is_free(who) or tower.is_being_relieved(who) {
-          if not @may_call(tower, need, who, @slack(tower, need, links)) { continue }
+        until = @useful_stay(tower, who, desk, desk) else continue
+        if not tower.is_free(who) {
+          keep_better(edit best, @merging_link(tower, need, who, desk, links))
+        }
 
-          // Prefer whoever can stay longest, and then whoever has worked least.
-          rank = (until + @tactic.favor[who], -tower.people[who].total_work)
-          if best is none or rank > best_rank {
-            (best, best_rank) = (Chain { who, position, links }, rank)
-          }
-        } else if tower.position_held_by(who) is some(held) and held != need.position {
+        if until <= need.due { continue }
+        kept = tower.kept_by(who)
+        if kept.is_empty() {
+          keep_better(edit best, @relieving_link(tower, need, who, desk, links, until))
+        } else if kept.all(position => tower.seats[position].responsible == who) {
           visited.push(who)
-          further.push(held)
+          further.push(kept)
         }
       }
     }
@@ -121,12 +122,90 @@ fn Dispatcher.shortest_chain(self, tower: Tower, need: Need) -> Chain? {
   none
 }
 
-// Returns how long this person could stay, if that's past the need and worth a handover.
-fn Dispatcher.useful_stay(self, tower: Tower, need: Need, who: Int, position: Int) -> Int? {
-  takeover = tower.takeover_minute(@outlook, position)
-  closing = @outlook.open_until(position, @outlook.closed_until(position, tower.now))
-  until = tower.stay_until(@outlook, who, position)
-  if min(until, closing) <= takeover or until <= need.due { return none }
-  if until < min(takeover + @tactic.shortest_stint, closing) { return none }
-  until
+fn keep_better(edit best: Chain?, take offer: Chain?) {
+  chain = offer else return
+  if best is not some(earlier) or chain.rank > earlier.rank { best = chain }
+}
+
+// Offers someone who is free, or soon will be, and could stay at the desk until this minute.
+fn Dispatcher.relieving_link(
+  self,
+  tower: Tower,
+  need: Need,
+  who: Int,
+  desk: Desk,
+  links: Int,
+  until: Int,
+) -> Chain? {
+  person = tower.people[who]
+  is_open = @outlook.is_open(desk[0], tower.now)
+  if not person.is_rested() {
+    is_urgent = @slack(tower, need, links) <= 0
+    is_on_break = is_open and person.last_worked < tower.now - 1
+    is_allowed = if is_on_break {
+      is_urgent and @tactic.cuts_breaks
+    } else {
+      is_urgent or @tactic.moves_on
+    }
+
+    if not is_allowed { return none }
+  }
+
+  Chain {
+    who,
+    desk,
+    links,
+    is_ready: is_open and tower.is_free(who),
+    rank: @rank(tower, who, until, 0),
+  }
+}
+
+// Offers someone who could work the desk together with their own.
+fn Dispatcher.merging_link(
+  self,
+  tower: Tower,
+  need: Need,
+  who: Int,
+  desk: Desk,
+  links: Int,
+) -> Chain? {
+  if @outlook.shift.combinations.is_empty() { return none }
+  if not @tactic.prefers_merges and @slack(tower, need, links) > 0 { return none }
+  if not tower.can_add_position(who, tower.takeover_minute(@outlook, desk[0])) { return none }
+  until = try @useful_stay(tower, who, desk, tower.desk_of(who) + desk)
+  rank = @rank(tower, who, until, if @tactic.prefers_merges { 1 } else { -1 })
+  Chain { who, desk, links, is_ready: @outlook.is_open(desk[0], tower.now), rank }
+}
+
+// Prefers whoever can stay longest, and then whoever has worked least.
+fn Dispatcher.rank(self, tower: Tower, who: Int, until: Int, merge_preference: Int) -> Rank {
+  Rank {
+    merge_preference,
+    score: until + @tactic.favor[who],
+    freshness: -tower.people[who].total_work,
+  }
+}
+
+// Returns how long this person could stay at the desk, if they're qualified and it's worth a
+// handover. `together` has all the positions that they would then be working.
+fn Dispatcher.useful_stay(self, tower: Tower, who: Int, desk: [Int], together: [Int]) -> Int? {
+  opening = @outlook.closed_until(desk[0], tower.now)
+  var until = if together.size > 1 {
+    @outlook.together_until(together, opening)
+  } else {
+    @outlook.shift.length
+  }
+
+  for position in desk {
+    if not @outlook.shift.controllers[who].qualified.has(position) { return none }
+    until = min(until, tower.stay_until(@outlook, who, position))
+  }
+
+  is_worthwhile = desk.all(position => {
+    takeover = tower.takeover_minute(@outlook, position)
+    closing = @outlook.open_until(position, opening)
+    takeover < closing and until >= min(takeover + @tactic.shortest_stint, closing)
+  })
+
+  if is_worthwhile { until } else { none }
 }

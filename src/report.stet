@@ -1,6 +1,7 @@
 // Prints a rotation for the supervisor.
 import unicode
 import ./rotation { Rotation }
+import ./shift { Shift }
 import ./times { Span }
 
 type Table = List<List<Text>>
@@ -11,6 +12,7 @@ pub fn render(rotation: Rotation) -> Text {
   if rotation.is_fully_covered() { text.add("\nEvery open position is covered.\n") }
   text.add(section("NEEDS ANOTHER PERSON", gap_table(rotation)))
   text.add(section(`BOARD ("A > B" is a handover from A to B)`, board(rotation)))
+  text.add(section("QUIET ENOUGH TO MERGE", quiet_table(rotation.shift)))
   text
 }
 
@@ -57,4 +59,20 @@ fn board_cell(rotation: Rotation, minute: Int, position: Int) -> Text {
   var cell: Text = if seat.responsible is some(who) { shift.controllers[who].name } else { "GAP" }
   if seat.incoming is some(who) { cell.add(" > {shift.controllers[who].name}") }
   cell
+}
+
+fn quiet_table(shift: Shift) -> Table {
+  shift.combinations.map(combination => {
+    is_quiet = List.filled_by(shift.length, minute => shift.is_quiet(combination, minute))
+    periods = times.marked_spans(is_quiet).map(span => shift.format_span(span))
+    [
+      desk_name(shift, combination.positions),
+      "below {combination.limit}",
+      if periods.is_empty() { "never" } else { periods.join(" ") },
+    ]
+  })
+}
+
+fn desk_name(shift: Shift, positions: [Int]) -> Text {
+  positions.map(position => shift.positions[position].name).join("+")
 }

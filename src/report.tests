@@ -55,6 +55,23 @@ fn is_during(periods: Periods, minute: Int) -> Bool {
 
 fn Cell.people(self) -> List<Int> { [@responsible, @incoming].filter_map(person => person) }
 
+fn may_merge(world: World, desk: [Int], minute: Int) -> Bool {
+  world.combinations.any(combination => {
+    var total = 0
+    for index, position in world.positions {
+      if combination.left_out == index {
+        if desk.has(index) { return false }
+      } else if position.traffic[minute / 15] is some(movements) {
+        total += movements
+      } else if is_during(position.open, minute) {
+        return false
+      }
+    }
+
+    total < combination.limit
+  })
+}
+
 fn expect_cover(world: World, output: Str, board: Board) {
   for minute, row in board {
     for position, cell in row {
@@ -63,7 +80,9 @@ fn expect_cover(world: World, output: Str, board: Board) {
       for who in cell.people() {
         expect world.people[who].is_qualified[position]
         expect is_during(world.people[who].duty, minute)
-        expect row.flat_map(other => other.people()).count(other => other == who) == 1
+        desk = [0, 1, 2].filter(other => row[other].people().has(who))
+        expect cell.people().count(other => other == who) == 1
+        expect desk.size == 1 or may_merge(world, desk, minute)
       }
     }
   }
@@ -108,4 +127,18 @@ test "the printed rotation keeps every rule" (world: World) {
   expect_cover(world, output, board)
   expect_handovers(world, board)
   expect_breaks(world, board)
+}
+
+test "the quiet periods are listed" {
+  facts = """
+    position LC
+    position GC
+    traffic 06:00-06:20 LC 1 GC 1
+    traffic 06:40-07:00 LC 2 GC 1
+    combine GC LC below 4
+    combine LC GC below 2
+    """
+  output = render(planner.plan(shift_from("shift 06:00-07:00\n{examples.usual_limits}{facts}"), 1))
+  expect section_lines(output, "QUIET").map(line => line.trim())
+    == ["GC+LC  below 4  06:00-06:20 06:40-07:00", "LC+GC  below 2  never"]
 }

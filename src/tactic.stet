@@ -8,6 +8,7 @@ pub data Tactic {
   favor: List<Int>,  // for each person, minutes to add when comparing how long people can stay
   shortest_stint: Int = 1,  // nobody takes a position for less, unless it's about to close
   keeps_round_times: Bool = true,  // whether a relief that isn't urgent waits for a round time
+  prefers_merges: Bool = false,  // otherwise a merge is the last resort
   moves_on: Bool = false,  // whether someone just relieved may go on to a relief that isn't urgent
   cuts_breaks: Bool = true,  // whether an urgent relief may call someone back before they're rested
 }
@@ -26,13 +27,14 @@ pub type Tweak =
   | favor(Int, Int)
   | shortest_stint(Int)
   | keeps_round_times(Bool)
+  | prefers_merges(Bool)
   | moves_on(Bool)
   | cuts_breaks(Bool)
 
 pub fn Tweak.random(edit rng: random.Rng, shift: Shift) -> Tweak {
   longest = min(shift.limits.max_work, shift.length)
   lead = if rng.chance(0.25) { 0 } else { rng.between(0, longest) }
-  match rng.below(11) {
+  match rng.below(13) {
     0..=1 => :all_leads(lead)
     2..=3 if shift.controllers.size > 0 => {
       :favor(rng.below(shift.controllers.size), rng.between(-longest, longest))
@@ -41,6 +43,7 @@ pub fn Tweak.random(edit rng: random.Rng, shift: Shift) -> Tweak {
     5 => :moves_on(rng.chance(0.5))
     6 => :cuts_breaks(rng.chance(0.5))
     7 => :keeps_round_times(rng.chance(0.5))
+    8..=9 if shift.combinations.size > 0 => :prefers_merges(rng.chance(0.6))
     else => :lead(rng.below(shift.positions.size), lead)
   }
 }
@@ -52,6 +55,7 @@ pub fn Tactic.apply(edit self, tweak: Tweak) {
     :favor(who, minutes) => @favor[who] = minutes
     :shortest_stint(minutes) => @shortest_stint = minutes
     :keeps_round_times(is_on) => @keeps_round_times = is_on
+    :prefers_merges(is_on) => @prefers_merges = is_on
     :moves_on(is_on) => @moves_on = is_on
     :cuts_breaks(is_on) => @cuts_breaks = is_on
   }

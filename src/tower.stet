@@ -4,6 +4,9 @@
 import ./outlook { Outlook }
 import ./rotation { Seat }
 
+// The positions that one person works together. Usually there's just one.
+pub type Desk = List<Int>
+
 pub data Person {
   working_since: Int? = none,  // the first minute of work since the last full break
   last_worked: Int = 0,
@@ -32,13 +35,35 @@ pub fn Tower.new(outlook: Outlook) -> Tower {
 
 pub fn Tower.is_free(self, who: Int) -> Bool { not @seats.any(seat => seat.has(who)) }
 
-// Whether this person is working, but will be free when the current handovers end.
-pub fn Tower.is_being_relieved(self, who: Int) -> Bool {
-  @seats.any(seat => seat.responsible == who and seat.incoming is not none)
+pub fn Tower.is_merged(self, who: Int) -> Bool { @seats.count(seat => seat.has(who)) > 1 }
+
+// The positions at which this person is working, in any role.
+pub fn Tower.desk_of(self, who: Int) -> Desk { @positions_where(seat => seat.has(who)) }
+
+// The positions that this person has or is taking, and isn't already handing over.
+pub fn Tower.kept_by(self, who: Int) -> Desk {
+  @positions_where(
+    seat => seat.incoming == who or (seat.responsible == who and seat.incoming is none)
+  )
 }
 
-pub fn Tower.position_held_by(self, who: Int) -> Int? {
-  @seats.find_where(seat => seat.responsible == who)
+fn Tower.positions_where(self, is_wanted: fn(Seat) -> Bool) -> Desk {
+  var positions: Desk = []
+  for position, seat in @seats {
+    if is_wanted(seat) { positions.push(position) }
+  }
+
+  positions
+}
+
+// Whether this person could add a position from the minute `takeover`, without being in two
+// handovers that end at different times or go in different directions.
+pub fn Tower.can_add_position(self, who: Int, takeover: Int) -> Bool {
+  every position, seat in @seats {
+    not seat.has(who)
+      or seat.incoming is none
+      or (seat.incoming == who and @taken_at[position] == takeover)
+  }
 }
 
 // The minute at which this person would have to leave this position, if they were there from now.
@@ -82,10 +107,11 @@ pub fn Tower.advance(edit self, outlook: Outlook) {
 
   @now += 1
   for position in 0..@seats.size { @update_seat(outlook, position) }
+  @split_busy_desks(outlook)
 }
 
 fn Person.work(edit self, position: Int, now: Int) {
-  @total_work += 1
+  if @is_rested() or @last_worked < now { @total_work += 1 }
   @working_since = @working_since else now
   @last_worked = now
   @time_at[position] += 1
@@ -103,5 +129,19 @@ fn Tower.update_seat(edit self, outlook: Outlook, position: Int) {
 
   if @seats[position].responsible is some(who) and @stay_until(outlook, who, position) <= @now {
     @seats[position].responsible = none
+  }
+}
+
+// Where a merge is no longer quiet, its controller lets go of positions until it is. Those that
+// already have a relief go first, and then those that are listed last.
+fn Tower.split_busy_desks(edit self, outlook: Outlook) {
+  for only_if_relieved in [true, false] {
+    for position in reverse 0..@seats.size {
+      who = @seats[position].responsible else continue
+      if only_if_relieved and @seats[position].incoming is none { continue }
+      if @is_merged(who) and outlook.together_until(@desk_of(who), @now) <= @now {
+        @seats[position].responsible = none
+      }
+    }
   }
 }
