@@ -8,6 +8,7 @@ pub data Cost { gaps: Int = 0, discomfort: Int = 0 }
 pub Cost is Ordered
 
 // The weights of the discomforts. Only their ratios matter.
+const per_minute_of_missed_practice = 40
 const per_handover = 150
 const per_minute_of_workload = 4
 const per_fleeting_stint = 600
@@ -61,5 +62,8 @@ pub fn Meter.add_totals(edit self, outlook: Outlook, tower: Tower) {
   for who, person in tower.people {
     work = person.total_work
     @cost.discomfort += per_minute_of_workload * work * work / outlook.duty_minutes(who)
+    for goal in outlook.shift.controllers[who].practice {
+      @cost.discomfort += per_minute_of_missed_practice * person.wanted[goal.position]
+    }
   }
 }

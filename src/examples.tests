@@ -22,7 +22,7 @@ pub data World {
 
 pub data WorldPosition { open: Periods, max_time: Minutes?, traffic: [Movements?; 4] }
 pub data WorldCombination { left_out: WorldIndex?, limit: Minutes }
-pub data WorldPerson { duty: Periods, is_qualified: [Bool; 3] }
+pub data WorldPerson { duty: Periods, is_qualified: [Bool; 3], wanted: [Minutes?; 3] }
 
 pub type WorldIndex = Int where 0 <= it < 3
 pub type Movements = Int where 0 <= it <= 5
@@ -67,6 +67,10 @@ pub fn World.file(self) -> Text {
   for index, person in @people {
     text.add("controller C{index} {position_names(person.is_qualified)}\n")
     if not person.duty.is_empty() { text.add("duty C{index} {periods_text(person.duty)}\n") }
+    for position, wanted in person.wanted {
+      minutes = wanted else continue
+      if person.is_qualified[position] { text.add("practice C{index} P{position} {minutes}m\n") }
+    }
   }
 
   text

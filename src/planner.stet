@@ -29,7 +29,9 @@ data Playout { tower: Tower, meter: Meter }
 
 pub fn plan(shift: Shift, searches: Searches) -> Rotation {
   outlook = Outlook(shift)
-  var strategies = List.filled(searches, Strategy.plain(outlook))
+  starts =
+    [Tactic.plain(shift), Tactic.eager(shift)].map(tactic => Strategy.uniform(outlook, tactic))
+  var strategies = List.filled_by(searches, seed => starts[seed % starts.size])
   strategies.parallel_each((seed, edit strategy) => strategy.improve(outlook, seed))
   best = strategies.min_by(strategy => strategy.cost) else panic("there's at least one search")
 
@@ -41,8 +43,8 @@ pub fn plan(shift: Shift, searches: Searches) -> Rotation {
   rotation.approve(shift, rows) catch broken { panic("the planner broke a rule: {broken}") }
 }
 
-fn Strategy.plain(outlook: Outlook) -> Strategy {
-  tactics = List.filled(outlook.shift.length.ceil_div(block_minutes), Tactic.plain(outlook.shift))
+fn Strategy.uniform(outlook: Outlook, tactic: Tactic) -> Strategy {
+  tactics = List.filled(outlook.shift.length.ceil_div(block_minutes), tactic)
   cost = Playout(outlook).final_cost(outlook, tactics, none) else panic("there's no limit to pass")
   Strategy { tactics, cost }
 }

@@ -126,6 +126,28 @@ test "a chain can relieve a merged desk" {
   expect plan_for("06:00-08:00", facts).is_fully_covered()
 }
 
+fn minutes_in_charge(rotation: Rotation, who: Int, position: Int) -> Int {
+  rotation.rows.count(row => row[position].responsible == who)
+}
+
+test "someone who needs practice is favored, even if nobody needs relief" {
+  facts = "position LC\ncontroller Ana LC\ncontroller Ben LC\npractice Ben LC 2h\n"
+  expect stints(plan_for("06:00-07:30", facts), 0) == "Ben 90"
+  expect stints(plan_for("06:00-07:30", facts + "duty Ben 06:30-07:30"), 0) == "Ana 35, Ben 55"
+}
+
+test "a chain frees someone for practice" {
+  facts = ladder + "duty Dee 06:30-07:30\npractice Ben LC 40m"
+  rotation = plan_for("06:00-07:30", facts)
+  expect rotation.is_fully_covered() and minutes_in_charge(rotation, 1, 0) >= 40
+}
+
+test "practice never costs cover" {
+  facts = "position LC\nposition GC\ncontroller Ana LC GC\ncontroller Ben GC\npractice Ana GC 9h"
+  rotation = plan_for("06:00-07:30", facts)
+  expect stints(rotation, 0) == "Ana 90" and stints(rotation, 1) == "Ben 90"
+}
+
 test "every shift gets a rotation that passes the check" (world: World) {
   rotation = plan(shift_from(world.file()), 1)
 

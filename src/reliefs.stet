@@ -9,7 +9,11 @@ import ./tactic { Tactic }
 import ./tower { Desk, Tower }
 
 // A position that will be a gap from the minute `due`, unless someone takes it over.
-data Need { position: Int, due: Int }
+data Need {
+  position: Int,
+  due: Int,
+  is_for_hours: Bool = false,  // there's no gap coming, but someone else could use the time there
+}
 
 // The first link of a chain: `who` takes `desk`. A direct relief is a chain of one link.
 data Chain {
@@ -35,7 +39,17 @@ pub fn start_reliefs(edit tower: Tower, outlook: Outlook, tactic: Tactic) {
   }
 
   needs.sort_by(need => need.due - tactic.leads[need.position])
-  for need in needs { dispatcher.meet(edit tower, need.position) }
+  for Need { position, .. } in needs {
+    // Handing over one part of a merged desk may have changed the need of another.
+    if dispatcher.need_at(tower, position) is some(need) { dispatcher.meet(edit tower, need) }
+  }
+
+  if not tactic.seeks_hours or dispatcher.is_waiting_for_round_time(tower) { return }
+  for position in 0..tower.seats.size {
+    if dispatcher.need_for_hours(tower, position) is some(need) {
+      dispatcher.meet(edit tower, need)
+    }
+  }
 }
 
 fn Dispatcher.need_at(self, tower: Tower, position: Int) -> Need? {
@@ -54,15 +68,27 @@ fn Dispatcher.need_at(self, tower: Tower, position: Int) -> Need? {
   if due < @outlook.open_until(position, tower.now) { Need { position, due } } else { none }
 }
 
-fn Dispatcher.meet(edit self, edit tower: Tower, position: Int) {
-  // A link to a position that's just opening takes no time, so the next link follows at once.
-  for _ in 0..tower.seats.size {
-    need = @need_at(tower, position) else return
+fn Dispatcher.need_for_hours(self, tower: Tower, position: Int) -> Need? {
+  seat = tower.seats[position]
+  holder = try seat.responsible
+  if seat.incoming is not none or tower.gains_hours(holder, position) { return none }
+  if tower.now - tower.taken_at[position] < @tactic.shortest_stint { return none }
+  if not @outlook.qualified_for(position).any(who => tower.gains_hours(who, position)) {
+    return none
+  }
 
-    // No chain has more links than there are positions.
-    if @slack(tower, need, tower.seats.size) > @lead(tower, position) { return }
+  Need { position, due: tower.now, is_for_hours: true }
+}
+
+fn Dispatcher.meet(edit self, edit tower: Tower, need: Need) {
+  lead = @lead(tower, need.position)
+  most_links = tower.seats.size
+  if @slack(tower, need, most_links) > lead { return }
+
+  // A link to a position that's just opening takes no time, so the next link follows at once.
+  for _ in 0..most_links {
     chain = @shortest_chain(tower, need) else return
-    if @slack(tower, need, chain.links) > @lead(tower, position) { return }
+    if @slack(tower, need, chain.links) > lead { return }
     if not chain.is_ready {
       @reserved.push(chain.who)
       return
@@ -80,8 +106,15 @@ fn Dispatcher.meet(edit self, edit tower: Tower, position: Int) {
 
 // How many minutes early a chain for this position may start now.
 fn Dispatcher.lead(self, tower: Tower, position: Int) -> Int {
-  is_waiting = @tactic.keeps_round_times and not @outlook.shift.is_round_time(tower.now)
-  if is_waiting { 0 } else { @tactic.leads[position] }
+  if @is_waiting_for_round_time(tower) { 0 } else { @tactic.leads[position] }
+}
+
+fn Dispatcher.is_waiting_for_round_time(self, tower: Tower) -> Bool {
+  @tactic.keeps_round_times and not @outlook.shift.is_round_time(tower.now)
+}
+
+fn Dispatcher.is_urgent(self, tower: Tower, need: Need, links: Int) -> Bool {
+  not need.is_for_hours and @slack(tower, need, links) <= 0
 }
 
 // How many minutes a chain of this length can wait before it has to start.
@@ -98,6 +131,10 @@ fn Dispatcher.shortest_chain(self, tower: Tower, need: Need) -> Chain? {
     for desk in frontier {
       for who in @outlook.qualified_for(desk[0]) {
         if @reserved.has(who) or visited.has(who) { continue }
+        if need.is_for_hours and links == 1 and not tower.gains_hours(who, need.position) {
+          continue
+        }
+
         until = @useful_stay(tower, who, desk, desk) else continue
         if not tower.is_free(who) {
           keep_better(edit best, @merging_link(tower, need, who, desk, links))
@@ -114,7 +151,8 @@ fn Dispatcher.shortest_chain(self, tower: Tower, need: Need) -> Chain? {
       }
     }
 
-    if best is not none { return best }
+    // Only someone who moves on without a break can complete a chain that isn't urgent.
+    if best is not none or (need.is_for_hours and not @tactic.moves_on) { return best }
     frontier = further
     links += 1
   }
@@ -140,7 +178,7 @@ fn Dispatcher.relieving_link(
   person = tower.people[who]
   is_open = @outlook.is_open(desk[0], tower.now)
   if not person.is_rested() {
-    is_urgent = @slack(tower, need, links) <= 0
+    is_urgent = @is_urgent(tower, need, links)
     is_on_break = is_open and person.last_worked < tower.now - 1
     is_allowed = if is_on_break {
       is_urgent and @tactic.cuts_breaks
@@ -156,7 +194,7 @@ fn Dispatcher.relieving_link(
     desk,
     links,
     is_ready: is_open and tower.is_free(who),
-    rank: @rank(tower, who, until, 0),
+    rank: @rank(tower, who, desk, until, 0),
   }
 }
 
@@ -170,20 +208,29 @@ fn Dispatcher.merging_link(
   links: Int,
 ) -> Chain? {
   if @outlook.shift.combinations.is_empty() { return none }
-  if not @tactic.prefers_merges and @slack(tower, need, links) > 0 { return none }
+  if not @tactic.prefers_merges and not @is_urgent(tower, need, links) { return none }
   if not tower.can_add_position(who, tower.takeover_minute(@outlook, desk[0])) { return none }
   until = try @useful_stay(tower, who, desk, tower.desk_of(who) + desk)
-  rank = @rank(tower, who, until, if @tactic.prefers_merges { 1 } else { -1 })
+  rank = @rank(tower, who, desk, until, if @tactic.prefers_merges { 1 } else { -1 })
   Chain { who, desk, links, is_ready: @outlook.is_open(desk[0], tower.now), rank }
 }
 
-// Prefers whoever can stay longest, and then whoever has worked least.
-fn Dispatcher.rank(self, tower: Tower, who: Int, until: Int, merge_preference: Int) -> Rank {
-  Rank {
-    merge_preference,
-    score: until + @tactic.favor[who],
-    freshness: -tower.people[who].total_work,
+// Prefers whoever needs the hours, then whoever can stay longest, and then whoever has worked
+// least.
+fn Dispatcher.rank(
+  self,
+  tower: Tower,
+  who: Int,
+  desk: Desk,
+  until: Int,
+  merge_preference: Int,
+) -> Rank {
+  var score = until + @tactic.favor[who]
+  if @tactic.seeks_hours and desk.any(position => tower.gains_hours(who, position)) {
+    score += @outlook.shift.limits.max_work
   }
+
+  Rank { merge_preference, score, freshness: -tower.people[who].total_work }
 }
 
 // Returns how long this person could stay at the desk, if they're qualified and it's worth a

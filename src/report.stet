@@ -1,7 +1,7 @@
 // Prints a rotation for the supervisor.
 import unicode
 import ./rotation { Rotation }
-import ./shift { Shift }
+import ./shift { Goal, Shift }
 import ./times { Span }
 
 type Table = List<List<Text>>
@@ -12,6 +12,7 @@ pub fn render(rotation: Rotation) -> Text {
   if rotation.is_fully_covered() { text.add("\nEvery open position is covered.\n") }
   text.add(section("NEEDS ANOTHER PERSON", gap_table(rotation)))
   text.add(section(`BOARD ("A > B" is a handover from A to B)`, board(rotation)))
+  text.add(section("HOURS WANTED", goal_table(rotation)))
   text.add(section("QUIET ENOUGH TO MERGE", quiet_table(rotation.shift)))
   text
 }
@@ -59,6 +60,26 @@ fn board_cell(rotation: Rotation, minute: Int, position: Int) -> Text {
   var cell: Text = if seat.responsible is some(who) { shift.controllers[who].name } else { "GAP" }
   if seat.incoming is some(who) { cell.add(" > {shift.controllers[who].name}") }
   cell
+}
+
+fn goal_table(rotation: Rotation) -> Table {
+  var rows: Table = []
+  for who, controller in rotation.shift.controllers {
+    for goal in controller.practice {
+      done = rotation.rows.count(row => row[goal.position].responsible == who)
+      rows.push([controller.name, "practice"] + goal_cells(rotation.shift, goal, done))
+    }
+  }
+
+  rows
+}
+
+fn goal_cells(shift: Shift, goal: Goal, done: Int) -> List<Text> {
+  [
+    shift.positions[goal.position].name,
+    "{times.format_length(done)} of {times.format_length(goal.minutes)}",
+    if done >= goal.minutes { "met" } else { "{times.format_length(goal.minutes - done)} short" },
+  ]
 }
 
 fn quiet_table(shift: Shift) -> Table {

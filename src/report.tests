@@ -121,12 +121,30 @@ fn expect_breaks(world: World, board: Board) {
   }
 }
 
+fn expect_hours(world: World, output: Str, board: Board) {
+  var expected = List<Text>()
+  for who, person in world.people {
+    for position, wanted in person.wanted {
+      minutes = wanted else continue
+      if not person.is_qualified[position] { continue }
+      done = board.count(row => row[position].responsible == who)
+      outcome = if done < minutes { "{minutes - done}m short" } else { "met" }
+      done_text = if done == 60 { "1h" } else { "{done}m" }
+      expected.push("C{who}|practice|P{position}|{done_text} of {minutes}m|{outcome}")
+    }
+  }
+
+  printed = section_lines(output, "HOURS WANTED").map(line => columns(line).join("|"))
+  expect printed.sorted() == expected.sorted()
+}
+
 test "the printed rotation keeps every rule" (world: World) {
   output = render(planner.plan(shift_from(world.file()), 1))
   board = read_board(output)
   expect_cover(world, output, board)
   expect_handovers(world, board)
   expect_breaks(world, board)
+  expect_hours(world, output, board)
 }
 
 test "the quiet periods are listed" {

@@ -32,7 +32,15 @@ pub data Traffic { span: Span, movements: u32 }  // movements an hour
 // limit.
 pub data Combination { positions: List<Int>, limit: u32 }
 
-pub data Controller { name: Text, duty: List<Span>, qualified: List<Int> }
+pub data Controller {
+  name: Text,
+  duty: List<Span>,
+  qualified: List<Int>,
+  practice: List<Goal> = [],
+}
+
+// Time that someone should get at a position, if cover allows.
+pub data Goal { position: Int, minutes: Length }
 
 pub fn Position.is_open(self, minute: Int) -> Bool { @open.any(span => span.has(minute)) }
 pub fn Controller.is_on_duty(self, minute: Int) -> Bool { @duty.any(span => span.has(minute)) }

@@ -1,6 +1,6 @@
 // Reads the shift file, which has one fact on each line. README.md describes it.
 import unicode
-import ./shift { Combination, Controller, Length, Limits, Position, Shift, Traffic }
+import ./shift { Combination, Controller, Goal, Length, Limits, Position, Shift, Traffic }
 import ./times { Span }
 
 // What's wrong with the file. There's no line number if the mistake is something that's missing.
@@ -20,6 +20,7 @@ table Keyword | word: Str    | operands: Str {
   duty        | "duty"       | "CONTROLLER PERIOD..."
   traffic     | "traffic"    | "PERIOD POSITION COUNT [POSITION COUNT...]"
   combine     | "combine"    | "POSITION POSITION... below COUNT"
+  practice    | "practice"   | "CONTROLLER POSITION LENGTH"
 }
 
 // The facts that have been read so far.
@@ -70,6 +71,7 @@ fn Reader.read_line(edit self, word: Str, operands: [Str]) {
       positions = @find_positions(operands[..operands.size - 2])
       @combinations.push(Combination { positions, limit: parse_count(count) })
     }
+    (:practice, [name, position, length]) => @add_practice(name, position, length)
     else => fail BadLine { message: "expected '{keyword.word} {keyword.operands}'" }
   }
 }
@@ -103,6 +105,22 @@ fn Reader.add_traffic(edit self, period: Str, pairs: [Str]) {
 
     position.traffic.push(Traffic { span, movements: parse_count(pair[1]) })
   }
+}
+
+fn Reader.add_practice(edit self, name: Str, position_name: Str, length: Str) {
+  position = @find_position(position_name)
+  who = @find_controller(name)
+  edit controller = @controllers[who]
+  if not controller.qualified.has(position) {
+    fail BadLine { message: "{name} isn't qualified on {position_name}" }
+  }
+
+  add_goal(edit controller.practice, Goal { position, minutes: parse_length(length) })
+}
+
+fn add_goal(edit goals: List<Goal>, goal: Goal) {
+  if goals.any(earlier => earlier.position == goal.position) { fail already_set() }
+  goals.push(goal)
 }
 
 fn Reader.finish(take self) -> Shift {
@@ -191,12 +209,11 @@ fn check_new_name(name: Str, taken: [Text]) {
 }
 
 fn set_once<T>(edit setting: T?, take value: T) {
-  if setting is not none {
-    fail BadLine { message: "an earlier line already sets this" }
-  }
-
+  if setting is not none { fail already_set() }
   setting = value
 }
+
+fn already_set() -> BadLine { BadLine { message: "an earlier line already sets this" } }
 
 fn parse_period(text: Str) -> Span {
   times.parse_period(text) else fail BadLine { message: "'{text}' isn't a period like 06:00-14:00" }

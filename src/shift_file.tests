@@ -77,3 +77,11 @@ test "traffic has to be clear" {
   expect mistake_in(each("combine LC below 5", "combine LC GC", "combine LC GC above 5"))
     == "8: expected 'combine POSITION POSITION... below COUNT'"
 }
+
+test "practice is for someone who is qualified" {
+  expect parse(night + "practice Ana GC 16h").controllers[0].practice
+    == [Goal { position: 1, minutes: 960 }]
+  expect mistake_in("controller Bo GC\npractice Bo LC 1h") == "9: Bo isn't qualified on LC"
+  expect mistake_in("practice Ana LC 1h\npractice Ana LC 2h")
+    == "9: an earlier line already sets this"
+}

@@ -9,6 +9,7 @@ pub data Tactic {
   shortest_stint: Int = 1,  // nobody takes a position for less, unless it's about to close
   keeps_round_times: Bool = true,  // whether a relief that isn't urgent waits for a round time
   prefers_merges: Bool = false,  // otherwise a merge is the last resort
+  seeks_hours: Bool = true,  // whether to relieve someone just to give another the hours they need
   moves_on: Bool = false,  // whether someone just relieved may go on to a relief that isn't urgent
   cuts_breaks: Bool = true,  // whether an urgent relief may call someone back before they're rested
 }
@@ -21,6 +22,12 @@ pub fn Tactic.plain(shift: Shift) -> Tactic {
   }
 }
 
+// Relieves people as soon as anyone is rested, which a shift with no slack may need throughout.
+pub fn Tactic.eager(shift: Shift) -> Tactic {
+  leads = List.filled(shift.positions.size, shift.length)
+  Tactic { ..Tactic.plain(shift), leads, keeps_round_times: false }
+}
+
 pub type Tweak =
   | all_leads(Int)
   | lead(Int, Int)
@@ -28,13 +35,14 @@ pub type Tweak =
   | shortest_stint(Int)
   | keeps_round_times(Bool)
   | prefers_merges(Bool)
+  | seeks_hours(Bool)
   | moves_on(Bool)
   | cuts_breaks(Bool)
 
 pub fn Tweak.random(edit rng: random.Rng, shift: Shift) -> Tweak {
   longest = min(shift.limits.max_work, shift.length)
   lead = if rng.chance(0.25) { 0 } else { rng.between(0, longest) }
-  match rng.below(13) {
+  match rng.below(14) {
     0..=1 => :all_leads(lead)
     2..=3 if shift.controllers.size > 0 => {
       :favor(rng.below(shift.controllers.size), rng.between(-longest, longest))
@@ -44,6 +52,7 @@ pub fn Tweak.random(edit rng: random.Rng, shift: Shift) -> Tweak {
     6 => :cuts_breaks(rng.chance(0.5))
     7 => :keeps_round_times(rng.chance(0.5))
     8..=9 if shift.combinations.size > 0 => :prefers_merges(rng.chance(0.6))
+    10 => :seeks_hours(rng.chance(0.5))
     else => :lead(rng.below(shift.positions.size), lead)
   }
 }
@@ -56,6 +65,7 @@ pub fn Tactic.apply(edit self, tweak: Tweak) {
     :shortest_stint(minutes) => @shortest_stint = minutes
     :keeps_round_times(is_on) => @keeps_round_times = is_on
     :prefers_merges(is_on) => @prefers_merges = is_on
+    :seeks_hours(is_on) => @seeks_hours = is_on
     :moves_on(is_on) => @moves_on = is_on
     :cuts_breaks(is_on) => @cuts_breaks = is_on
   }

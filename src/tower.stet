@@ -3,6 +3,7 @@
 // one.
 import ./outlook { Outlook }
 import ./rotation { Seat }
+import ./shift { Controller }
 
 // The positions that one person works together. Usually there's just one.
 pub type Desk = List<Int>
@@ -12,6 +13,17 @@ pub data Person {
   last_worked: Int = 0,
   time_at: List<Int>,  // minutes at each position since the last full break
   total_work: Int = 0,
+  wanted: List<Int>,  // minutes of practice that they still need at each position
+}
+
+fn Person.new(controller: Controller, positions: Int) -> Person {
+  var wanted = List.filled(positions, 0)
+  for goal in controller.practice { wanted[goal.position] = goal.minutes }
+  Person { time_at: List.filled(positions, 0), wanted }
+}
+
+fn Person.gain_experience(edit self, position: Int) {
+  if @wanted[position] > 0 { @wanted[position] -= 1 }
 }
 
 pub fn Person.is_rested(self) -> Bool { @working_since is none }
@@ -29,7 +41,7 @@ pub fn Tower.new(outlook: Outlook) -> Tower {
   Tower {
     seats: List.filled(positions, Seat {}),
     taken_at: List.filled(positions, 0),
-    people: outlook.shift.controllers.map(_ => Person { time_at: List.filled(positions, 0) }),
+    people: outlook.shift.controllers.map(controller => Person(controller, positions)),
   }
 }
 
@@ -66,6 +78,11 @@ pub fn Tower.can_add_position(self, who: Int, takeover: Int) -> Bool {
   }
 }
 
+// Whether putting this person in charge of this position would give someone hours that they need.
+pub fn Tower.gains_hours(self, who: Int, position: Int) -> Bool {
+  @people[who].wanted[position] > 0
+}
+
 // The minute at which this person would have to leave this position, if they were there from now.
 pub fn Tower.stay_until(self, outlook: Outlook, who: Int, position: Int) -> Int {
   person = @people[who]
@@ -94,7 +111,11 @@ pub fn Tower.start_relief(edit self, outlook: Outlook, who: Int, position: Int) 
 // Records that the seats were as they are for this minute, and moves to the next.
 pub fn Tower.advance(edit self, outlook: Outlook) {
   for position, seat in @seats {
-    if seat.responsible is some(who) { @people[who].work(position, @now) }
+    if seat.responsible is some(who) {
+      @people[who].work(position, @now)
+      @people[who].gain_experience(position)
+    }
+
     if seat.incoming is some(who) { @people[who].work(position, @now) }
   }
 
