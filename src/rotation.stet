@@ -8,10 +8,13 @@ import ./times { Span }
 pub data Seat {
   responsible: Int? = none,
   incoming: Int? = none,  // sitting through the handover before taking over
+  trainee: Int? = none,   // working under the responsible controller, who is their instructor
 }
 
 // Whether this person is working here, in any role.
-pub fn Seat.has(self, who: Int) -> Bool { @responsible == who or @incoming == who }
+pub fn Seat.has(self, who: Int) -> Bool {
+  @responsible == who or @incoming == who or @trainee == who
+}
 
 // A row for each minute of the shift, with a seat for each position.
 pub type Rows = List<List<Seat>>
@@ -21,10 +24,18 @@ pub type Rotation { pub readonly shift: Shift, pub readonly rows: Rows }
   claim everyone_is_fit(@shift, @rows)
   claim every_handover_is_whole(@shift, @rows)
   claim merges_only_when_quiet(@shift, @rows)
+  claim every_trainee_has_an_instructor(@shift, @rows)
   claim everyone_rests_in_time(@shift, @rows)
   claim everyone_leaves_in_time(@shift, @rows)
 
-pub type Violation = wrong_shape | unfit | short_handover | bad_merge | overworked | overstayed
+pub type Violation =
+  | wrong_shape
+  | unfit
+  | short_handover
+  | bad_merge
+  | bad_training
+  | overworked
+  | overstayed
 
 pub fn approve(take shift: Shift, take rows: Rows) -> Rotation {
   claim if succeeds { result.shift == old shift and result.rows == old rows }
@@ -33,6 +44,7 @@ pub fn approve(take shift: Shift, take rows: Rows) -> Rotation {
   if not everyone_is_fit(shift, rows) { fail Violation.unfit }
   if not every_handover_is_whole(shift, rows) { fail Violation.short_handover }
   if not merges_only_when_quiet(shift, rows) { fail Violation.bad_merge }
+  if not every_trainee_has_an_instructor(shift, rows) { fail Violation.bad_training }
   if not keeps_max_work(shift, rows) { fail Violation.overworked }
   if not keeps_max_times(shift, rows) { fail Violation.overstayed }
   Rotation { shift, rows }
@@ -108,6 +120,25 @@ fn merges_only_when_quiet(shift: Shift, rows: Rows) -> Bool {
           not seat.has(who) or combination.positions.has(position)
         }
       })
+    }
+  }
+}
+
+// A trainee is on duty, at a position that they're learning, with an instructor for it in charge.
+// Neither of them is anywhere else.
+fn every_trainee_has_an_instructor(shift: Shift, rows: Rows) -> Bool {
+  every minute, row in rows {
+    every position, seat in row {
+      seat.trainee is not some(trainee)
+        or (seat.responsible is some(instructor)
+          and instructor != trainee
+          and seat.incoming != trainee
+          and shift.controllers.get(instructor) is some(teacher)
+          and teacher.instructs.has(position)
+          and shift.controllers.get(trainee) is some(learner)
+          and learner.is_on_duty(minute)
+          and learner.training.any(goal => goal.position == position)
+          and row.count(other => other.has(trainee) or other.has(instructor)) == 1)
     }
   }
 }

@@ -13,12 +13,13 @@ const tower = """
 
   """
 
-// Each position is drawn as "responsible incoming", with a letter or a dot for each minute. A role
-// that's left out is empty.
+// Each position is drawn as "responsible incoming trainee", with a letter or a dot for each minute.
+// A role that's left out is empty.
 fn draw(positions: [Str]) -> Rows {
   List.filled_by(8, minute => positions.map(roles => Seat {
     responsible: occupant(roles, 0, minute),
     incoming: occupant(roles, 1, minute),
+    trainee: occupant(roles, 2, minute),
   }))
 }
 
@@ -72,4 +73,28 @@ test "handover minutes count toward both people's limits" {
   expect violation("AAABBBBB .BB.....") == :overworked
   expect violation("AAAABBBB ..BB....", facts: "max-time LC 5m") == :overstayed
   expect violation("AAAABBBB ..BB....", facts: "max-time LC 6m") is none
+}
+
+const lessons = "instructor A LC\ntraining C LC 1h\n"
+
+test "a trainee needs an instructor in charge at every minute" {
+  expect violation("AAAABBBB ..BB.... CCCC....", facts: lessons) is none
+  lc = each(
+    "AAAABBBB ..BB.... CCCCC...",
+    "BBBBAAAA ..AA.... ...CC...",
+    "AA...... ........ CCC.....",
+    "AA...... ........ BB......",
+  )
+  expect violation(lc, facts: lessons) == :bad_training
+}
+
+test "a trainee is on duty, and neither of the pair has another position" {
+  lc = "AA...... ........ CC......"
+  expect violation(lc, facts: lessons + "duty C 00:01-00:08") == :bad_training
+  quiet = "combine LC GC below 1\ntraffic 00:00-00:08 LC 0 GC 0"
+  expect violation(lc, each("AA......", "CC......"), lessons + quiet) == :bad_training
+}
+
+test "training counts as work" {
+  expect violation("....AAAA ..AA.... ....CCCC", "CCC.....", lessons) == :overworked
 }

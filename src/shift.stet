@@ -36,7 +36,9 @@ pub data Controller {
   name: Text,
   duty: List<Span>,
   qualified: List<Int>,
-  practice: List<Goal> = [],
+  instructs: List<Int> = [],
+  practice: List<Goal> = [],  // where they're qualified
+  training: List<Goal> = [],  // where they aren't yet
 }
 
 // Time that someone should get at a position, if cover allows.

@@ -21,6 +21,8 @@ table Keyword | word: Str    | operands: Str {
   traffic     | "traffic"    | "PERIOD POSITION COUNT [POSITION COUNT...]"
   combine     | "combine"    | "POSITION POSITION... below COUNT"
   practice    | "practice"   | "CONTROLLER POSITION LENGTH"
+  instructor  | "instructor" | "CONTROLLER POSITION..."
+  training    | "training"   | "CONTROLLER POSITION LENGTH"
 }
 
 // The facts that have been read so far.
@@ -72,6 +74,8 @@ fn Reader.read_line(edit self, word: Str, operands: [Str]) {
       @combinations.push(Combination { positions, limit: parse_count(count) })
     }
     (:practice, [name, position, length]) => @add_practice(name, position, length)
+    (:instructor, [name, _, ..]) => @add_instructor(name, operands[1..])
+    (:training, [name, position, length]) => @add_training(name, position, length)
     else => fail BadLine { message: "expected '{keyword.word} {keyword.operands}'" }
   }
 }
@@ -108,14 +112,25 @@ fn Reader.add_traffic(edit self, period: Str, pairs: [Str]) {
 }
 
 fn Reader.add_practice(edit self, name: Str, position_name: Str, length: Str) {
-  position = @find_position(position_name)
   who = @find_controller(name)
-  edit controller = @controllers[who]
-  if not controller.qualified.has(position) {
-    fail BadLine { message: "{name} isn't qualified on {position_name}" }
+  position = @find_qualification(who, position_name)
+  add_goal(edit @controllers[who].practice, Goal { position, minutes: parse_length(length) })
+}
+
+fn Reader.add_instructor(edit self, name: Str, position_names: [Str]) {
+  who = @find_controller(name)
+  positions = position_names.map(position_name => @find_qualification(who, position_name))
+  @controllers[who].instructs.extend(positions)
+}
+
+fn Reader.add_training(edit self, name: Str, position_name: Str, length: Str) {
+  who = @find_controller(name)
+  position = @find_position(position_name)
+  if @controllers[who].qualified.has(position) {
+    fail BadLine { message: "{name} is already qualified on {position_name}, so use 'practice'" }
   }
 
-  add_goal(edit controller.practice, Goal { position, minutes: parse_length(length) })
+  add_goal(edit @controllers[who].training, Goal { position, minutes: parse_length(length) })
 }
 
 fn add_goal(edit goals: List<Goal>, goal: Goal) {
@@ -182,6 +197,15 @@ fn Reader.find_positions(self, names: [Str]) -> List<Int> {
   }
 
   found
+}
+
+fn Reader.find_qualification(self, who: Int, position_name: Str) -> Int {
+  position = @find_position(position_name)
+  if not @controllers[who].qualified.has(position) {
+    fail BadLine { message: "{@controllers[who].name} isn't qualified on {position_name}" }
+  }
+
+  position
 }
 
 fn Reader.find_controller(self, name: Str) -> Int {

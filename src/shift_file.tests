@@ -85,3 +85,11 @@ test "practice is for someone who is qualified" {
   expect mistake_in("practice Ana LC 1h\npractice Ana LC 2h")
     == "9: an earlier line already sets this"
 }
+
+test "an instructor is qualified, and a trainee isn't" {
+  shift = parse(night + "instructor Ana GC\ncontroller Tim\ntraining Tim GC 2h")
+  expect shift.controllers[0].instructs == [1]
+  expect shift.controllers[1].training == [Goal { position: 1, minutes: 120 }]
+  expect mistake_in("controller Bo GC\ninstructor Bo GC LC") == "9: Bo isn't qualified on LC"
+  expect mistake_in("training Ana LC 1h") == "8: Ana is already qualified on LC, so use 'practice'"
+}
