@@ -8,8 +8,10 @@ pub data Cost { gaps: Int = 0, discomfort: Int = 0 }
 pub Cost is Ordered
 
 // The weights of the discomforts. Only their ratios matter.
+const per_minute_of_missed_training = 60
 const per_minute_of_missed_practice = 40
 const per_handover = 150
+const per_training_session = 300
 const per_minute_of_workload = 4
 const per_fleeting_stint = 600
 const per_odd_time = 30
@@ -32,6 +34,10 @@ pub fn Meter.add_minute(edit self, outlook: Outlook, tower: Tower) {
     if not outlook.is_open(position, tower.now) {
       @stints[position] = none
       continue
+    }
+
+    if seat.trainee is not none and seat.trainee != tower.last_trainees[position] {
+      @cost.discomfort += per_training_session
     }
 
     if seat.responsible is none { @cost.gaps += 1 }
@@ -64,6 +70,10 @@ pub fn Meter.add_totals(edit self, outlook: Outlook, tower: Tower) {
     @cost.discomfort += per_minute_of_workload * work * work / outlook.duty_minutes(who)
     for goal in outlook.shift.controllers[who].practice {
       @cost.discomfort += per_minute_of_missed_practice * person.wanted[goal.position]
+    }
+
+    for goal in outlook.shift.controllers[who].training {
+      @cost.discomfort += per_minute_of_missed_training * person.wanted[goal.position]
     }
   }
 }

@@ -22,7 +22,15 @@ pub data World {
 
 pub data WorldPosition { open: Periods, max_time: Minutes?, traffic: [Movements?; 4] }
 pub data WorldCombination { left_out: WorldIndex?, limit: Minutes }
-pub data WorldPerson { duty: Periods, is_qualified: [Bool; 3], wanted: [Minutes?; 3] }
+
+// `instructs` only counts where they're qualified. `wanted` is practice there, and training
+// elsewhere.
+pub data WorldPerson {
+  duty: Periods,
+  is_qualified: [Bool; 3],
+  instructs: [Bool; 3],
+  wanted: [Minutes?; 3],
+}
 
 pub type WorldIndex = Int where 0 <= it < 3
 pub type Movements = Int where 0 <= it <= 5
@@ -68,8 +76,13 @@ pub fn World.file(self) -> Text {
     text.add("controller C{index} {position_names(person.is_qualified)}\n")
     if not person.duty.is_empty() { text.add("duty C{index} {periods_text(person.duty)}\n") }
     for position, wanted in person.wanted {
-      minutes = wanted else continue
-      if person.is_qualified[position] { text.add("practice C{index} P{position} {minutes}m\n") }
+      is_qualified = person.is_qualified[position]
+      if is_qualified and person.instructs[position] {
+        text.add("instructor C{index} P{position}\n")
+      }
+
+      kind = if is_qualified { "practice" } else { "training" }
+      if wanted is some(minutes) { text.add("{kind} C{index} P{position} {minutes}m\n") }
     }
   }
 

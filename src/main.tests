@@ -33,7 +33,7 @@ test "a gap is flagged, and the exit code says so" with scenarios {
     NEEDS ANOTHER PERSON
       08:00-08:25  LC  25m
 
-    BOARD ("A > B" is a handover from A to B)
+    BOARD ("A > B" is a handover from A to B, and "A + T" is A instructing T)
       From   LC
       06:00  Ana
       08:00  GAP

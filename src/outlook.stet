@@ -1,5 +1,5 @@
 // The shift, with tables of when things next change. The planner asks these questions all the time.
-import ./shift { Shift }
+import ./shift { Controller, Shift }
 
 // For each minute, the first minute from then on at which some condition is false.
 type Deadlines = List<Int>
@@ -9,6 +9,7 @@ pub type Outlook {
   open: List<Deadlines>,
   closed: List<Deadlines>,
   qualified: List<List<Int>>,
+  trainees: List<List<Int>>,
   on_duty: List<Deadlines>,
   quiet: List<Deadlines>,
 }
@@ -20,7 +21,10 @@ pub fn Outlook.new(take shift: Shift) -> Outlook {
     closed: shift.positions.map(position => {
       deadlines(length, minute => not position.is_open(minute))
     }),
-    qualified: List.filled_by(shift.positions.size, position => qualified_for(shift, position)),
+    qualified: people_by_position(shift, (person, position) => person.qualified.has(position)),
+    trainees: people_by_position(shift, (person, position) => {
+      person.training.any(goal => goal.position == position)
+    }),
     on_duty: shift.controllers.map(
       person => deadlines(length, minute => person.is_on_duty(minute))
     ),
@@ -31,9 +35,11 @@ pub fn Outlook.new(take shift: Shift) -> Outlook {
   }
 }
 
-fn qualified_for(shift: Shift, position: Int) -> List<Int> {
+fn people_by_position(shift: Shift, belongs: fn(Controller, Int) -> Bool) -> List<List<Int>> {
   everyone = List.filled_by(shift.controllers.size, who => who)
-  everyone.filter(who => shift.controllers[who].qualified.has(position))
+  List.filled_by(shift.positions.size, position => {
+    everyone.filter(who => belongs(shift.controllers[who], position))
+  })
 }
 
 fn deadlines(length: Int, holds: fn(Int) -> Bool) -> Deadlines {
@@ -46,6 +52,8 @@ fn deadlines(length: Int, holds: fn(Int) -> Bool) -> Deadlines {
 }
 
 pub fn Outlook.qualified_for(self, position: Int) -> [Int] { @qualified[position] }
+
+pub fn Outlook.trainees_for(self, position: Int) -> [Int] { @trainees[position] }
 
 pub fn Outlook.duty_minutes(self, who: Int) -> Int {
   var minutes = 0

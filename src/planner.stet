@@ -12,6 +12,7 @@ import ./rotation { Rotation, Rows }
 import ./shift { Shift }
 import ./tactic { Tactic, Tweak }
 import ./tower { Tower }
+import ./training
 
 // How many independent searches to run. More of them helps more than longer ones do.
 pub type Searches = u16 where it >= 1
@@ -85,6 +86,7 @@ fn Playout.new(outlook: Outlook) -> Playout {
 fn Playout.play_block(edit self, outlook: Outlook, tactic: Tactic, each_minute: fn(Tower)) {
   for _ in 0..min(block_minutes, outlook.shift.length - @tower.now) {
     reliefs.start_reliefs(edit @tower, outlook, tactic)
+    training.seat_trainees(edit @tower, outlook, tactic)
     @meter.add_minute(outlook, @tower)
     each_minute(@tower)
     @tower.advance(outlook)

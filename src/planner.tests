@@ -148,6 +148,40 @@ test "practice never costs cover" {
   expect stints(rotation, 0) == "Ana 90" and stints(rotation, 1) == "Ben 90"
 }
 
+fn minutes_trained(rotation: Rotation, who: Int) -> Int {
+  rotation.rows.count(row => row.any(seat => seat.trainee == who))
+}
+
+const pupil = "controller Tim\ntraining Tim GC 3h\n"
+
+test "a trainee gets their hours, over several sessions with an instructor" {
+  facts = "position LC\nposition GC\n{pupil}controller Ana LC GC\ncontroller Ben LC GC\ncontroller Cy LC GC\n"
+  taught = plan_for("06:00-11:00", facts + "instructor Cy GC")
+  expect taught.is_fully_covered() and minutes_trained(taught, 0) == 180
+  expect minutes_trained(plan_for("06:00-11:00", facts + "instructor Cy LC"), 0) == 0
+}
+
+test "a quiet position stays apart for training" {
+  facts =
+    two_positions + "{pupil}controller Ben LC\ninstructor Ana GC\ntraffic 06:00-07:00 LC 1 GC 1"
+  expect minutes_trained(plan_for("06:00-07:00", facts), 1) == 60
+}
+
+test "a trainee who is qualified elsewhere leaves training to cover" {
+  facts = """
+    position LC
+    position GC
+    controller Tim LC
+    controller Ana GC
+    controller Ben LC
+    duty Ben 06:00-07:00
+    instructor Ana GC
+    training Tim GC 2h
+    """
+  rotation = plan_for("06:00-07:30", facts)
+  expect stints(rotation, 0) == "Ben 60, Tim 30" and minutes_trained(rotation, 0) == 55
+}
+
 test "every shift gets a rotation that passes the check" (world: World) {
   rotation = plan(shift_from(world.file()), 1)
 

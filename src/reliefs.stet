@@ -71,9 +71,9 @@ fn Dispatcher.need_at(self, tower: Tower, position: Int) -> Need? {
 fn Dispatcher.need_for_hours(self, tower: Tower, position: Int) -> Need? {
   seat = tower.seats[position]
   holder = try seat.responsible
-  if seat.incoming is not none or tower.gains_hours(holder, position) { return none }
+  if seat.incoming is not none or tower.gains_hours(@outlook, holder, position) { return none }
   if tower.now - tower.taken_at[position] < @tactic.shortest_stint { return none }
-  if not @outlook.qualified_for(position).any(who => tower.gains_hours(who, position)) {
+  if not @outlook.qualified_for(position).any(who => tower.gains_hours(@outlook, who, position)) {
     return none
   }
 
@@ -131,7 +131,9 @@ fn Dispatcher.shortest_chain(self, tower: Tower, need: Need) -> Chain? {
     for desk in frontier {
       for who in @outlook.qualified_for(desk[0]) {
         if @reserved.has(who) or visited.has(who) { continue }
-        if need.is_for_hours and links == 1 and not tower.gains_hours(who, need.position) {
+        if need.is_for_hours
+            and links == 1
+            and not tower.gains_hours(@outlook, who, need.position) {
           continue
         }
 
@@ -226,7 +228,7 @@ fn Dispatcher.rank(
   merge_preference: Int,
 ) -> Rank {
   var score = until + @tactic.favor[who]
-  if @tactic.seeks_hours and desk.any(position => tower.gains_hours(who, position)) {
+  if @tactic.seeks_hours and desk.any(position => tower.gains_hours(@outlook, who, position)) {
     score += @outlook.shift.limits.max_work
   }
 

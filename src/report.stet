@@ -11,7 +11,12 @@ pub fn render(rotation: Rotation) -> Text {
   var text = "Draft rotation for {rotation.shift.format_span(whole_shift)}\n"
   if rotation.is_fully_covered() { text.add("\nEvery open position is covered.\n") }
   text.add(section("NEEDS ANOTHER PERSON", gap_table(rotation)))
-  text.add(section(`BOARD ("A > B" is a handover from A to B)`, board(rotation)))
+  text.add(
+    section(
+      `BOARD ("A > B" is a handover from A to B, and "A + T" is A instructing T)`,
+      board(rotation),
+    )
+  )
   text.add(section("HOURS WANTED", goal_table(rotation)))
   text.add(section("QUIET ENOUGH TO MERGE", quiet_table(rotation.shift)))
   text
@@ -58,6 +63,7 @@ fn board_cell(rotation: Rotation, minute: Int, position: Int) -> Text {
   if not shift.positions[position].is_open(minute) { return "-" }
   seat = rotation.rows[minute][position]
   var cell: Text = if seat.responsible is some(who) { shift.controllers[who].name } else { "GAP" }
+  if seat.trainee is some(who) { cell.add(" + {shift.controllers[who].name}") }
   if seat.incoming is some(who) { cell.add(" > {shift.controllers[who].name}") }
   cell
 }
@@ -68,6 +74,11 @@ fn goal_table(rotation: Rotation) -> Table {
     for goal in controller.practice {
       done = rotation.rows.count(row => row[goal.position].responsible == who)
       rows.push([controller.name, "practice"] + goal_cells(rotation.shift, goal, done))
+    }
+
+    for goal in controller.training {
+      done = rotation.rows.count(row => row[goal.position].trainee == who)
+      rows.push([controller.name, "training"] + goal_cells(rotation.shift, goal, done))
     }
   }
 

@@ -3,7 +3,7 @@
 import ./examples { Periods, World, shift_from, world_length, world_start }
 import ./planner
 
-data Cell { is_open: Bool, responsible: Int?, incoming: Int? }
+data Cell { is_open: Bool, responsible: Int?, incoming: Int?, trainee: Int? }
 type Board = List<List<Cell>>
 
 fn section_lines(output: Str, title: Str) -> List<Str> {
@@ -31,6 +31,7 @@ fn read_cell(text: Str) -> Cell {
     is_open: text != "-",
     responsible: read_person(words[0]),
     incoming: if words.find(">") is some(at) { read_person(words[at + 1]) } else { none },
+    trainee: if words.find("+") is some(at) { read_person(words[at + 1]) } else { none },
   }
 }
 
@@ -53,7 +54,9 @@ fn is_during(periods: Periods, minute: Int) -> Bool {
   periods.is_empty() or periods.any(((a, b)) => min(a, b) <= minute <= max(a, b))
 }
 
-fn Cell.people(self) -> List<Int> { [@responsible, @incoming].filter_map(person => person) }
+fn Cell.people(self) -> List<Int> {
+  [@responsible, @incoming, @trainee].filter_map(person => person)
+}
 
 fn may_merge(world: World, desk: [Int], minute: Int) -> Bool {
   world.combinations.any(combination => {
@@ -78,7 +81,7 @@ fn expect_cover(world: World, output: Str, board: Board) {
       expect cell.is_open == is_during(world.positions[position].open, minute)
       expect is_flagged(output, position, minute) == (cell.is_open and cell.responsible is none)
       for who in cell.people() {
-        expect world.people[who].is_qualified[position]
+        expect world.people[who].is_qualified[position] == (cell.trainee != who)
         expect is_during(world.people[who].duty, minute)
         desk = [0, 1, 2].filter(other => row[other].people().has(who))
         expect cell.people().count(other => other == who) == 1
@@ -121,16 +124,29 @@ fn expect_breaks(world: World, board: Board) {
   }
 }
 
+fn expect_instructors(world: World, board: Board) {
+  for row in board {
+    for position, cell in row {
+      trainee = cell.trainee else continue
+      expect world.people[trainee].wanted[position] is not none
+      expect cell.responsible is some(who) and world.people[who].instructs[position]
+      expect row.count(
+        other => other.people().any(who => who == trainee or cell.responsible == who)
+      ) == 1
+    }
+  }
+}
+
 fn expect_hours(world: World, output: Str, board: Board) {
   var expected = List<Text>()
   for who, person in world.people {
     for position, wanted in person.wanted {
       minutes = wanted else continue
-      if not person.is_qualified[position] { continue }
-      done = board.count(row => row[position].responsible == who)
+      kind = if person.is_qualified[position] { "practice" } else { "training" }
+      done = board.count(row => row[position].responsible == who or row[position].trainee == who)
       outcome = if done < minutes { "{minutes - done}m short" } else { "met" }
       done_text = if done == 60 { "1h" } else { "{done}m" }
-      expected.push("C{who}|practice|P{position}|{done_text} of {minutes}m|{outcome}")
+      expected.push("C{who}|{kind}|P{position}|{done_text} of {minutes}m|{outcome}")
     }
   }
 
@@ -144,6 +160,7 @@ test "the printed rotation keeps every rule" (world: World) {
   expect_cover(world, output, board)
   expect_handovers(world, board)
   expect_breaks(world, board)
+  expect_instructors(world, board)
   expect_hours(world, output, board)
 }
 

@@ -10,6 +10,7 @@ pub data Tactic {
   keeps_round_times: Bool = true,  // whether a relief that isn't urgent waits for a round time
   prefers_merges: Bool = false,  // otherwise a merge is the last resort
   seeks_hours: Bool = true,  // whether to relieve someone just to give another the hours they need
+  trains: Bool = true,
   moves_on: Bool = false,  // whether someone just relieved may go on to a relief that isn't urgent
   cuts_breaks: Bool = true,  // whether an urgent relief may call someone back before they're rested
 }
@@ -36,13 +37,14 @@ pub type Tweak =
   | keeps_round_times(Bool)
   | prefers_merges(Bool)
   | seeks_hours(Bool)
+  | trains(Bool)
   | moves_on(Bool)
   | cuts_breaks(Bool)
 
 pub fn Tweak.random(edit rng: random.Rng, shift: Shift) -> Tweak {
   longest = min(shift.limits.max_work, shift.length)
   lead = if rng.chance(0.25) { 0 } else { rng.between(0, longest) }
-  match rng.below(14) {
+  match rng.below(15) {
     0..=1 => :all_leads(lead)
     2..=3 if shift.controllers.size > 0 => {
       :favor(rng.below(shift.controllers.size), rng.between(-longest, longest))
@@ -53,6 +55,7 @@ pub fn Tweak.random(edit rng: random.Rng, shift: Shift) -> Tweak {
     7 => :keeps_round_times(rng.chance(0.5))
     8..=9 if shift.combinations.size > 0 => :prefers_merges(rng.chance(0.6))
     10 => :seeks_hours(rng.chance(0.5))
+    11 => :trains(rng.chance(0.7))
     else => :lead(rng.below(shift.positions.size), lead)
   }
 }
@@ -66,6 +69,7 @@ pub fn Tactic.apply(edit self, tweak: Tweak) {
     :keeps_round_times(is_on) => @keeps_round_times = is_on
     :prefers_merges(is_on) => @prefers_merges = is_on
     :seeks_hours(is_on) => @seeks_hours = is_on
+    :trains(is_on) => @trains = is_on
     :moves_on(is_on) => @moves_on = is_on
     :cuts_breaks(is_on) => @cuts_breaks = is_on
   }

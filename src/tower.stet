@@ -13,12 +13,12 @@ pub data Person {
   last_worked: Int = 0,
   time_at: List<Int>,  // minutes at each position since the last full break
   total_work: Int = 0,
-  wanted: List<Int>,  // minutes of practice that they still need at each position
+  wanted: List<Int>,  // minutes of practice or training that they still need at each position
 }
 
 fn Person.new(controller: Controller, positions: Int) -> Person {
   var wanted = List.filled(positions, 0)
-  for goal in controller.practice { wanted[goal.position] = goal.minutes }
+  for goal in controller.practice + controller.training { wanted[goal.position] = goal.minutes }
   Person { time_at: List.filled(positions, 0), wanted }
 }
 
@@ -33,6 +33,8 @@ pub type Tower {
   pub readonly seats: List<Seat>,
   // For each position, when its latest handover ends or ended.
   pub readonly taken_at: List<Int>,
+  // Each minute starts with no trainees seated. These are the ones from the minute before.
+  pub readonly last_trainees: List<Int?>,
   pub readonly people: List<Person>,
 }
 
@@ -41,6 +43,7 @@ pub fn Tower.new(outlook: Outlook) -> Tower {
   Tower {
     seats: List.filled(positions, Seat {}),
     taken_at: List.filled(positions, 0),
+    last_trainees: List.filled(positions, none),
     people: outlook.shift.controllers.map(controller => Person(controller, positions)),
   }
 }
@@ -79,8 +82,19 @@ pub fn Tower.can_add_position(self, who: Int, takeover: Int) -> Bool {
 }
 
 // Whether putting this person in charge of this position would give someone hours that they need.
-pub fn Tower.gains_hours(self, who: Int, position: Int) -> Bool {
-  @people[who].wanted[position] > 0
+pub fn Tower.gains_hours(self, outlook: Outlook, who: Int, position: Int) -> Bool {
+  if @people[who].wanted[position] > 0 { return true }
+  outlook.shift.controllers[who].instructs.has(position)
+    and outlook.trainees_for(position)
+      .any(trainee => @is_ready_to_train(outlook, trainee, position))
+}
+
+// A trainee starts a session only after a full break.
+pub fn Tower.is_ready_to_train(self, outlook: Outlook, who: Int, position: Int) -> Bool {
+  person = @people[who]
+  person.wanted[position] > 0
+    and outlook.on_duty_until(who, @now) > @now
+    and (person.is_rested() or @last_trainees[position] == who)
 }
 
 // The minute at which this person would have to leave this position, if they were there from now.
@@ -108,10 +122,14 @@ pub fn Tower.start_relief(edit self, outlook: Outlook, who: Int, position: Int) 
   }
 }
 
+pub fn Tower.seat_trainee(edit self, who: Int, position: Int) { @seats[position].trainee = who }
+
 // Records that the seats were as they are for this minute, and moves to the next.
 pub fn Tower.advance(edit self, outlook: Outlook) {
-  for position, seat in @seats {
-    if seat.responsible is some(who) {
+  for position, edit seat in @seats {
+    @last_trainees[position] = seat.trainee.take()
+    for occupant in [seat.responsible, @last_trainees[position]] {
+      who = occupant else continue
       @people[who].work(position, @now)
       @people[who].gain_experience(position)
     }
