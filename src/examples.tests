@@ -1,5 +1,6 @@
 // Shifts for the tests: written out, or built from generated values.
 import arrays
+import ./rotation { Rows, Seat }
 import ./shift { Shift }
 import ./shift_file
 import ./times
@@ -8,6 +9,21 @@ pub const usual_limits = "max-work 2h\nmin-break 20m\nhandover 5m\n"
 
 pub fn shift_from(text: Str) -> Shift {
   shift_file.parse(text) catch e { panic("{e.message}") }
+}
+
+// Each position is drawn as "responsible incoming trainee", with a letter or a dot for each minute.
+// A role that's left out is empty.
+pub fn draw(positions: [Str]) -> Rows {
+  List.filled_by(positions[0].find_or_end(' '), minute => positions.map(roles => Seat {
+    responsible: occupant(roles, 0, minute),
+    incoming: occupant(roles, 1, minute),
+    trainee: occupant(roles, 2, minute),
+  }))
+}
+
+fn occupant(roles: Str, role: Int, minute: Int) -> Int? {
+  letter = (try roles.split(' ').get(role))[minute]
+  if letter == '.' { none } else { Int(letter - 'A') }
 }
 
 // A small world, where limits and periods often collide. It's an hour long and passes midnight.

@@ -40,6 +40,16 @@ test "a gap is flagged, and the exit code says so" with scenarios {
       08:20  GAP > Ana
       08:25  Ana
 
+    RELIEFS
+      08:20-08:25  Ana takes LC from whoever fills the gap
+
+    CONTROLLERS
+      Ana  works 2h40m
+           06:00-08:00  LC
+           08:00-08:20  break
+           08:20-08:25  taking over LC
+           08:25-09:00  LC
+
     """
 
   with_tool(() => {

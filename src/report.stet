@@ -1,6 +1,7 @@
 // Prints a rotation for the supervisor.
 import unicode
-import ./rotation { Rotation }
+import ./itinerary
+import ./rotation { Rotation, minutes_worked }
 import ./shift { Goal, Shift }
 import ./times { Span }
 
@@ -17,6 +18,8 @@ pub fn render(rotation: Rotation) -> Text {
       board(rotation),
     )
   )
+  text.add(section("RELIEFS", relief_table(rotation)))
+  text.add(section("CONTROLLERS", day_table(rotation)))
   text.add(section("HOURS WANTED", goal_table(rotation)))
   text.add(section("QUIET ENOUGH TO MERGE", quiet_table(rotation.shift)))
   text
@@ -98,13 +101,27 @@ fn quiet_table(shift: Shift) -> Table {
     is_quiet = List.filled_by(shift.length, minute => shift.is_quiet(combination, minute))
     periods = times.marked_spans(is_quiet).map(span => shift.format_span(span))
     [
-      desk_name(shift, combination.positions),
+      shift.desk_name(combination.positions),
       "below {combination.limit}",
       if periods.is_empty() { "never" } else { periods.join(" ") },
     ]
   })
 }
 
-fn desk_name(shift: Shift, positions: [Int]) -> Text {
-  positions.map(position => shift.positions[position].name).join("+")
+fn relief_table(rotation: Rotation) -> Table {
+  itinerary.reliefs(rotation).map(entry => [rotation.shift.format_span(entry.span), entry.text])
+}
+
+// Each person's day, headed by their name and their total.
+fn day_table(rotation: Rotation) -> Table {
+  var rows: Table = []
+  for who, controller in rotation.shift.controllers {
+    total = minutes_worked(rotation.rows, who).count(is_working => is_working)
+    rows.push([controller.name, "works {times.format_length(total)}"])
+    for entry in itinerary.day(rotation, who) {
+      rows.push(["", rotation.shift.format_span(entry.span), entry.text])
+    }
+  }
+
+  rows
 }

@@ -16,6 +16,15 @@ pub fn Seat.has(self, who: Int) -> Bool {
   @responsible == who or @incoming == who or @trainee == who
 }
 
+pub fn positions_where(seats: [Seat], is_wanted: fn(Seat) -> Bool) -> List<Int> {
+  var positions = List<Int>()
+  for position, seat in seats {
+    if is_wanted(seat) { positions.push(position) }
+  }
+
+  positions
+}
+
 // A row for each minute of the shift, with a seat for each position.
 pub type Rows = List<List<Seat>>
 

@@ -1,3 +1,4 @@
+import ./examples { draw }
 import ./shift_file
 
 const tower = """
@@ -12,21 +13,6 @@ const tower = """
   controller C GC
 
   """
-
-// Each position is drawn as "responsible incoming trainee", with a letter or a dot for each minute.
-// A role that's left out is empty.
-fn draw(positions: [Str]) -> Rows {
-  List.filled_by(8, minute => positions.map(roles => Seat {
-    responsible: occupant(roles, 0, minute),
-    incoming: occupant(roles, 1, minute),
-    trainee: occupant(roles, 2, minute),
-  }))
-}
-
-fn occupant(roles: Str, role: Int, minute: Int) -> Int? {
-  letter = (try roles.split(' ').get(role))[minute]
-  if letter == '.' { none } else { Int(letter - 'A') }
-}
 
 // Returns the rule that's broken, given these lines after those of `tower`.
 fn violation(lc: Str, gc: Str = "........", facts: Str = "") -> Violation? {

@@ -92,3 +92,7 @@ pub fn Shift.format_time(self, minute: Int) -> Text { times.format_time(@starts_
 pub fn Shift.format_span(self, span: Span) -> Text {
   "{@format_time(span.start)}-{@format_time(span.end)}"
 }
+
+pub fn Shift.desk_name(self, positions: [Int]) -> Text {
+  positions.map(position => @positions[position].name).join("+")
+}

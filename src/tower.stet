@@ -53,22 +53,16 @@ pub fn Tower.is_free(self, who: Int) -> Bool { not @seats.any(seat => seat.has(w
 pub fn Tower.is_merged(self, who: Int) -> Bool { @seats.count(seat => seat.has(who)) > 1 }
 
 // The positions at which this person is working, in any role.
-pub fn Tower.desk_of(self, who: Int) -> Desk { @positions_where(seat => seat.has(who)) }
+pub fn Tower.desk_of(self, who: Int) -> Desk {
+  rotation.positions_where(@seats, seat => seat.has(who))
+}
 
 // The positions that this person has or is taking, and isn't already handing over.
 pub fn Tower.kept_by(self, who: Int) -> Desk {
-  @positions_where(
-    seat => seat.incoming == who or (seat.responsible == who and seat.incoming is none)
+  rotation.positions_where(
+    @seats,
+    seat => seat.incoming == who or (seat.responsible == who and seat.incoming is none),
   )
-}
-
-fn Tower.positions_where(self, is_wanted: fn(Seat) -> Bool) -> Desk {
-  var positions: Desk = []
-  for position, seat in @seats {
-    if is_wanted(seat) { positions.push(position) }
-  }
-
-  positions
 }
 
 // Whether this person could add a position from the minute `takeover`, without being in two
