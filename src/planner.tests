@@ -85,6 +85,26 @@ test "someone is rested early for a time when nobody else can work" {
   expect plan_for("06:00-10:00", facts).is_fully_covered()
 }
 
+test "a break isn't cut short for the handover that an opening doesn't need" {
+  shift = shift_from("""
+    shift 06:00-10:00
+    max-work 2h
+    min-break 10m
+    handover 10m
+    position CD 07:20-08:20
+    position LC
+    controller Ana LC
+    controller Ben LC CD
+    duty Ben 06:50-09:10
+    """)
+  expect plan(shift, 8).is_fully_covered()
+}
+
+test "someone who leaves before a break is due can still stand in for it" {
+  facts = "position LC\ncontroller Ana LC\ncontroller Ben LC\nduty Ben 07:10-07:40"
+  expect stints(plan_for("06:00-09:30", facts), 0) == "Ana 75, Ben 25, Ana 110"
+}
+
 test "work is shared evenly" {
   rotation = plan_for("06:00-09:00", "position LC\ncontroller Ana LC\ncontroller Ben LC")
   worked = [0, 1].map(who => rotation.rows.count(row => row[0].has(who)))

@@ -119,7 +119,9 @@ fn Dispatcher.is_urgent(self, tower: Tower, need: Need, links: Int) -> Bool {
 
 // How many minutes a chain of this length can wait before it has to start.
 fn Dispatcher.slack(self, tower: Tower, need: Need, links: Int) -> Int {
-  need.due - tower.now - links * @outlook.shift.limits.handover
+  // Opening a position takes no handover, but whoever does it mustn't be in another one by then.
+  handovers = if @outlook.is_open(need.position, tower.now) { links } else { max(links - 1, 1) }
+  need.due - tower.now - handovers * @outlook.shift.limits.handover
 }
 
 // Searches outward from the position in need, through the desks of those who could take it.
@@ -142,7 +144,7 @@ fn Dispatcher.shortest_chain(self, tower: Tower, need: Need) -> Chain? {
           keep_better(edit best, @merging_link(tower, need, who, desk, links))
         }
 
-        if until <= need.due { continue }
+        if not @stays_long_enough(tower, need, until) { continue }
         kept = tower.kept_by(who)
         if kept.is_empty() {
           keep_better(edit best, @relieving_link(tower, need, who, desk, links, until))
@@ -160,6 +162,13 @@ fn Dispatcher.shortest_chain(self, tower: Tower, need: Need) -> Chain? {
   }
 
   none
+}
+
+// A relief helps if it puts the need off, or at least lasts until the person relieved can be back.
+fn Dispatcher.stays_long_enough(self, tower: Tower, need: Need, until: Int) -> Bool {
+  limits = @outlook.shift.limits
+  until > need.due
+    or (@tactic.uses_stand_ins and until >= tower.now + limits.min_break + 2 * limits.handover)
 }
 
 fn keep_better(edit best: Chain?, take offer: Chain?) {

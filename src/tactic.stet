@@ -11,6 +11,8 @@ pub data Tactic {
   prefers_merges: Bool = false,  // otherwise a merge is the last resort
   seeks_hours: Bool = true,  // whether to relieve someone just to give another the hours they need
   trains: Bool = true,
+  // whether to use someone who can only stay for the length of a break
+  uses_stand_ins: Bool = false,
   moves_on: Bool = false,  // whether someone just relieved may go on to a relief that isn't urgent
   cuts_breaks: Bool = true,  // whether an urgent relief may call someone back before they're rested
 }
@@ -38,13 +40,14 @@ pub type Tweak =
   | prefers_merges(Bool)
   | seeks_hours(Bool)
   | trains(Bool)
+  | uses_stand_ins(Bool)
   | moves_on(Bool)
   | cuts_breaks(Bool)
 
 pub fn Tweak.random(edit rng: random.Rng, shift: Shift) -> Tweak {
   longest = min(shift.limits.max_work, shift.length)
   lead = if rng.chance(0.25) { 0 } else { rng.between(0, longest) }
-  match rng.below(15) {
+  match rng.below(16) {
     0..=1 => :all_leads(lead)
     2..=3 if shift.controllers.size > 0 => {
       :favor(rng.below(shift.controllers.size), rng.between(-longest, longest))
@@ -56,6 +59,7 @@ pub fn Tweak.random(edit rng: random.Rng, shift: Shift) -> Tweak {
     8..=9 if shift.combinations.size > 0 => :prefers_merges(rng.chance(0.6))
     10 => :seeks_hours(rng.chance(0.5))
     11 => :trains(rng.chance(0.7))
+    12 => :uses_stand_ins(rng.chance(0.5))
     else => :lead(rng.below(shift.positions.size), lead)
   }
 }
@@ -70,6 +74,7 @@ pub fn Tactic.apply(edit self, tweak: Tweak) {
     :prefers_merges(is_on) => @prefers_merges = is_on
     :seeks_hours(is_on) => @seeks_hours = is_on
     :trains(is_on) => @trains = is_on
+    :uses_stand_ins(is_on) => @uses_stand_ins = is_on
     :moves_on(is_on) => @moves_on = is_on
     :cuts_breaks(is_on) => @cuts_breaks = is_on
   }
