@@ -8,9 +8,10 @@ pub type Outlook {
   pub readonly shift: Shift,
   open: List<Deadlines>,
   closed: List<Deadlines>,
-  qualified: List<List<Int>>,
+  qualified: List<List<List<Int>>>,  // by minute and position, with only those who are on duty
   trainees: List<List<Int>>,
   on_duty: List<Deadlines>,
+  minutes_on_duty: List<Int>,
   quiet: List<Deadlines>,
 }
 
@@ -21,13 +22,21 @@ pub fn Outlook.new(take shift: Shift) -> Outlook {
     closed: shift.positions.map(position => {
       deadlines(length, minute => not position.is_open(minute))
     }),
-    qualified: people_by_position(shift, (person, position) => person.qualified.has(position)),
+    qualified: List.filled_by(length, minute => {
+      people_by_position(
+        shift,
+        (person, position) => person.is_on_duty(minute) and person.qualified.has(position),
+      )
+    }),
     trainees: people_by_position(shift, (person, position) => {
       person.training.any(goal => goal.position == position)
     }),
     on_duty: shift.controllers.map(
       person => deadlines(length, minute => person.is_on_duty(minute))
     ),
+    minutes_on_duty: shift.controllers.map(person => {
+      List.filled_by(length, minute => Int(person.is_on_duty(minute))).sum()
+    }),
     quiet: shift.combinations.map(combination => {
       deadlines(length, minute => shift.is_quiet(combination, minute))
     }),
@@ -51,15 +60,11 @@ fn deadlines(length: Int, holds: fn(Int) -> Bool) -> Deadlines {
   ends
 }
 
-pub fn Outlook.qualified_for(self, position: Int) -> [Int] { @qualified[position] }
+pub fn Outlook.available_for(self, position: Int, now: Int) -> [Int] { @qualified[now][position] }
 
 pub fn Outlook.trainees_for(self, position: Int) -> [Int] { @trainees[position] }
 
-pub fn Outlook.duty_minutes(self, who: Int) -> Int {
-  var minutes = 0
-  for minute in 0..@shift.length { minutes += Int(@on_duty_until(who, minute) > minute) }
-  minutes
-}
+pub fn Outlook.duty_minutes(self, who: Int) -> Int { @minutes_on_duty[who] }
 
 // Each of these returns `now` if the condition is already false.
 pub fn Outlook.open_until(self, position: Int, now: Int) -> Int { @open[position][now] }

@@ -67,7 +67,7 @@ fn Strategy.improve(edit self, outlook: Outlook, seed: Int) {
   }
 }
 
-// Makes one or more tweaks, each to the first few tactics or to them all.
+// Makes one or more tweaks, each to the first few tactics or to them all. The first always changes.
 fn tweaked(tactics: [Tactic], edit rng: random.Rng, shift: Shift) -> List<Tactic> {
   var changed = copy tactics
   loop {
@@ -75,7 +75,7 @@ fn tweaked(tactics: [Tactic], edit rng: random.Rng, shift: Shift) -> List<Tactic
     most_blocks = min(most_blocks_in_a_short_tweak, changed.size)
     blocks = if rng.chance(0.25) { changed.size } else { rng.between(1, most_blocks) }
     for edit tactic in changed[..blocks] { tactic.apply(tweak) }
-    if rng.chance(0.5) { return changed }
+    if changed[0] != tactics[0] and rng.chance(0.5) { return changed }
   }
 }
 

@@ -73,7 +73,8 @@ fn Dispatcher.need_for_hours(self, tower: Tower, position: Int) -> Need? {
   holder = try seat.responsible
   if seat.incoming is not none or tower.gains_hours(@outlook, holder, position) { return none }
   if tower.now - tower.taken_at[position] < @tactic.shortest_stint { return none }
-  if not @outlook.qualified_for(position).any(who => tower.gains_hours(@outlook, who, position)) {
+  if not @outlook.available_for(position, tower.now)
+      .any(who => tower.gains_hours(@outlook, who, position)) {
     return none
   }
 
@@ -131,7 +132,7 @@ fn Dispatcher.shortest_chain(self, tower: Tower, need: Need) -> Chain? {
   while not frontier.is_empty() {
     var best: Chain? = none, further = List<Desk>()
     for desk in frontier {
-      for who in @outlook.qualified_for(desk[0]) {
+      for who in @outlook.available_for(desk[0], tower.now) {
         if @reserved.has(who) or visited.has(who) { continue }
         if need.is_for_hours
             and links == 1
