@@ -75,6 +75,14 @@ pub fn Rotation.gaps(self, position: Int) -> List<Span> {
 }
 
 pub fn Rotation.is_fully_covered(self) -> Bool {
+  claim if result {
+    every minute, row in @rows {
+      every position, seat in row {
+        if @shift.positions[position].is_open(minute) { seat.responsible is not none }
+      }
+    }
+  }
+
   every position in 0..@shift.positions.size { @gaps(position).is_empty() }
 }
 
@@ -154,6 +162,15 @@ fn every_trainee_has_an_instructor(shift: Shift, rows: Rows) -> Bool {
 
 // Whether this person works in each minute.
 pub fn minutes_worked(rows: Rows, who: Int) -> List<Bool> {
+  claim result.size == rows.size
+
+  // Both sides of a handover count, and so does training.
+  claim every minute, row in rows {
+    result[minute] == any seat in row {
+      seat.responsible == who or seat.incoming == who or seat.trainee == who
+    }
+  }
+
   rows.map(row => row.any(seat => seat.has(who)))
 }
 
@@ -204,5 +221,30 @@ fn keeps_max_times(shift: Shift, rows: Rows) -> Bool {
           shift.limits.min_break,
         )
     }
+  }
+}
+
+// The rest of this file states the harms that the rules are there to prevent, in terms of the seats
+// themselves, so a slip in a helper above can't hide one.
+
+// Nobody is in the tower's seats for longer than the limit at a stretch, in any mix of roles.
+pub proof fn nobody_works_straight_through(rotation: Rotation, who: Int, start: Int) {
+  require 0 <= who < rotation.shift.controllers.size
+  require 0 <= start and start + rotation.shift.limits.max_work < rotation.rows.size
+  claim any minute in start..start + rotation.shift.limits.max_work + 1 {
+    every seat in rotation.rows[minute] {
+      seat.responsible != who and seat.incoming != who and seat.trainee != who
+    }
+  }
+}
+
+// Traffic is never in the hands of someone who has gone home or isn't qualified, even if there's a
+// trainee at the position.
+pub proof fn whoever_is_in_charge_can_be(rotation: Rotation, minute: Int, position: Int) {
+  require 0 <= minute < rotation.rows.size and 0 <= position < rotation.shift.positions.size
+  claim match rotation.rows[minute][position].responsible {
+    some(who) => rotation.shift.controllers[who].qualified.has(position)
+      and rotation.shift.controllers[who].duty.any(span => span.start <= minute < span.end)
+    none => rotation.rows[minute][position].trainee is none
   }
 }
