@@ -36,12 +36,13 @@ pub fn keeps_max_work(worked: [Bool], max_work: Int, min_break: Int) -> Bool {
   claim if result { rests_in_time(worked, max_work, min_break) }
 
   var idle = 0, first_since_break: Int? = none
+
+  // The end of the latest full break. The time before the shift counts as one.
   spec var break_end = 0
   for minute, is_working in worked {
     invariant 0 <= idle <= minute and is_idle(worked, minute - idle, minute)
     invariant 0 <= break_end <= minute and is_idle(worked, break_end - min_break, break_end)
     invariant is_idle(worked, break_end, first_since_break else minute)
-    invariant every last in 0..minute { is_rested_at(worked, last, max_work, min_break) }
 
     if is_working {
       first = first_since_break else minute
@@ -76,12 +77,6 @@ pub fn keeps_max_time(worked: [Bool], present: [Bool], max_time: Int, min_break:
     invariant 0 <= total <= max_time
     invariant every from in max(break_end - min_break, 0)..minute + 1 {
       present[from..minute].count(it => it) <= total
-    }
-
-    invariant every to in 0..minute + 1 {
-      every from in 0..to {
-        if present[from..to].count(it => it) > max_time { has_break(worked, from, to, min_break) }
-      }
     }
 
     if present[minute] { total += 1 }
