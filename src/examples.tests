@@ -1,5 +1,4 @@
 // Shifts for the tests: written out, or built from generated values.
-import arrays
 import ./rotation { Rows, Seat }
 import ./shift { Shift }
 import ./shift_file
@@ -66,7 +65,7 @@ fn period_text(a: Int, b: Int) -> Text {
 
 fn periods_text(periods: Periods) -> Text { periods.map(((a, b)) => period_text(a, b)).join(" ") }
 
-fn position_names(is_included: [Bool; 3]) -> Text {
+fn position_names(is_included: [Bool]) -> Text {
   [0, 1, 2].filter(position => is_included[position]).map(position => "P{position}").join(" ")
 }
 
@@ -84,7 +83,7 @@ pub fn World.file(self) -> Text {
   }
 
   for combination in @combinations {
-    names = position_names(arrays.map([0, 1, 2], position => combination.left_out != position))
+    names = position_names([0, 1, 2].map(position => combination.left_out != position))
     text.add("combine {names} below {combination.limit}\n")
   }
 

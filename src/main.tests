@@ -69,3 +69,13 @@ test "bad input prints no rotation" with scenarios {
     expect run_command("latin1.txt") == refusal("the shift isn't UTF-8 text")
   })
 }
+
+const morning: [u8] = embed "../examples/morning.txt"
+
+test "the example is covered, and everyone gets their hours" with scenarios {
+  with_tool(() => {
+    scenarios.write_file("morning.txt", morning)
+    result = run_command("morning.txt --searches 2")
+    expect result.exit_code == 0 and result.stdout.count("  met\n") == 2
+  })
+}
