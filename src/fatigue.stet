@@ -31,6 +31,24 @@ spec fn is_idle(worked: [Bool], from: Int, to: Int) -> Bool {
   every minute in from..to { worked.get(minute) != true }
 }
 
+// Whether this minute lies between two minutes of work with no room for a full break between them.
+pub spec fn is_in_short_rest(worked: [Bool], minute: Int, min_break: Int) -> Bool {
+  worked.get(minute) == false and any last in 0..minute {
+    any next in minute + 1..worked.size {
+      worked[last] and worked[next] and next - (last + 1) < min_break
+    }
+  }
+}
+
+// Someone who rests in time stays within the limit even if their short rests count as work.
+pub proof fn short_rests_fit_in_limit(worked: [Bool], from: Int, max_work: Int, min_break: Int) {
+  require max_work > 0 and min_break > 0 and rests_in_time(worked, max_work, min_break)
+  require 0 <= from and from + max_work < worked.size
+  claim any minute in from..from + max_work + 1 {
+    not worked[minute] and not is_in_short_rest(worked, minute, min_break)
+  }
+}
+
 pub fn keeps_max_work(worked: [Bool], max_work: Int, min_break: Int) -> Bool {
   require max_work > 0 and min_break > 0
   claim if result { rests_in_time(worked, max_work, min_break) }

@@ -1,5 +1,6 @@
 // Tells a rotation from the side of the people in it: who relieves whom, and each person's day.
-import ./rotation { Rotation, Seat, positions_where }
+import ./fatigue
+import ./rotation { Rotation, Seat, minutes_worked, positions_where }
 import ./times { Span }
 
 pub data Entry { span: Span, text: Text }
@@ -51,10 +52,51 @@ fn next_step(rotation: Rotation, who: Int, minute: Int) -> Text {
 
 // One person's time on duty, from start to end.
 pub fn day(rotation: Rotation, who: Int) -> List<Entry> {
+  require 0 <= who < rotation.shift.controllers.size
+
+  // Every minute on duty has a line, and no other does.
+  claim every minute in 0..rotation.shift.length {
+    result.any(entry => entry.span.has(minute))
+      == rotation.shift.controllers[who].is_on_duty(minute)
+  }
+
+  // A rest is "standing by" if it's too short to be a full break, and "break" otherwise.
+  claim every entry in result {
+    every minute in entry.span.start..entry.span.end {
+      if is_resting(rotation, who, minute) {
+        entry.text == if is_in_short_rest(rotation, who, minute) { "standing by" } else { "break" }
+      }
+    }
+  }
+
+  // Work and standing by never run on for longer than the limit.
+  claim every from in 0..rotation.shift.length - rotation.shift.limits.max_work {
+    any minute in from..from + rotation.shift.limits.max_work + 1 {
+      is_resting(rotation, who, minute)
+        and every entry in result { not entry.span.has(minute) or entry.text == "break" }
+    }
+  } by {
+    fatigue.short_rests_fit_in_limit(
+      minutes_worked(rotation.rows, who),
+      from,
+      rotation.shift.limits.max_work,
+      rotation.shift.limits.min_break,
+    )
+  }
+
   var entries = List<Entry>()
   activities = List.filled_by(rotation.shift.length, minute => activity(rotation, who, minute))
   var start = 0
-  for run in activities.chunks_by(text => text) {
+  runs = activities.chunks_by(text => text)
+  for at, run in runs {
+    invariant 0 <= start <= activities.size
+      and runs[at..] == activities[start..].chunks_by(text => text)
+    invariant every minute in 0..rotation.shift.length {
+      entries.any(entry => entry.span.has(minute))
+        == (minute < start and activities[minute] != :off_duty)
+    }
+
+    prove every minute in start..start + run.size { activities[minute] == run[0] }
     span = Span { start, end: start + run.size }
     start = span.end
     match run[0] {
@@ -73,6 +115,9 @@ pub fn day(rotation: Rotation, who: Int) -> List<Entry> {
 type Activity = off_duty | idle | working(Text)
 
 fn activity(rotation: Rotation, who: Int, minute: Int) -> Activity {
+  claim (result is :off_duty) != rotation.shift.controllers[who].is_on_duty(minute)
+  claim if result is not :off_duty { (result is :idle) == is_resting(rotation, who, minute) }
+
   if not rotation.shift.controllers[who].is_on_duty(minute) { return :off_duty }
   var parts = List<Text>()
   if desk_where(rotation, minute, seat => seat.responsible == who) is some(desk) {
@@ -99,8 +144,22 @@ fn activity(rotation: Rotation, who: Int, minute: Int) -> Activity {
 // Whether this person stays away from work for long enough from this minute, or is done for the
 // shift.
 fn is_full_break(rotation: Rotation, who: Int, minute: Int) -> Bool {
+  claim if is_resting(rotation, who, minute) { result != is_in_short_rest(rotation, who, minute) }
+
   ahead = rotation.rows[minute..].first_items(rotation.shift.limits.min_break)
   not ahead.any(row => row.any(seat => seat.has(who)))
+}
+
+spec fn is_resting(rotation: Rotation, who: Int, minute: Int) -> Bool {
+  minutes_worked(rotation.rows, who).get(minute) == false
+}
+
+spec fn is_in_short_rest(rotation: Rotation, who: Int, minute: Int) -> Bool {
+  fatigue.is_in_short_rest(
+    minutes_worked(rotation.rows, who),
+    minute,
+    rotation.shift.limits.min_break,
+  )
 }
 
 // Names the positions whose seats pass the test, if there are any.

@@ -50,6 +50,24 @@ fn is_flagged(output: Str, position: Int, minute: Int) -> Bool {
   })
 }
 
+// What a person's printed day says of each minute, if it has a line for it.
+fn read_day(output: Str, who: Int) -> List<Str?> {
+  rows = section_lines(output, "CONTROLLERS").map(line => columns(line))
+  heading = rows.find_where(row => row[0] == "C{who}") else panic("no day")
+  var day = List<Str?>()
+  for row in rows[heading + 1..] {
+    if row[1].starts_with("works ") { break }
+    start = read_minute(row[0])
+    end = read_minute(row[0][6..])
+    expect day.size <= start < end
+    day.grow_to(start, none)
+    day.grow_to(end, row[1])
+  }
+
+  day.grow_to(world_length, none)
+  day
+}
+
 fn is_during(periods: Periods, minute: Int) -> Bool {
   periods.is_empty() or periods.any(((a, b)) => min(a, b) <= minute <= max(a, b))
 }
@@ -106,13 +124,16 @@ fn expect_handovers(world: World, board: Board) {
   }
 }
 
+fn minutes_on_board(board: Board, who: Int) -> List<Int> {
+  List
+    .filled_by(world_length, minute => minute)
+    .filter(minute => board[minute].any(cell => cell.people().has(who)))
+}
+
 fn expect_breaks(world: World, board: Board) {
   for who in 0..world.people.size {
-    worked = List
-      .filled_by(world_length, minute => minute)
-      .filter(minute => board[minute].any(cell => cell.people().has(who)))
     var stretch = List<Int>()
-    for minute in worked {
+    for minute in minutes_on_board(board, who) {
       if stretch.last() is some(last) and minute - last > world.min_break { stretch.clear() }
       stretch.push(minute)
       expect minute - stretch[0] < world.max_work
@@ -120,6 +141,35 @@ fn expect_breaks(world: World, board: Board) {
         max_time = details.max_time else continue
         expect stretch.count(earlier => board[earlier][position].people().has(who)) <= max_time
       }
+    }
+  }
+}
+
+fn expect_days(world: World, output: Str, board: Board) {
+  for who, person in world.people {
+    worked = minutes_on_board(board, who)
+    for minute, text in read_day(output, who) {
+      if not is_during(person.duty, minute) {
+        expect text is none
+      } else if worked.has(minute) {
+        expect text is some(work) and work != "break" and work != "standing by"
+      } else {
+        is_short = worked.last_where(other => other < minute) is some(last)
+          and worked.first_where(other => other > minute) is some(next)
+          and next - last <= world.min_break
+        expect text == if is_short { "standing by" } else { "break" }
+      }
+    }
+  }
+}
+
+// A supervisor who adds up the lines of a day never finds it over the limit.
+fn expect_days_within_limit(world: World, output: Str) {
+  for who in 0..world.people.size {
+    var unbroken = 0
+    for text in read_day(output, who) {
+      unbroken = if text is none or text == "break" { 0 } else { unbroken + 1 }
+      expect unbroken <= world.max_work
     }
   }
 }
@@ -160,6 +210,8 @@ test "the printed rotation keeps every rule" (world: World) {
   expect_cover(world, output, board)
   expect_handovers(world, board)
   expect_breaks(world, board)
+  expect_days_within_limit(world, output)
+  expect_days(world, output, board)
   expect_instructors(world, board)
   expect_hours(world, output, board)
 }

@@ -17,6 +17,8 @@ pub fn Seat.has(self, who: Int) -> Bool {
 }
 
 pub fn positions_where(seats: [Seat], is_wanted: fn(Seat) -> Bool) -> List<Int> {
+  claim result.is_empty() == not seats.any(is_wanted)
+
   var positions = List<Int>()
   for position, seat in seats {
     if is_wanted(seat) { positions.push(position) }
