@@ -141,14 +141,18 @@ fn activity(rotation: Rotation, who: Int, minute: Int) -> Activity {
   if parts.is_empty() { :idle } else { :working(parts.join(", ")) }
 }
 
-// Whether this person stays away from work for long enough from this minute, or is done for the
-// shift.
+// Whether the rest that this minute is in, on duty or off, is a full break. The time before
+// someone's first work always is, and so is the time after their last.
 fn is_full_break(rotation: Rotation, who: Int, minute: Int) -> Bool {
   claim if is_resting(rotation, who, minute) { result != is_in_short_rest(rotation, who, minute) }
 
-  ahead = rotation.rows[minute..].first_items(rotation.shift.limits.min_break)
-  not ahead.any(row => row.any(seat => seat.has(who)))
+  last_worked = rotation.rows[..minute].find_last_where(row => is_seated(row, who)) else return true
+  remaining = rotation.rows[minute..].find_where(row => is_seated(row, who)) else return true
+  rest = Span { start: last_worked + 1, end: minute + remaining }
+  rest.length() >= rotation.shift.limits.min_break
 }
+
+fn is_seated(row: [Seat], who: Int) -> Bool { row.any(seat => seat.has(who)) }
 
 spec fn is_resting(rotation: Rotation, who: Int, minute: Int) -> Bool {
   minutes_worked(rotation.rows, who).get(minute) == false
