@@ -92,7 +92,6 @@ pub fn keeps_max_time(worked: [Bool], present: [Bool], max_time: Int, min_break:
   for minute, is_working in worked {
     invariant 0 <= idle <= minute and is_idle(worked, minute - idle, minute)
     invariant 0 <= break_end <= minute and is_idle(worked, break_end - min_break, break_end)
-    invariant 0 <= total <= max_time
     invariant every from in max(break_end - min_break, 0)..minute + 1 {
       present[from..minute].count(it => it) <= total
     }
