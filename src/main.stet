@@ -27,6 +27,16 @@ fn report_error(exit_code: u8, message: Str) -> u8 {
 }
 
 fn main() -> u8 {
+  // Once there's a draft, 0 means that it has no gap, and 1 that it has one.
+  claim every planner.plan(_, _) returned draft {
+    result == exit_output_lost or result == if draft.has_unstaffed_minute() { 1 } else { 0 }
+  }
+
+  // A shift that's refused, or a draft that's cut short, never passes for one of those.
+  claim result > 1
+    or io.reader_or_stdin never called
+    or (planner.plan returned _ and io.with_stdout returned _)
+
   options = cli.read<Options>("rotation") catch e { return cli.report(e) }
   bytes = io.reader_or_stdin(options.file?.path()).read_all() catch e {
     return report_error(exit_bad_input, "{e}")

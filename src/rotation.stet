@@ -71,21 +71,28 @@ pub fn Rotation.gaps(self, position: Int) -> List<Span> {
       == (@shift.positions[position].is_open(minute) and row[position].responsible is none)
   }
 
+  claim every gap in result { 0 <= gap.start < gap.end <= @rows.size }
+
   times.marked_spans(List.filled_by(@rows.size, minute => {
     @shift.positions[position].is_open(minute) and @rows[minute][position].responsible is none
   }))
 }
 
 pub fn Rotation.is_fully_covered(self) -> Bool {
-  claim if result {
-    every minute, row in @rows {
-      every position, seat in row {
-        if @shift.positions[position].is_open(minute) { seat.responsible is not none }
-      }
-    }
-  }
+  // No gap is hidden, and there's no false alarm.
+  claim result == not @has_unstaffed_minute()
 
   every position in 0..@shift.positions.size { @gaps(position).is_empty() }
+}
+
+// Whether some position is ever open with nobody in charge.
+pub spec fn Rotation.has_unstaffed_minute(self) -> Bool {
+  any minute, row in @rows {
+    any position, seat in row {
+      seat.responsible is none
+        and @shift.positions[position].open.any(span => span.start <= minute < span.end)
+    }
+  }
 }
 
 fn has_shape(shift: Shift, rows: Rows) -> Bool {

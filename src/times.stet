@@ -59,9 +59,15 @@ pub fn marked_spans(is_marked: [Bool]) -> List<Span> {
     result.any(span => span.has(minute)) == (is_marked.get(minute) == true)
   }
 
+  claim every span in result { 0 <= span.start < span.end <= is_marked.size }
+
+  // The periods are in order, and none is split in two.
+  claim every at in 1..result.size { result[at - 1].end < result[at].start }
+
   var spans = List<Span>(), start = 0
   for minute in 0..is_marked.size {
     invariant 0 <= start <= minute and every open in start..minute { is_marked[open] }
+    invariant every span in spans { 0 <= span.start < span.end < start }
     invariant every done: Int {
       spans.any(span => span.has(done)) == (done < start and is_marked.get(done) == true)
     }

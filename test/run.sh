@@ -33,6 +33,15 @@ echo 'controller Ben LC' >> shift.txt
 expect_exit 0 "$PROGRAM" shift.txt
 expect_text out 'Every open position is covered.'
 
+# A draft that can't be written mustn't pass for a covered shift.
+if [ -w /dev/full ]; then
+  expect_exit 3 sh -c '"$PROGRAM" shift.txt > /dev/full'
+  expect_text err 'the output is incomplete'
+fi
+
+expect_exit 2 "$PROGRAM" shift.txt --searches 0
+expect_text err searches
+
 expect_exit 2 "$PROGRAM" missing
 expect_text err 'no such file or folder'
 
