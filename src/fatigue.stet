@@ -23,11 +23,11 @@ pub spec fn leaves_in_time(worked: [Bool], present: [Bool], max_time: Int, min_b
 }
 
 // Whether the minutes in `from..to` include a full break.
-spec fn has_break(worked: [Bool], from: Int, to: Int, min_break: Int) -> Bool {
+pub spec fn has_break(worked: [Bool], from: Int, to: Int, min_break: Int) -> Bool {
   any end in from + min_break..to + 1 { is_idle(worked, end - min_break, end) }
 }
 
-spec fn is_idle(worked: [Bool], from: Int, to: Int) -> Bool {
+pub spec fn is_idle(worked: [Bool], from: Int, to: Int) -> Bool {
   every minute in from..to { worked.get(minute) != true }
 }
 

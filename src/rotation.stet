@@ -185,6 +185,13 @@ pub fn minutes_worked(rows: Rows, who: Int) -> List<Bool> {
 
 // Whether this person is at this position in each minute.
 fn minutes_present(rows: Rows, who: Int, position: Int) -> List<Bool> {
+  claim result.size == rows.size
+
+  // Taking the position over counts, and so does training on it.
+  claim every minute, row in rows {
+    result[minute] == (row.get(position) is some(seat) and is_seated_at(seat, who))
+  }
+
   rows.map(row => row.get(position) is some(seat) and seat.has(who))
 }
 
@@ -244,6 +251,76 @@ pub proof fn nobody_works_straight_through(rotation: Rotation, who: Int, start: 
     every seat in rotation.rows[minute] {
       seat.responsible != who and seat.incoming != who and seat.trainee != who
     }
+  }
+}
+
+// Someone who is in a seat at two minutes that are too far apart was in none for a full break
+// between them.
+pub proof fn a_pause_is_no_break(rotation: Rotation, who: Int, first: Int, last: Int) {
+  require 0 <= who < rotation.shift.controllers.size
+  require 0 <= first and first + rotation.shift.limits.max_work <= last < rotation.rows.size
+  require any seat in rotation.rows[first] { is_seated_at(seat, who) }
+  require any seat in rotation.rows[last] { is_seated_at(seat, who) }
+  claim has_full_break(rotation, who, first, last)
+
+  worked = minutes_worked(rotation.rows, who)
+  prove worked[first] and worked[last]
+  break_is_out_of_the_seats(rotation, who, first, last)
+}
+
+// Someone who is in one position's seats for more minutes of a period than its limit allows, in any
+// mix of roles and visits, was in no seat at all for a full break within that period.
+pub proof fn nobody_overstays(rotation: Rotation, who: Int, position: Int, from: Int, to: Int) {
+  require 0 <= who < rotation.shift.controllers.size
+  require 0 <= position < rotation.shift.positions.size and 0 <= from <= to <= rotation.rows.size
+  require rotation.shift.positions[position].max_time is some(max_time)
+    and rotation.rows[from..to].count(row => {
+      row.get(position) is some(seat) and is_seated_at(seat, who)
+    }) > max_time
+
+  claim has_full_break(rotation, who, from, to)
+
+  present = minutes_present(rotation.rows, who, position)
+  prove present[from..to].count(it => it) == rotation.rows[from..to].count(row => {
+    row.get(position) is some(seat) and is_seated_at(seat, who)
+  })
+
+  break_is_out_of_the_seats(rotation, who, from, to)
+}
+
+proof fn break_is_out_of_the_seats(rotation: Rotation, who: Int, from: Int, to: Int) {
+  require 0 <= from <= to <= rotation.rows.size
+  require fatigue.has_break(
+    minutes_worked(rotation.rows, who),
+    from,
+    to,
+    rotation.shift.limits.min_break,
+  )
+  claim has_full_break(rotation, who, from, to)
+
+  worked = minutes_worked(rotation.rows, who)
+  min_break = rotation.shift.limits.min_break
+  prove every end in from + min_break..to + 1 {
+    if fatigue.is_idle(worked, end - min_break, end) {
+      is_away(rotation.rows, who, end - min_break, end)
+    }
+  }
+}
+
+spec fn is_seated_at(seat: Seat, who: Int) -> Bool {
+  seat.responsible == who or seat.incoming == who or seat.trainee == who
+}
+
+// Whether the minutes in `from..to` include enough in a row with this person in no seat.
+spec fn has_full_break(rotation: Rotation, who: Int, from: Int, to: Int) -> Bool {
+  any end in from + rotation.shift.limits.min_break..to + 1 {
+    is_away(rotation.rows, who, end - rotation.shift.limits.min_break, end)
+  }
+}
+
+spec fn is_away(rows: Rows, who: Int, from: Int, to: Int) -> Bool {
+  every minute in from..to {
+    rows.get(minute) is some(row) and every seat in row { not is_seated_at(seat, who) }
   }
 }
 
