@@ -51,7 +51,7 @@ pub proof fn short_rests_fit_in_limit(worked: [Bool], from: Int, max_work: Int, 
 
 pub fn keeps_max_work(worked: [Bool], max_work: Int, min_break: Int) -> Bool {
   require max_work > 0 and min_break > 0
-  claim if result { rests_in_time(worked, max_work, min_break) }
+  claim result == rests_in_time(worked, max_work, min_break)
 
   var idle = 0, first_since_break: Int? = none
 
@@ -61,9 +61,15 @@ pub fn keeps_max_work(worked: [Bool], max_work: Int, min_break: Int) -> Bool {
     invariant 0 <= idle <= minute and is_idle(worked, minute - idle, minute)
     invariant 0 <= break_end <= minute and is_idle(worked, break_end - min_break, break_end)
     invariant is_idle(worked, break_end, first_since_break else minute)
+    invariant idle == minute or worked[minute - idle - 1]
+    invariant if first_since_break is some(since) {
+      0 <= since < minute and worked[since] and not has_break(worked, since, minute, min_break)
+    }
 
     if is_working {
       first = first_since_break else minute
+      prove not has_break(worked, first, minute + 1, min_break)
+      prove if minute - first >= max_work { not is_rested_at(worked, minute, max_work, min_break) }
       if minute - first >= max_work { return false }
       first_since_break = first
       idle = 0
@@ -85,7 +91,7 @@ pub fn keeps_max_time(worked: [Bool], present: [Bool], max_time: Int, min_break:
     if present[minute] { worked[minute] }
   }
 
-  claim if result { leaves_in_time(worked, present, max_time, min_break) }
+  claim result == leaves_in_time(worked, present, max_time, min_break)
 
   var idle = 0, total = 0
   spec var break_end = 0
@@ -96,7 +102,13 @@ pub fn keeps_max_time(worked: [Bool], present: [Bool], max_time: Int, min_break:
       present[from..minute].count(it => it) <= total
     }
 
+    invariant idle == minute or worked[minute - idle - 1]
+    invariant total <= max_time and total == present[break_end..minute].count(it => it)
+    invariant not has_break(worked, break_end, minute, min_break)
+
     if present[minute] { total += 1 }
+    prove total == present[break_end..minute + 1].count(it => it)
+    prove if is_working { not has_break(worked, break_end, minute + 1, min_break) }
     if total > max_time { return false }
     idle = if is_working { 0 } else { idle + 1 }
     if idle >= min_break {

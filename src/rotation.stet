@@ -51,6 +51,9 @@ pub type Violation =
 pub fn approve(take shift: Shift, take rows: Rows) -> Rotation {
   claim if succeeds { result.shift == old shift and result.rows == old rows }
 
+  // A refusal stops the program, so a draft that keeps the rules is never refused.
+  claim succeeds or not keeps_every_rule(old shift, old rows)
+
   if not has_shape(shift, rows) { fail Violation.wrong_shape }
   if not everyone_is_fit(shift, rows) { fail Violation.unfit }
   if not every_handover_is_whole(shift, rows) { fail Violation.short_handover }
@@ -59,6 +62,16 @@ pub fn approve(take shift: Shift, take rows: Rows) -> Rotation {
   if not keeps_max_work(shift, rows) { fail Violation.overworked }
   if not keeps_max_times(shift, rows) { fail Violation.overstayed }
   Rotation { shift, rows }
+}
+
+spec fn keeps_every_rule(shift: Shift, rows: Rows) -> Bool {
+  has_shape(shift, rows)
+    and everyone_is_fit(shift, rows)
+    and every_handover_is_whole(shift, rows)
+    and merges_only_when_quiet(shift, rows)
+    and every_trainee_has_an_instructor(shift, rows)
+    and everyone_rests_in_time(shift, rows)
+    and everyone_leaves_in_time(shift, rows)
 }
 
 // The periods in which this position needs another person.
@@ -202,7 +215,7 @@ spec fn everyone_rests_in_time(shift: Shift, rows: Rows) -> Bool {
 }
 
 fn keeps_max_work(shift: Shift, rows: Rows) -> Bool {
-  claim if result { everyone_rests_in_time(shift, rows) }
+  claim result == everyone_rests_in_time(shift, rows)
 
   every who in 0..shift.controllers.size {
     fatigue.keeps_max_work(minutes_worked(rows, who), shift.limits.max_work, shift.limits.min_break)
@@ -225,7 +238,7 @@ spec fn everyone_leaves_in_time(shift: Shift, rows: Rows) -> Bool {
 }
 
 fn keeps_max_times(shift: Shift, rows: Rows) -> Bool {
-  claim if result { everyone_leaves_in_time(shift, rows) }
+  claim result == everyone_leaves_in_time(shift, rows)
 
   every who in 0..shift.controllers.size {
     every position, details in shift.positions {
