@@ -1,7 +1,7 @@
 // A rotation that keeps the rules in NOTES.md. The planner only proposes one. Nothing is printed
 // unless `approve` accepts it, and the claims on Rotation say what that guarantees.
 import ./fatigue
-import ./shift { Shift }
+import ./shift { Combination, Shift }
 import ./times { Span }
 
 // Who is at one position during one minute. An open position with nobody responsible is a gap.
@@ -57,7 +57,7 @@ pub fn approve(take shift: Shift, take rows: Rows) -> Rotation {
   if not has_shape(shift, rows) { fail Violation.wrong_shape }
   if not everyone_is_fit(shift, rows) { fail Violation.unfit }
   if not every_handover_is_whole(shift, rows) { fail Violation.short_handover }
-  if not merges_only_when_quiet(shift, rows) { fail Violation.bad_merge }
+  if not keeps_traffic_limits(shift, rows) { fail Violation.bad_merge }
   if not every_trainee_has_an_instructor(shift, rows) { fail Violation.bad_training }
   if not keeps_max_work(shift, rows) { fail Violation.overworked }
   if not keeps_max_times(shift, rows) { fail Violation.overstayed }
@@ -151,16 +151,41 @@ fn every_handover_is_whole(shift: Shift, rows: Rows) -> Bool {
 }
 
 // Anyone at several positions, even just for a handover, is within one combination that's quiet.
-fn merges_only_when_quiet(shift: Shift, rows: Rows) -> Bool {
+spec fn merges_only_when_quiet(shift: Shift, rows: Rows) -> Bool {
   every minute, row in rows {
-    every who in 0..shift.controllers.size {
-      row.count(seat => seat.has(who)) <= 1 or shift.combinations.any(combination => {
-        shift.is_quiet(combination, minute) and every position, seat in row {
-          not seat.has(who) or combination.positions.has(position)
-        }
-      })
+    every who in 0..shift.controllers.size { merges_quietly(shift, row, who, minute) }
+  }
+}
+
+spec fn merges_quietly(shift: Shift, row: [Seat], who: Int, minute: Int) -> Bool {
+  row.count(seat => seat.has(who)) <= 1 or any combination in shift.combinations {
+    shift.is_below_limit(combination, minute) and every position, seat in row {
+      if is_seated_at(seat, who) { combination.positions.has(position) }
     }
   }
+}
+
+fn keeps_traffic_limits(shift: Shift, rows: Rows) -> Bool {
+  claim result == merges_only_when_quiet(shift, rows)
+
+  every minute, row in rows {
+    every who in 0..shift.controllers.size { keeps_traffic_limit(shift, row, who, minute) }
+  }
+}
+
+fn keeps_traffic_limit(shift: Shift, row: [Seat], who: Int, minute: Int) -> Bool {
+  claim result == merges_quietly(shift, row, who, minute)
+
+  if row.count(seat => seat.has(who)) <= 1 { return true }
+  for combination in shift.combinations {
+    is_within = every position, seat in row {
+      not seat.has(who) or combination.positions.has(position)
+    }
+
+    if is_within and shift.is_quiet(combination, minute) { return true }
+  }
+
+  false
 }
 
 // A trainee is on duty, at a position that they're learning, with an instructor for it in charge.
@@ -345,5 +370,94 @@ pub proof fn whoever_is_in_charge_can_be(rotation: Rotation, minute: Int, positi
     some(who) => rotation.shift.controllers[who].qualified.has(position)
       and rotation.shift.controllers[who].duty.any(span => span.start <= minute < span.end)
     none => rotation.rows[minute][position].trainee is none
+  }
+}
+
+// Whoever is taking a position over is as fit for it as whoever is in charge, and is someone else.
+pub proof fn whoever_is_taking_over_can_be(rotation: Rotation, minute: Int, position: Int) {
+  require 0 <= minute < rotation.rows.size and 0 <= position < rotation.shift.positions.size
+  claim if rotation.rows[minute][position].incoming is some(who) {
+    rotation.shift.controllers[who].qualified.has(position)
+      and rotation.shift.controllers[who].duty.any(span => span.start <= minute < span.end)
+      and rotation.rows[minute][position].responsible != who
+  }
+}
+
+// Nobody has two positions unless one line of the supervisor's allows both, and no position of that
+// line is open with its traffic unknown or, by itself, at the limit.
+pub proof fn nobody_has_two_busy_positions(
+  rotation: Rotation,
+  who: Int,
+  minute: Int,
+  one: Int,
+  other: Int,
+) {
+  require 0 <= who < rotation.shift.controllers.size and 0 <= minute < rotation.rows.size
+  require 0 <= one < other < rotation.rows[minute].size
+  require is_seated_at(rotation.rows[minute][one], who)
+  require is_seated_at(rotation.rows[minute][other], who)
+  claim any combination in rotation.shift.combinations {
+    combination.positions.has(one)
+      and combination.positions.has(other)
+      and has_no_busy_position(rotation.shift, combination, minute)
+  }
+
+  row = rotation.rows[minute]
+  prove row[..other].count(seat => seat.has(who)) >= 1
+    and row[other..].count(seat => seat.has(who)) >= 1
+  prove row.count(seat => seat.has(who)) >= 2
+  prove merges_quietly(rotation.shift, row, who, minute)
+  prove any combination in rotation.shift.combinations {
+    combination.positions.has(one)
+      and combination.positions.has(other)
+      and rotation.shift.is_below_limit(combination, minute)
+  }
+
+  prove every combination in rotation.shift.combinations {
+    if rotation.shift.is_below_limit(combination, minute) {
+      has_no_busy_position(rotation.shift, combination, minute)
+    }
+  }
+}
+
+spec fn has_no_busy_position(shift: Shift, combination: Combination, minute: Int) -> Bool {
+  every member in combination.positions {
+    shift.positions.get(member) is some(position)
+      and (position.open.all(span => minute < span.start or span.end <= minute)
+        or position.traffic.any(entry => {
+          entry.span.start <= minute < entry.span.end and entry.movements < combination.limit
+        }))
+  }
+}
+
+// A trainee is never left alone, or with an instructor whose attention is on another position.
+pub proof fn no_trainee_is_left_alone(rotation: Rotation, minute: Int, position: Int, other: Int) {
+  require 0 <= minute < rotation.rows.size
+  require 0 <= position < rotation.rows[minute].size and 0 <= other < rotation.rows[minute].size
+  claim if rotation.rows[minute][position].trainee is some(trainee) {
+    rotation.rows[minute][position].responsible is some(instructor)
+      and instructor != trainee
+      and rotation.shift.controllers[instructor].instructs.has(position)
+      and (other == position
+        or not (is_seated_at(rotation.rows[minute][other], instructor)
+          or is_seated_at(rotation.rows[minute][other], trainee)))
+  }
+}
+
+// When a position passes from one person to another, both were there for the whole handover, so
+// it's work for both.
+pub proof fn both_sit_through_a_handover(rotation: Rotation, minute: Int, position: Int, ago: Int) {
+  require 1 <= minute < rotation.rows.size and 0 <= position < rotation.shift.positions.size
+  require 1 <= ago <= rotation.shift.limits.handover
+  claim if rotation.rows[minute - 1][position].responsible is some(giver)
+      and rotation.rows[minute][position].responsible is some(taker)
+      and giver != taker {
+    ago <= minute
+      and rotation.rows[minute - ago][position].responsible == giver
+      and rotation.rows[minute - ago][position].incoming == taker
+  }
+
+  if ago > 1 {
+    both_sit_through_a_handover(rotation, minute, position, ago - 1)
   }
 }

@@ -61,12 +61,16 @@ pub fn Position.traffic_at(self, minute: Int) -> u32? {
   if @is_open(minute) { none } else { 0 }
 }
 
+// The traffic of every position in the combination is known, and it adds up to less than the limit.
+pub spec fn Shift.is_below_limit(self, combination: Combination, minute: Int) -> Bool {
+  combination.positions.all(member => @positions.get(member)?.traffic_at(minute) is not none)
+    and combination.positions.sum(member => Int(@positions.get(member)?.traffic_at(minute) else 0))
+      < combination.limit
+}
+
 pub fn Shift.is_quiet(self, combination: Combination, minute: Int) -> Bool {
   require combination.positions.all(member => 0 <= member < @positions.size)
-  claim result
-    == (combination.positions.all(member => @positions[member].traffic_at(minute) is not none)
-      and combination.positions.sum(member => Int(@positions[member].traffic_at(minute) else 0))
-        < combination.limit)
+  claim result == @is_below_limit(combination, minute)
 
   // Missing figures never pass for quiet, and nor does one busy position beside idle ones.
   claim if result {
