@@ -1,6 +1,6 @@
 // Reads the printed rotation back, and holds it to SPEC.md's rules. The rules are written here
 // afresh, from the generated facts, so they don't rely on the program's parser or on its check.
-import ./examples { Periods, World, shift_from, world_length, world_start }
+import ./examples { Periods, World, WorldCombination, shift_from, world_length, world_start }
 import ./planner
 
 data Cell { is_open: Bool, responsible: Int?, incoming: Int?, trainee: Int? }
@@ -20,6 +20,20 @@ fn read_minute(time: Str) -> Int {
   minutes = time[3..5].to_int() else panic("not a time")
   (hours * 60 + minutes - world_start).floor_mod(24 * 60)
 }
+
+fn read_span(text: Str) -> Span {
+  Span { start: read_minute(text), end: read_minute(text[6..]) }
+}
+
+fn length_text(minutes: Int) -> Text {
+  match (minutes / 60, minutes % 60) {
+    (0, _) => "{minutes}m"
+    (hours, 0) => "{hours}h"
+    (hours, rest) => "{hours}h{rest.zero_pad(2)}m"
+  }
+}
+
+fn desk_text(desk: [Int]) -> Text { desk.map(position => "P{position}").join("+") }
 
 fn read_person(name: Str) -> Int? {
   if name == "GAP" or name == "-" { none } else { name[1..].to_int() else panic("not a name") }
@@ -43,13 +57,6 @@ fn read_board(output: Str) -> Board {
   })
 }
 
-fn is_flagged(output: Str, position: Int, minute: Int) -> Bool {
-  section_lines(output, "NEEDS ANOTHER PERSON").any(line => {
-    row = columns(line)
-    row[1] == "P{position}" and read_minute(row[0]) <= minute < read_minute(row[0][6..])
-  })
-}
-
 // What a person's printed day says of each minute, if it has a line for it.
 fn read_day(output: Str, who: Int) -> List<Str?> {
   rows = section_lines(output, "CONTROLLERS").map(line => columns(line))
@@ -57,8 +64,7 @@ fn read_day(output: Str, who: Int) -> List<Str?> {
   var day = List<Str?>()
   for row in rows[heading + 1..] {
     if row[1].starts_with("works ") { break }
-    start = read_minute(row[0])
-    end = read_minute(row[0][6..])
+    Span { start, end } = read_span(row[0])
     expect day.size <= start < end
     day.grow_to(start, none)
     day.grow_to(end, row[1])
@@ -76,20 +82,46 @@ fn Cell.people(self) -> List<Int> {
   [@responsible, @incoming, @trainee].filter_map(person => person)
 }
 
+fn desk_where(row: [Cell], is_there: fn(Cell) -> Bool) -> List<Int> {
+  List.filled_by(row.size, position => position).filter(position => is_there(row[position]))
+}
+
+fn desk_of(row: [Cell], who: Int) -> List<Int> { desk_where(row, cell => cell.people().has(who)) }
+
+// The longest runs of minutes that pass the test.
+fn spans_where(holds: fn(Int) -> Bool) -> List<Span> {
+  var spans = List<Span>()
+  for minute in 0..world_length {
+    if not holds(minute) { continue }
+    if minute == 0 or not holds(minute - 1) { spans.push(Span { start: minute, end: minute }) }
+    spans[spans.size - 1].end += 1
+  }
+
+  spans
+}
+
+fn members(combination: WorldCombination) -> List<Int> {
+  [0, 1, 2].filter(position => combination.left_out != position)
+}
+
+fn is_quiet(world: World, combination: WorldCombination, minute: Int) -> Bool {
+  var total = 0
+  for member in members(combination) {
+    position = world.positions[member]
+    if position.traffic[minute / 15] is some(movements) {
+      total += movements
+    } else if is_during(position.open, minute) {
+      return false
+    }
+  }
+
+  total < combination.limit
+}
+
 fn may_merge(world: World, desk: [Int], minute: Int) -> Bool {
   world.combinations.any(combination => {
-    var total = 0
-    for index, position in world.positions {
-      if combination.left_out == index {
-        if desk.has(index) { return false }
-      } else if position.traffic[minute / 15] is some(movements) {
-        total += movements
-      } else if is_during(position.open, minute) {
-        return false
-      }
-    }
-
-    total < combination.limit
+    desk.all(position => members(combination).has(position))
+      and is_quiet(world, combination, minute)
   })
 }
 
@@ -97,11 +129,10 @@ fn expect_cover(world: World, output: Str, board: Board) {
   for minute, row in board {
     for position, cell in row {
       expect cell.is_open == is_during(world.positions[position].open, minute)
-      expect is_flagged(output, position, minute) == (cell.is_open and cell.responsible is none)
       for who in cell.people() {
         expect world.people[who].is_qualified[position] == (cell.trainee != who)
         expect is_during(world.people[who].duty, minute)
-        desk = [0, 1, 2].filter(other => row[other].people().has(who))
+        desk = desk_of(row, who)
         expect cell.people().count(other => other == who) == 1
         expect desk.size == 1 or may_merge(world, desk, minute)
       }
@@ -109,6 +140,24 @@ fn expect_cover(world: World, output: Str, board: Board) {
   }
 
   expect output.contains("Every open position is covered.") != output.contains("GAP")
+}
+
+// Each gap is listed once and whole, with its length, and the earliest comes first.
+fn expect_gaps(world: World, output: Str, board: Board) {
+  var expected = List<(Span, Text, Text)>()
+  for position in 0..world.positions.size {
+    is_gap = board.map(row => row[position].is_open and row[position].responsible is none)
+    for gap in spans_where(minute => is_gap[minute]) {
+      expected.push((gap, "P{position}", length_text(gap.end - gap.start)))
+    }
+  }
+
+  printed: List<(Span, Text, Text)> = section_lines(output, "NEEDS ANOTHER PERSON").map(line => {
+    row = columns(line)
+    (read_span(row[0]), "{row[1]}", "{row[2]}")
+  })
+
+  expect printed == expected.sorted_by(gap => gap.0.start)
 }
 
 fn expect_handovers(world: World, board: Board) {
@@ -145,6 +194,26 @@ fn expect_breaks(world: World, board: Board) {
   }
 }
 
+// Whether the rest that this minute is in lies between two spells of work, and is no full break.
+fn is_short_rest(world: World, worked: [Int], minute: Int) -> Bool {
+  worked.last_where(other => other < minute) is some(last)
+    and worked.first_where(other => other > minute) is some(next)
+    and next - last <= world.min_break
+}
+
+// What the board has this person doing, in the words of a day.
+fn work_text(row: [Cell], who: Int) -> Text {
+  roles = [
+    ("", desk_where(row, cell => cell.responsible == who)),
+    ("taking over ", desk_where(row, cell => cell.incoming == who)),
+    ("training on ", desk_where(row, cell => cell.trainee == who)),
+  ]
+
+  held = roles.filter(role => not role.1.is_empty()).map(role => "{role.0}{desk_text(role.1)}")
+  pupils = row.filter(cell => cell.responsible == who).filter_map(cell => cell.trainee)
+  (held + pupils.map(pupil => "instructing C{pupil}")).join(", ")
+}
+
 fn expect_days(world: World, output: Str, board: Board) {
   for who, person in world.people {
     worked = minutes_on_board(board, who)
@@ -152,14 +221,78 @@ fn expect_days(world: World, output: Str, board: Board) {
       if not is_during(person.duty, minute) {
         expect text is none
       } else if worked.has(minute) {
-        expect text is some(work) and work != "break" and work != "standing by"
+        expect text is some(work) and work == work_text(board[minute], who)
       } else {
-        is_short = worked.last_where(other => other < minute) is some(last)
-          and worked.first_where(other => other > minute) is some(next)
-          and next - last <= world.min_break
-        expect text == if is_short { "standing by" } else { "break" }
+        expect text == if is_short_rest(world, worked, minute) { "standing by" } else { "break" }
       }
     }
+  }
+}
+
+fn expect_totals(world: World, output: Str, board: Board) {
+  headings = section_lines(output, "CONTROLLERS").filter(line => line.contains(" works "))
+  expect headings.map(line => columns(line).join(" ")) == List.filled_by(world.people.size, who => {
+    "C{who} works {length_text(minutes_on_board(board, who).size)}"
+  })
+}
+
+// Where the board has this person at this minute, just after they've handed something over.
+fn next_step(world: World, board: Board, who: Int, minute: Int) -> Text {
+  desk = desk_of(board[minute], who)
+  if desk.any(position => not board[minute - 1][position].people().has(who)) {
+    "moves on to {desk_text(desk)}"
+  } else if not desk.is_empty() {
+    "keeps {desk_text(desk)}"
+  } else if not is_during(world.people[who].duty, minute) {
+    "goes off duty"
+  } else if is_short_rest(world, minutes_on_board(board, who), minute) {
+    "stands by"
+  } else {
+    "takes a break"
+  }
+}
+
+// Every change of hands on the board has one line, in order of time, and there are no others.
+fn expect_reliefs(world: World, output: Str, board: Board) {
+  var expected = List<(Span, Text)>()
+  for minute in 1..world_length {
+    before = board[minute - 1]
+    changes = List.filled_by(before.size, position => {
+      (before[position].responsible, board[minute][position].responsible)
+    })
+
+    for position, change in changes {
+      (giver, some(taker)) = change else continue
+      if giver == taker or not before[position].is_open { continue }
+      desk = desk_where(before, cell => cell.is_open).filter(other => changes[other] == change)
+      if position != desk[0] { continue }
+      source = match giver {
+        some(who) => "C{who}, who {next_step(world, board, who, minute)}"
+        none => "whoever fills the gap"
+      }
+
+      span = Span { start: minute - world.handover, end: minute }
+      expected.push((span, "C{taker} takes {desk_text(desk)} from {source}"))
+    }
+  }
+
+  rows = section_lines(output, "RELIEFS").map(line => columns(line))
+  expect rows.map(row => (read_span(row[0]), "{row[1]}")) == expected
+}
+
+fn expect_quiet_periods(world: World, output: Str) {
+  rows = section_lines(output, "QUIET ENOUGH TO MERGE").map(line => columns(line))
+  expect rows.size == world.combinations.size
+  for index, combination in world.combinations {
+    row = rows[index]
+    expect row[0] == desk_text(members(combination)) and row[1] == "below {combination.limit}"
+    periods = if row[2] == "never" {
+      List<Span>()
+    } else {
+      row[2].words().map(word => read_span(word))
+    }
+
+    expect periods == spans_where(minute => is_quiet(world, combination, minute))
   }
 }
 
@@ -194,9 +327,10 @@ fn expect_hours(world: World, output: Str, board: Board) {
       minutes = wanted else continue
       kind = if person.is_qualified[position] { "practice" } else { "training" }
       done = board.count(row => row[position].responsible == who or row[position].trainee == who)
-      outcome = if done < minutes { "{minutes - done}m short" } else { "met" }
-      done_text = if done == 60 { "1h" } else { "{done}m" }
-      expected.push("C{who}|{kind}|P{position}|{done_text} of {minutes}m|{outcome}")
+      outcome = if done < minutes { "{length_text(minutes - done)} short" } else { "met" }
+      expected.push(
+        "C{who}|{kind}|P{position}|{length_text(done)} of {length_text(minutes)}|{outcome}"
+      )
     }
   }
 
@@ -208,12 +342,16 @@ test "the printed rotation keeps every rule" (world: World) {
   output = render(planner.plan(shift_from(world.file()), 1))
   board = read_board(output)
   expect_cover(world, output, board)
+  expect_gaps(world, output, board)
   expect_handovers(world, board)
+  expect_reliefs(world, output, board)
   expect_breaks(world, board)
   expect_days_within_limit(world, output)
   expect_days(world, output, board)
+  expect_totals(world, output, board)
   expect_instructors(world, board)
   expect_hours(world, output, board)
+  expect_quiet_periods(world, output)
 }
 
 test "the quiet periods are listed" {
