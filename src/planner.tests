@@ -1,4 +1,5 @@
-import ./examples { World, shift_from, usual_limits }
+import ./examples { shift_from, usual_limits }
+import ./worlds { SmallWorld }
 
 fn plan_for(hours: Str, facts: Str) -> Rotation {
   plan(shift_from("shift {hours}\n{usual_limits}{facts}"), 2)
@@ -202,8 +203,8 @@ test "a trainee who is qualified elsewhere leaves training to cover" {
   expect stints(rotation, 0) == "Ben 60, Tim 30" and minutes_trained(rotation, 0) == 55
 }
 
-test "every shift gets a rotation that passes the check" (world: World) {
-  rotation = plan(shift_from(world.file()), 1)
+test "every shift gets a rotation that passes the check" (small: SmallWorld) {
+  rotation = plan(shift_from(small.world().file()), 1)
 
   // The check allows a handover that leads nowhere, but it would waste someone's time.
   for minute, row in rotation.rows {

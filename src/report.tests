@@ -1,7 +1,8 @@
 // Reads the printed rotation back, and holds it to SPEC.md's rules. The rules are written here
 // afresh, from the generated facts, so they don't rely on the program's parser or on its check.
-import ./examples { Periods, World, WorldCombination, shift_from, world_length, world_start }
+import ./examples { shift_from }
 import ./planner
+import ./worlds { SmallWorld, World, WorldCombination, indexes, is_during }
 
 data Cell { is_open: Bool, responsible: Int?, incoming: Int?, trainee: Int? }
 type Board = List<List<Cell>>
@@ -15,14 +16,16 @@ fn columns(line: Str) -> List<Str> {
   line.split_text("  ").map(cell => cell.trim()).filter(cell => not cell.is_empty())
 }
 
-fn read_minute(time: Str) -> Int {
+fn read_minute(world: World, time: Str) -> Int {
   hours = time[..2].to_int() else panic("not a time")
   minutes = time[3..5].to_int() else panic("not a time")
-  (hours * 60 + minutes - world_start).floor_mod(24 * 60)
+  (hours * 60 + minutes - world.start).floor_mod(24 * 60)
 }
 
-fn read_span(text: Str) -> Span {
-  Span { start: read_minute(text), end: read_minute(text[6..]) }
+// A period that ends at the time of day at which the shift began ends a whole day later.
+fn read_span(world: World, text: Str) -> Span {
+  end = read_minute(world, text[6..])
+  Span { start: read_minute(world, text), end: if end == 0 { 24 * 60 } else { end } }
 }
 
 fn length_text(minutes: Int) -> Text {
@@ -49,33 +52,30 @@ fn read_cell(text: Str) -> Cell {
   }
 }
 
-fn read_board(output: Str) -> Board {
+fn read_board(world: World, output: Str) -> Board {
   changes = section_lines(output, "BOARD")[1..].map(line => columns(line))
-  List.filled_by(world_length, minute => {
-    latest = changes.last_where(row => read_minute(row[0]) <= minute) else panic("no first row")
+  List.filled_by(world.length, minute => {
+    latest =
+      changes.last_where(row => read_minute(world, row[0]) <= minute) else panic("no first row")
     latest[1..].map(cell => read_cell(cell))
   })
 }
 
 // What a person's printed day says of each minute, if it has a line for it.
-fn read_day(output: Str, who: Int) -> List<Str?> {
+fn read_day(world: World, output: Str, who: Int) -> List<Str?> {
   rows = section_lines(output, "CONTROLLERS").map(line => columns(line))
   heading = rows.find_where(row => row[0] == "C{who}") else panic("no day")
   var day = List<Str?>()
   for row in rows[heading + 1..] {
     if row[1].starts_with("works ") { break }
-    Span { start, end } = read_span(row[0])
+    Span { start, end } = read_span(world, row[0])
     expect day.size <= start < end
     day.grow_to(start, none)
     day.grow_to(end, row[1])
   }
 
-  day.grow_to(world_length, none)
+  day.grow_to(world.length, none)
   day
-}
-
-fn is_during(periods: Periods, minute: Int) -> Bool {
-  periods.is_empty() or periods.any(((a, b)) => min(a, b) <= minute <= max(a, b))
 }
 
 fn Cell.people(self) -> List<Int> {
@@ -83,15 +83,15 @@ fn Cell.people(self) -> List<Int> {
 }
 
 fn desk_where(row: [Cell], is_there: fn(Cell) -> Bool) -> List<Int> {
-  List.filled_by(row.size, position => position).filter(position => is_there(row[position]))
+  indexes(row.size).filter(position => is_there(row[position]))
 }
 
 fn desk_of(row: [Cell], who: Int) -> List<Int> { desk_where(row, cell => cell.people().has(who)) }
 
 // The longest runs of minutes that pass the test.
-fn spans_where(holds: fn(Int) -> Bool) -> List<Span> {
+fn spans_where(world: World, holds: fn(Int) -> Bool) -> List<Span> {
   var spans = List<Span>()
-  for minute in 0..world_length {
+  for minute in 0..world.length {
     if not holds(minute) { continue }
     if minute == 0 or not holds(minute - 1) { spans.push(Span { start: minute, end: minute }) }
     spans[spans.size - 1].end += 1
@@ -100,13 +100,9 @@ fn spans_where(holds: fn(Int) -> Bool) -> List<Span> {
   spans
 }
 
-fn members(combination: WorldCombination) -> List<Int> {
-  [0, 1, 2].filter(position => combination.left_out != position)
-}
-
 fn is_quiet(world: World, combination: WorldCombination, minute: Int) -> Bool {
   var total = 0
-  for member in members(combination) {
+  for member in combination.members {
     position = world.positions[member]
     if position.traffic[minute / 15] is some(movements) {
       total += movements
@@ -120,8 +116,7 @@ fn is_quiet(world: World, combination: WorldCombination, minute: Int) -> Bool {
 
 fn may_merge(world: World, desk: [Int], minute: Int) -> Bool {
   world.combinations.any(combination => {
-    desk.all(position => members(combination).has(position))
-      and is_quiet(world, combination, minute)
+    desk.all(position => combination.members.has(position)) and is_quiet(world, combination, minute)
   })
 }
 
@@ -147,21 +142,21 @@ fn expect_gaps(world: World, output: Str, board: Board) {
   var expected = List<(Span, Text, Text)>()
   for position in 0..world.positions.size {
     is_gap = board.map(row => row[position].is_open and row[position].responsible is none)
-    for gap in spans_where(minute => is_gap[minute]) {
+    for gap in spans_where(world, minute => is_gap[minute]) {
       expected.push((gap, "P{position}", length_text(gap.end - gap.start)))
     }
   }
 
   printed: List<(Span, Text, Text)> = section_lines(output, "NEEDS ANOTHER PERSON").map(line => {
     row = columns(line)
-    (read_span(row[0]), "{row[1]}", "{row[2]}")
+    (read_span(world, row[0]), "{row[1]}", "{row[2]}")
   })
 
   expect printed == expected.sorted_by(gap => gap.0.start)
 }
 
 fn expect_handovers(world: World, board: Board) {
-  for minute in 1..world_length {
+  for minute in 1..world.length {
     for position, cell in board[minute] {
       before = board[minute - 1][position]
       if cell.responsible is none or not before.is_open { continue }
@@ -174,9 +169,7 @@ fn expect_handovers(world: World, board: Board) {
 }
 
 fn minutes_on_board(board: Board, who: Int) -> List<Int> {
-  List
-    .filled_by(world_length, minute => minute)
-    .filter(minute => board[minute].any(cell => cell.people().has(who)))
+  indexes(board.size).filter(minute => board[minute].any(cell => cell.people().has(who)))
 }
 
 fn expect_breaks(world: World, board: Board) {
@@ -217,7 +210,7 @@ fn work_text(row: [Cell], who: Int) -> Text {
 fn expect_days(world: World, output: Str, board: Board) {
   for who, person in world.people {
     worked = minutes_on_board(board, who)
-    for minute, text in read_day(output, who) {
+    for minute, text in read_day(world, output, who) {
       if not is_during(person.duty, minute) {
         expect text is none
       } else if worked.has(minute) {
@@ -255,7 +248,7 @@ fn next_step(world: World, board: Board, who: Int, minute: Int) -> Text {
 // Every change of hands on the board has one line, in order of time, and there are no others.
 fn expect_reliefs(world: World, output: Str, board: Board) {
   var expected = List<(Span, Text)>()
-  for minute in 1..world_length {
+  for minute in 1..world.length {
     before = board[minute - 1]
     changes = List.filled_by(before.size, position => {
       (before[position].responsible, board[minute][position].responsible)
@@ -277,7 +270,7 @@ fn expect_reliefs(world: World, output: Str, board: Board) {
   }
 
   rows = section_lines(output, "RELIEFS").map(line => columns(line))
-  expect rows.map(row => (read_span(row[0]), "{row[1]}")) == expected
+  expect rows.map(row => (read_span(world, row[0]), "{row[1]}")) == expected
 }
 
 fn expect_quiet_periods(world: World, output: Str) {
@@ -285,14 +278,14 @@ fn expect_quiet_periods(world: World, output: Str) {
   expect rows.size == world.combinations.size
   for index, combination in world.combinations {
     row = rows[index]
-    expect row[0] == desk_text(members(combination)) and row[1] == "below {combination.limit}"
+    expect row[0] == desk_text(combination.members) and row[1] == "below {combination.limit}"
     periods = if row[2] == "never" {
       List<Span>()
     } else {
-      row[2].words().map(word => read_span(word))
+      row[2].words().map(word => read_span(world, word))
     }
 
-    expect periods == spans_where(minute => is_quiet(world, combination, minute))
+    expect periods == spans_where(world, minute => is_quiet(world, combination, minute))
   }
 }
 
@@ -300,7 +293,7 @@ fn expect_quiet_periods(world: World, output: Str) {
 fn expect_days_within_limit(world: World, output: Str) {
   for who in 0..world.people.size {
     var unbroken = 0
-    for text in read_day(output, who) {
+    for text in read_day(world, output, who) {
       unbroken = if text is none or text == "break" { 0 } else { unbroken + 1 }
       expect unbroken <= world.max_work
     }
@@ -338,9 +331,10 @@ fn expect_hours(world: World, output: Str, board: Board) {
   expect printed.sorted() == expected.sorted()
 }
 
-test "the printed rotation keeps every rule" (world: World) {
+test "the printed rotation keeps every rule" (small: SmallWorld) {
+  world = small.world()
   output = render(planner.plan(shift_from(world.file()), 1))
-  board = read_board(output)
+  board = read_board(world, output)
   expect_cover(world, output, board)
   expect_gaps(world, output, board)
   expect_handovers(world, board)

@@ -1,0 +1,137 @@
+// Generated shifts. A World has the facts in a form of its own, so that a test can judge a draft
+// without the program's parser.
+import ./times
+
+pub data World {
+  start: Int,  // in minutes after midnight
+  length: Int,
+  max_work: Int,
+  min_break: Int,
+  handover: Int,
+  positions: List<WorldPosition>,
+  people: List<WorldPerson>,
+  combinations: List<WorldCombination>,
+}
+
+// `traffic` has a figure for each quarter of an hour.
+pub data WorldPosition { open: Periods, max_time: Int?, traffic: List<Int?> }
+pub data WorldCombination { members: List<Int>, limit: Int }
+
+// Each list has an item for each position. `instructs` only counts where they're qualified.
+// `wanted` is practice there, and training elsewhere.
+pub data WorldPerson {
+  duty: Periods,
+  is_qualified: List<Bool>,
+  instructs: List<Bool>,
+  wanted: List<Int?>,
+}
+
+// Each pair is the first and last minute of a period, in either order. None means the whole shift.
+pub type Periods = List<(Int, Int)>
+
+pub fn is_during(periods: Periods, minute: Int) -> Bool {
+  periods.is_empty() or periods.any(((a, b)) => min(a, b) <= minute <= max(a, b))
+}
+
+// The shift file, with positions P0, P1 and so on, and controllers C0, C1 and so on.
+pub fn World.file(self) -> Text {
+  var text = "shift {@periods_text([(0, @length - 1)])}\n"
+  text.add("max-work {@max_work}m\nmin-break {@min_break}m\nhandover {@handover}m\n")
+  for index, position in @positions {
+    text.add("position P{index} {@periods_text(position.open)}\n")
+    if position.max_time is some(minutes) { text.add("max-time P{index} {minutes}m\n") }
+    for quarter, traffic in position.traffic {
+      movements = traffic else continue
+      period = @periods_text([(15 * quarter, min(15 * quarter + 15, @length) - 1)])
+      text.add("traffic {period} P{index} {movements}\n")
+    }
+  }
+
+  for combination in @combinations {
+    text.add("combine {position_names(combination.members)} below {combination.limit}\n")
+  }
+
+  for index, person in @people {
+    qualified = indexes(@positions.size).filter(position => person.is_qualified[position])
+    text.add("controller C{index} {position_names(qualified)}\n")
+    if not person.duty.is_empty() { text.add("duty C{index} {@periods_text(person.duty)}\n") }
+    for position, wanted in person.wanted {
+      is_qualified = person.is_qualified[position]
+      if is_qualified and person.instructs[position] {
+        text.add("instructor C{index} P{position}\n")
+      }
+
+      kind = if is_qualified { "practice" } else { "training" }
+      if wanted is some(minutes) { text.add("{kind} C{index} P{position} {minutes}m\n") }
+    }
+  }
+
+  text
+}
+
+fn World.periods_text(self, periods: Periods) -> Text {
+  periods
+    .map(
+      ((
+        a,
+        b,
+      )) => "{times.format_time(@start + min(a, b))}-{times.format_time(@start + max(a, b) + 1)}"
+    )
+    .join(" ")
+}
+
+fn position_names(positions: [Int]) -> Text { positions.map(position => "P{position}").join(" ") }
+
+pub fn indexes(count: Int) -> List<Int> { List.filled_by(count, index => index) }
+
+// A small world, where limits and periods often collide. It's an hour long and passes midnight.
+pub data SmallWorld {
+  max_work: Minutes,
+  min_break: FewMinutes,
+  handover: FewMinutes,
+  positions: [SmallPosition; 3],
+  people: List<SmallPerson>,
+  combinations: List<SmallCombination>,
+}
+
+pub data SmallPosition { open: SmallPeriods, max_time: Minutes?, traffic: [Movements?; 4] }
+pub data SmallCombination { left_out: SmallIndex?, limit: Minutes }
+
+pub data SmallPerson {
+  duty: SmallPeriods,
+  is_qualified: [Bool; 3],
+  instructs: [Bool; 3],
+  wanted: [Minutes?; 3],
+}
+
+pub type SmallIndex = Int where 0 <= it < 3
+pub type Movements = Int where 0 <= it <= 5
+pub type Minutes = Int where 1 <= it <= 40
+pub type FewMinutes = Int where 1 <= it <= 8
+pub type Minute = Int where 0 <= it < 60
+pub type SmallPeriods = List<(Minute, Minute)> where it.size <= 2
+
+pub fn SmallWorld.world(self) -> World {
+  World {
+    start: 23 * 60 + 30,
+    length: 60,
+    max_work: @max_work,
+    min_break: @min_break,
+    handover: @handover,
+    positions: @positions.map(position => WorldPosition {
+      open: position.open.map(((a, b)) => (Int(a), Int(b))),
+      max_time: position.max_time,
+      traffic: position.traffic.map(figure => figure.map(movements => Int(movements))),
+    }),
+    people: @people.map(person => WorldPerson {
+      duty: person.duty.map(((a, b)) => (Int(a), Int(b))),
+      is_qualified: copy person.is_qualified[..],
+      instructs: copy person.instructs[..],
+      wanted: person.wanted.map(goal => goal.map(minutes => Int(minutes))),
+    }),
+    combinations: @combinations.map(combination => WorldCombination {
+      members: indexes(3).filter(position => combination.left_out != position),
+      limit: combination.limit,
+    }),
+  }
+}
