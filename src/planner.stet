@@ -35,13 +35,17 @@ pub fn plan(shift: Shift, searches: Searches) -> Rotation {
   var strategies = List.filled_by(searches, seed => starts[seed % starts.size])
   strategies.parallel_each((seed, edit strategy) => strategy.improve(outlook, seed))
   best = strategies.min_by(strategy => strategy.cost) else panic("there's at least one search")
+  draft(outlook, best.tactics)
+}
 
+// Plays out the shift with a tactic for each block.
+fn draft(outlook: Outlook, tactics: [Tactic]) -> Rotation {
   var playout = Playout(outlook), rows: Rows = []
-  for tactic in best.tactics {
+  for tactic in tactics {
     playout.play_block(outlook, tactic, tower => rows.push(tower.seats))
   }
 
-  rotation.approve(shift, rows) catch broken { panic("the planner broke a rule: {broken}") }
+  rotation.approve(outlook.shift, rows) catch broken { panic("the planner broke a rule: {broken}") }
 }
 
 fn Strategy.uniform(outlook: Outlook, tactic: Tactic) -> Strategy {

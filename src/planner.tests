@@ -203,14 +203,41 @@ test "a trainee who is qualified elsewhere leaves training to cover" {
   expect stints(rotation, 0) == "Ben 60, Tim 30" and minutes_trained(rotation, 0) == 55
 }
 
-test "every shift gets a rotation that passes the check" (small: SmallWorld) {
-  rotation = plan(shift_from(small.world().file()), 1)
-
-  // The check allows a handover that leads nowhere, but it would waste someone's time.
+// The check allows a handover that leads nowhere, but it would waste someone's time.
+fn expect_handovers_to_finish(rotation: Rotation) {
   for minute, row in rotation.rows {
     for position, seat in row {
       who = seat.incoming else continue
       expect rotation.rows[minute + 1][position].has(who)
     }
   }
+}
+
+test "every shift gets a rotation that passes the check" (small: SmallWorld) {
+  expect_handovers_to_finish(plan(shift_from(small.world().file()), 1))
+}
+
+// A draft from tactics that a search might settle on, at a small part of a search's cost. A search
+// drops nearly all the drafts that it tries, so it would hide a tactic that breaks a rule.
+pub fn any_draft(shift: Shift, edit rng: random.Rng) -> Rotation {
+  start = if rng.chance(0.5) { Tactic.plain(shift) } else { Tactic.eager(shift) }
+  var tactics = List.filled(shift.length.ceil_div(block_minutes), start)
+  for block in 0..tactics.size {
+    rest = tweaked(tactics[block..], edit rng, shift)
+    tactics.truncate(block)
+    tactics.append(rest)
+  }
+
+  draft(Outlook(shift), tactics)
+}
+
+test "no tactic breaks a rule on a small shift" (small: SmallWorld, seed: Int) {
+  var rng = random.new(seed)
+  expect_handovers_to_finish(any_draft(shift_from(small.world().file()), edit rng))
+}
+
+test "no tactic breaks a rule on a shift of ordinary length" (seed: Int) {
+  var rng = random.new(seed)
+  shift = shift_from(worlds.ordinary_world(edit rng).file())
+  for _ in 0..3 { expect_handovers_to_finish(any_draft(shift, edit rng)) }
 }

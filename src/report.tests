@@ -1,5 +1,6 @@
 // Reads the printed rotation back, and holds it to SPEC.md's rules. The rules are written here
 // afresh, from the generated facts, so they don't rely on the program's parser or on its check.
+import random
 import ./examples { shift_from }
 import ./planner
 import ./worlds { SmallWorld, World, WorldCombination, indexes, is_during }
@@ -331,9 +332,7 @@ fn expect_hours(world: World, output: Str, board: Board) {
   expect printed.sorted() == expected.sorted()
 }
 
-test "the printed rotation keeps every rule" (small: SmallWorld) {
-  world = small.world()
-  output = render(planner.plan(shift_from(world.file()), 1))
+fn expect_every_rule(world: World, output: Str) {
   board = read_board(world, output)
   expect_cover(world, output, board)
   expect_gaps(world, output, board)
@@ -346,6 +345,17 @@ test "the printed rotation keeps every rule" (small: SmallWorld) {
   expect_instructors(world, board)
   expect_hours(world, output, board)
   expect_quiet_periods(world, output)
+}
+
+test "the printed rotation keeps every rule" (small: SmallWorld) {
+  world = small.world()
+  expect_every_rule(world, render(planner.plan(shift_from(world.file()), 1)))
+}
+
+test "the printed rotation keeps every rule on a shift of ordinary length" (seed: Int) {
+  var rng = random.new(seed)
+  world = worlds.ordinary_world(edit rng)
+  expect_every_rule(world, render(planner.any_draft(shift_from(world.file()), edit rng)))
 }
 
 test "the quiet periods are listed" {

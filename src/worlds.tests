@@ -1,5 +1,6 @@
 // Generated shifts. A World has the facts in a form of its own, so that a test can judge a draft
 // without the program's parser.
+import random { Rng }
 import ./times
 
 pub data World {
@@ -132,6 +133,69 @@ pub fn SmallWorld.world(self) -> World {
     combinations: @combinations.map(combination => WorldCombination {
       members: indexes(3).filter(position => combination.left_out != position),
       limit: combination.limit,
+    }),
+  }
+}
+
+// A shift as a tower might have it, with limits to match. Most last four to twelve hours, and a few
+// the whole day. The staff ranges from too few to plenty.
+pub fn ordinary_world(edit rng: Rng) -> World {
+  length = if rng.chance(0.1) { 24 * 60 } else { about(edit rng, 4 * 60, 12 * 60) }
+  positions = rng.between(1, 8)
+  combinations = if positions == 1 { 0 } else { rng.between(0, 4) }
+  World {
+    start: about(edit rng, 0, 24 * 60 - 1),
+    length,
+    max_work: about(edit rng, 60, 150),
+    min_break: about(edit rng, 10, 45),
+    handover: rng.between(1, 10),
+    positions: List.filled_by(positions, _ => ordinary_position(edit rng, length)),
+    people: List.filled_by(rng.between(positions, 2 * positions + 2), _ => {
+      ordinary_person(edit rng, length, positions)
+    }),
+    combinations: List.filled_by(combinations, _ => WorldCombination {
+      members: rng.sample(indexes(positions), rng.between(2, min(positions, 4))),
+      limit: rng.between(10, 50),
+    }),
+  }
+}
+
+// Usually a multiple of five, as a supervisor would write it, so that times often coincide.
+pub fn about(edit rng: Rng, low: Int, high: Int) -> Int {
+  minutes = rng.between(low, high)
+  if rng.chance(0.8) { max(minutes / 5 * 5, low) } else { minutes }
+}
+
+// They may overlap, and are in no order.
+fn ordinary_periods(edit rng: Rng, length: Int) -> Periods {
+  List.filled_by(if rng.chance(0.6) { 0 } else { rng.between(1, 3) }, _ => {
+    start = if rng.chance(0.3) { 0 } else { about(edit rng, 0, length - 1) }
+    (start, min(start + about(edit rng, 15, length), length) - 1)
+  })
+}
+
+fn ordinary_position(edit rng: Rng, length: Int) -> WorldPosition {
+  var movements: Int? = rng.between(0, 20)
+  WorldPosition {
+    open: ordinary_periods(edit rng, length),
+    max_time: if rng.chance(0.3) { about(edit rng, 30, 120) } else { none },
+    traffic: List.filled_by(length.ceil_div(15), _ => {
+      if rng.chance(0.15) {
+        movements = if rng.chance(0.1) { none } else { rng.between(0, 20) }
+      }
+
+      movements
+    }),
+  }
+}
+
+fn ordinary_person(edit rng: Rng, length: Int, positions: Int) -> WorldPerson {
+  WorldPerson {
+    duty: ordinary_periods(edit rng, length),
+    is_qualified: List.filled_by(positions, _ => rng.chance(0.7)),
+    instructs: List.filled_by(positions, _ => rng.chance(0.4)),
+    wanted: List.filled_by(positions, _ => {
+      if rng.chance(0.15) { about(edit rng, 30, 240) } else { none }
     }),
   }
 }
