@@ -11,8 +11,9 @@ import ./shift_file
 
 // Drafts a rotation of controllers through tower positions and breaks.
 data Options {
-  file: cli.File?,                 // the shift; standard input if it's left out
-  searches: planner.Searches = 8,  // more take longer, and may find a better rotation
+  file: cli.File?,  // the shift; standard input if it's left out
+  // more take longer, and may find a better rotation
+  searches: planner.Searches = planner.default_searches,
 }
 
 Options is cli.Cli { file as "FILE", searches as "--searches N" }

@@ -17,6 +17,8 @@ import ./training
 // How many independent searches to run. More of them helps more than longer ones do.
 pub type Searches = u16 where it >= 1
 
+pub const default_searches: Searches = 8
+
 const block_minutes = 15
 const sweeps = 2
 const tries_per_block = 20
