@@ -1,5 +1,13 @@
 # Notes
 
+## Open question
+Should the planner keep a fit controller off a position, if that makes for fewer or shorter gaps?
+Today it fills a gap as soon as it can, and nobody leaves before they must unless they're relieved.
+Take one controller for 06:00-10:00, with `max-work 95m`, `min-break 25m` and `handover 5m`. The
+draft flags 07:35-08:05 and 09:35-10:00. Keeping her on her break until 08:25 would leave the same 55
+minutes as one gap, so someone would be called in once. SPEC.md only asks that gaps are flagged, so
+the drafts were left as they are.
+
 ## Rules that must always hold
 1. Every open position has exactly one responsible controller at each minute, who is qualified for
    it and on duty, or that minute is flagged as needing another person.
