@@ -5,23 +5,18 @@ import ./times { Span }
 
 pub data Entry { span: Span, text: Text }
 
+// Positions that pass between the same two people at once are one relief. There's no giver at the
+// end of a gap.
+data Pair { taker: Int, giver: Int? }
+
 // Every relief, in order, with what it frees the other person to do.
 pub fn reliefs(rotation: Rotation) -> List<Entry> {
   shift = rotation.shift
   var entries = List<Entry>()
   for minute in 1..shift.length {
-    // Positions that pass between the same two people at once are one relief.
-    var desks = Map<(Int, Int?), List<Int>>()
-    for position, before in rotation.rows[minute - 1] {
-      who = before.incoming else continue
-      if rotation.rows[minute][position].responsible == who {
-        desks.get_or_insert((who, before.responsible), []).push(position)
-      }
-    }
-
-    for (who, relieved), desk in desks {
-      taking = "{shift.controllers[who].name} takes {shift.desk_name(desk)}"
-      text = if relieved is some(other) {
+    for pair, desk in desks_taken(rotation, minute) {
+      taking = "{shift.controllers[pair.taker].name} takes {shift.desk_name(desk)}"
+      text = if pair.giver is some(other) {
         "{taking} from {shift.controllers[other].name}, who {next_step(rotation, other, minute)}"
       } else {
         "{taking} from whoever fills the gap"
@@ -35,6 +30,63 @@ pub fn reliefs(rotation: Rotation) -> List<Entry> {
   }
 
   entries
+}
+
+// The reliefs whose handovers end at this minute.
+fn desks_taken(rotation: Rotation, minute: Int) -> Map<Pair, List<Int>> {
+  require 1 <= minute < rotation.rows.size
+
+  // No change of hands is left out.
+  claim every position in 0..rotation.shift.positions.size {
+    if change_of_hands(rotation, minute, position) is some(pair) {
+      result.get(pair) is some(desk) and desk.has(position)
+    }
+  }
+
+  // Nobody is sent to a position that they don't take, or to relieve the wrong person.
+  claim every pair, desk in result {
+    not desk.is_empty()
+      and every position in desk { change_of_hands(rotation, minute, position) == pair }
+  }
+
+  var desks = Map<Pair, List<Int>>()
+  for position, before in rotation.rows[minute - 1] {
+    invariant every done in 0..position {
+      if change_of_hands(rotation, minute, done) is some(pair) {
+        desks.get(pair) is some(desk) and desk.has(done)
+      }
+    }
+
+    invariant every pair, desk in desks {
+      not desk.is_empty() and every done in desk { change_of_hands(rotation, minute, done) == pair }
+    }
+
+    prove change_of_hands(rotation, minute, position)
+      == if before.incoming is some(who) and rotation.rows[minute][position].responsible == who {
+        some(Pair { taker: who, giver: before.responsible })
+      } else {
+        none
+      }
+
+    taker = before.incoming else continue
+    if rotation.rows[minute][position].responsible == taker {
+      desks.get_or_insert(Pair { taker, giver: before.responsible }, []).push(position)
+    }
+  }
+
+  desks
+}
+
+// Who is newly in charge of a position that was already open, and who was until now.
+spec fn change_of_hands(rotation: Rotation, minute: Int, position: Int) -> Pair? {
+  before = try (try rotation.rows.get(minute - 1)).get(position)
+  taker = try (try (try rotation.rows.get(minute)).get(position)).responsible
+  was_open = (try rotation.shift.positions.get(position)).is_open(minute - 1)
+  if was_open and before.responsible != taker {
+    Pair { taker, giver: before.responsible }
+  } else {
+    none
+  }
 }
 
 fn next_step(rotation: Rotation, who: Int, minute: Int) -> Text {
@@ -67,6 +119,20 @@ pub fn day(rotation: Rotation, who: Int) -> List<Entry> {
         entry.text == if is_in_short_rest(rotation, who, minute) { "standing by" } else { "break" }
       }
     }
+  }
+
+  // A line for work says what they're doing at every minute of it.
+  claim every entry in result {
+    every minute in entry.span.start..entry.span.end {
+      is_resting(rotation, who, minute)
+        or (activity(rotation, who, minute) is :working(text) and text == entry.text)
+    }
+  }
+
+  // No two lines overlap, so nobody is sent to two places at once.
+  claim every at in 1..result.size { result[at - 1].span.end <= result[at].span.start }
+  claim every entry in result {
+    0 <= entry.span.start < entry.span.end <= rotation.shift.length
   }
 
   // Work and standing by never run on for longer than the limit.

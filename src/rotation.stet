@@ -18,6 +18,9 @@ pub fn Seat.has(self, who: Int) -> Bool {
 
 pub fn positions_where(seats: [Seat], is_wanted: fn(Seat) -> Bool) -> List<Int> {
   claim result.is_empty() == not seats.any(is_wanted)
+  claim every position: Int {
+    result.has(position) == (seats.get(position) is some(seat) and is_wanted(seat))
+  }
 
   var positions = List<Int>()
   for position, seat in seats {
