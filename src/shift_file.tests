@@ -60,6 +60,37 @@ test "no limit is made up" {
   }
 }
 
+test "no other limit or position is made up either" {
+  expect parse(night.replace("max-work 2h", "")) fails Mistake {
+    line: none,
+    message: "there's no line 'max-work LENGTH'",
+  }
+
+  expect parse(night.replace("handover 5m", "")) fails Mistake {
+    line: none,
+    message: "there's no line 'handover LENGTH'",
+  }
+
+  expect parse(night.cut_text("position").0) fails Mistake {
+    line: none,
+    message: "there's no line 'position NAME [PERIOD...]'",
+  }
+}
+
+test "a period can't be read before the shift is known" {
+  expect parse("position LC 06:00-07:00\nshift 06:00-07:00") fails Mistake {
+    line: 1,
+    message: "the shift line has to come before any other period",
+  }
+}
+
+test "several lines about one person add up" {
+  lines = "duty Ana 22:00-23:00\nduty Ana 01:00-02:00\ninstructor Ana LC\ninstructor Ana GC"
+  ana = parse(night + lines).controllers[0]
+  expect ana.duty == [Span { start: 0, end: 60 }, Span { start: 180, end: 240 }]
+  expect ana.instructs == [0, 1]
+}
+
 test "traffic and combinations are read" {
   shift =
     parse(night + "traffic 22:00-23:00 LC 4 GC 0\ntraffic 23:00-00:00 LC 9\ncombine GC LC below 8")
