@@ -31,6 +31,11 @@ test "someone who is alone still gets a break, and a handover after it" {
   expect stints(rotation, 0) == "Ana 120, GAP 25, Ana 115"
 }
 
+test "nobody leaves a position before their time there is up" {
+  rotation = plan_for("06:00-08:20", "position LC\nmax-time LC 1h\ncontroller Ana LC")
+  expect stints(rotation, 0) == "Ana 60, GAP 25, Ana 55"
+}
+
 test "a position stays empty if nobody is qualified" {
   rotation =
     plan_for("06:00-07:00", "position LC\nposition GC\ncontroller Ana GC\ncontroller Ben GC")
@@ -54,6 +59,14 @@ test "a chain of reliefs frees the only person who is qualified" {
   expect stints(rotation, 2) == "Cy 50, Dee 70"
   expect stints(rotation, 1) == "Ben 55, Cy 65"
   expect stints(rotation, 0) == "Ana 60, Ben 60"
+}
+
+// A search can make up for a chain that starts late by trying earlier reliefs, but only by luck.
+test "a chain starts in time without a search" {
+  duties = "duty Ana 06:00-07:00\nduty Dee 06:45-08:00"
+  shift = shift_from("shift 06:00-08:00\n{usual_limits}{ladder}{duties}")
+  outlook = Outlook(shift)
+  expect draft(outlook, Strategy.uniform(outlook, Tactic.plain(shift)).tactics).is_fully_covered()
 }
 
 test "a chain frees someone to open a position" {
