@@ -293,6 +293,18 @@ pub proof fn nobody_works_straight_through(rotation: Rotation, who: Int, start: 
       seat.responsible != who and seat.incoming != who and seat.trainee != who
     }
   }
+
+  // Either they're free at one end, or there's a break between.
+  last = start + rotation.shift.limits.max_work
+  if rotation.rows[start].any(seat => is_seated_at(seat, who))
+      and rotation.rows[last].any(seat => is_seated_at(seat, who)) {
+    a_pause_is_no_break(rotation, who, start, last)
+    prove every end in start + rotation.shift.limits.min_break..last + 1 {
+      if is_away(rotation.rows, who, end - rotation.shift.limits.min_break, end) {
+        every seat in rotation.rows[end - 1] { not is_seated_at(seat, who) }
+      }
+    }
+  }
 }
 
 // Someone who is in a seat at two minutes that are too far apart was in none for a full break
