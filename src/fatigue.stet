@@ -68,8 +68,6 @@ pub fn keeps_max_work(worked: [Bool], max_work: Int, min_break: Int) -> Bool {
 
     if is_working {
       first = first_since_break else minute
-      prove not has_break(worked, first, minute + 1, min_break)
-      prove if minute - first >= max_work { not is_rested_at(worked, minute, max_work, min_break) }
       if minute - first >= max_work { return false }
       first_since_break = first
       idle = 0
@@ -98,16 +96,11 @@ pub fn keeps_max_time(worked: [Bool], present: [Bool], max_time: Int, min_break:
   for minute, is_working in worked {
     invariant 0 <= idle <= minute and is_idle(worked, minute - idle, minute)
     invariant 0 <= break_end <= minute and is_idle(worked, break_end - min_break, break_end)
-    invariant every from in max(break_end - min_break, 0)..minute + 1 {
-      present[from..minute].count(it => it) <= total
-    }
-
     invariant idle == minute or worked[minute - idle - 1]
     invariant total <= max_time and total == present[break_end..minute].count(it => it)
     invariant not has_break(worked, break_end, minute, min_break)
 
     if present[minute] { total += 1 }
-    prove total == present[break_end..minute + 1].count(it => it)
     prove if is_working { not has_break(worked, break_end, minute + 1, min_break) }
     if total > max_time { return false }
     idle = if is_working { 0 } else { idle + 1 }

@@ -316,8 +316,6 @@ pub proof fn a_pause_is_no_break(rotation: Rotation, who: Int, first: Int, last:
   require any seat in rotation.rows[last] { is_seated_at(seat, who) }
   claim has_full_break(rotation, who, first, last)
 
-  worked = minutes_worked(rotation.rows, who)
-  prove worked[first] and worked[last]
   break_is_out_of_the_seats(rotation, who, first, last)
 }
 
@@ -333,11 +331,6 @@ pub proof fn nobody_overstays(rotation: Rotation, who: Int, position: Int, from:
 
   claim has_full_break(rotation, who, from, to)
 
-  present = minutes_present(rotation.rows, who, position)
-  prove present[from..to].count(it => it) == rotation.rows[from..to].count(row => {
-    row.get(position) is some(seat) and is_seated_at(seat, who)
-  })
-
   break_is_out_of_the_seats(rotation, who, from, to)
 }
 
@@ -350,14 +343,6 @@ proof fn break_is_out_of_the_seats(rotation: Rotation, who: Int, from: Int, to: 
     rotation.shift.limits.min_break,
   )
   claim has_full_break(rotation, who, from, to)
-
-  worked = minutes_worked(rotation.rows, who)
-  min_break = rotation.shift.limits.min_break
-  prove every end in from + min_break..to + 1 {
-    if fatigue.is_idle(worked, end - min_break, end) {
-      is_away(rotation.rows, who, end - min_break, end)
-    }
-  }
 }
 
 spec fn is_seated_at(seat: Seat, who: Int) -> Bool {
@@ -420,19 +405,6 @@ pub proof fn nobody_has_two_busy_positions(
   row = rotation.rows[minute]
   prove row[..other].count(seat => seat.has(who)) >= 1
     and row[other..].count(seat => seat.has(who)) >= 1
-  prove row.count(seat => seat.has(who)) >= 2
-  prove merges_quietly(rotation.shift, row, who, minute)
-  prove any combination in rotation.shift.combinations {
-    combination.positions.has(one)
-      and combination.positions.has(other)
-      and rotation.shift.is_below_limit(combination, minute)
-  }
-
-  prove every combination in rotation.shift.combinations {
-    if rotation.shift.is_below_limit(combination, minute) {
-      has_no_busy_position(rotation.shift, combination, minute)
-    }
-  }
 }
 
 spec fn has_no_busy_position(shift: Shift, combination: Combination, minute: Int) -> Bool {
