@@ -4,9 +4,9 @@
 Should the planner keep a fit controller off a position, if that makes for fewer or shorter gaps?
 Today it fills a gap as soon as it can, and nobody leaves before they must unless they're relieved.
 Take one controller for 06:00-10:00, with `max-work 95m`, `min-break 25m` and `handover 5m`. The
-draft flags 07:35-08:05 and 09:35-10:00. Keeping her on her break until 08:25 would leave the same 55
-minutes as one gap, so someone would be called in once. SPEC.md only asks that gaps are flagged, so
-the drafts were left as they are.
+draft flags 07:35-08:05 and 09:35-10:00. Keeping her on her break until 08:25 would leave the same
+55 minutes as one gap, so someone would be called in once. SPEC.md only asks that gaps are flagged,
+so the drafts were left as they are.
 
 ## Rules that must always hold
 1. Every open position has exactly one responsible controller at each minute, who is qualified for
@@ -34,6 +34,8 @@ the drafts were left as they are.
   is stretched for cover.
 - A gap lasts until the next controller has had a whole handover from whoever fills it. That extra
   person's own handover at the start, and their breaks in a long gap, aren't planned.
+- A relief says that someone "goes off duty" if their duty ends then, even if they're back at work
+  before a full break.
 - A combination of three positions allows any two of them, but the traffic that's compared with the
   limit is still that of all three. Any one line that allows a merge is enough.
 - Quiet positions merge even when there are enough people to keep them apart, where that saves
