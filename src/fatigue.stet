@@ -100,6 +100,11 @@ pub fn keeps_max_time(worked: [Bool], present: [Bool], max_time: Int, min_break:
     invariant total <= max_time and total == present[break_end..minute].count(it => it)
     invariant not has_break(worked, break_end, minute, min_break)
 
+    // A period that starts too late to hold the latest break has no more than the total.
+    invariant every from in max(break_end - min_break, 0)..minute + 1 {
+      present[from..minute].count(it => it) <= total
+    }
+
     if present[minute] { total += 1 }
     prove if is_working { not has_break(worked, break_end, minute + 1, min_break) }
     if total > max_time { return false }

@@ -98,7 +98,15 @@ pub fn Rotation.is_fully_covered(self) -> Bool {
   // No gap is hidden, and there's no false alarm.
   claim result == not @has_unstaffed_minute()
 
-  every position in 0..@shift.positions.size { @gaps(position).is_empty() }
+  for position in 0..@shift.positions.size {
+    gap = @gaps(position).first() else continue
+
+    // No gap is empty, so its first minute is unstaffed.
+    prove gap.has(gap.start) and @rows[gap.start][position].responsible is none
+    return false
+  }
+
+  true
 }
 
 // Whether some position is ever open with nobody in charge.
