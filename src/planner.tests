@@ -31,6 +31,11 @@ test "someone who is alone still gets a break, and a handover after it" {
   expect stints(rotation, 0) == "Ana 120, GAP 25, Ana 115"
 }
 
+test "a gap lasts for a whole handover, even if the relief is only a minute late" {
+  facts = "position LC\ncontroller Ana LC\ncontroller Ben LC\nduty Ben 07:56-09:00"
+  expect stints(plan_for("06:00-09:00", facts), 0) == "Ana 120, GAP 5, Ben 55"
+}
+
 test "nobody leaves a position before their time there is up" {
   rotation = plan_for("06:00-08:20", "position LC\nmax-time LC 1h\ncontroller Ana LC")
   expect stints(rotation, 0) == "Ana 60, GAP 25, Ana 55"
@@ -136,6 +141,11 @@ test "a merge ends when traffic reaches the limit" {
   helped =
     plan_for("06:00-07:00", two_positions + traffic + "controller Ben LC\nduty Ben 06:35-07:00")
   expect stints(helped, 0) == "Ana 40, Ben 20" and stints(helped, 1) == "Ana 60"
+}
+
+test "a gap lasts for a whole handover when a merge ends just too soon" {
+  facts = "traffic 06:00-06:40 LC 5 GC 4\ncontroller Ben GC\nduty Ben 06:37-07:00"
+  expect stints(plan_for("06:00-07:00", two_positions + facts), 1) == "Ana 40, GAP 5, Ben 15"
 }
 
 test "a quiet spell gives two people their breaks" {
