@@ -163,6 +163,7 @@ fn expect_handovers(world: World, board: Board) {
       if cell.responsible is none or not before.is_open { continue }
       if cell.responsible == before.responsible { continue }
       for ago in 1..=world.handover {
+        expect board[minute - ago][position].responsible == before.responsible
         expect board[minute - ago][position].incoming == cell.responsible
       }
     }

@@ -440,15 +440,16 @@ pub proof fn no_trainee_is_left_alone(rotation: Rotation, minute: Int, position:
 }
 
 // When a position passes from one person to another, both were there for the whole handover, so
-// it's work for both.
+// it's work for both. Where the giver is whoever fills a gap, the whole handover is in that gap.
 pub proof fn both_sit_through_a_handover(rotation: Rotation, minute: Int, position: Int, ago: Int) {
   require 1 <= minute < rotation.rows.size and 0 <= position < rotation.shift.positions.size
   require 1 <= ago <= rotation.shift.limits.handover
-  claim if rotation.rows[minute - 1][position].responsible is some(giver)
+  claim if rotation.shift.positions[position].is_open(minute - 1)
       and rotation.rows[minute][position].responsible is some(taker)
-      and giver != taker {
+      and rotation.rows[minute - 1][position].responsible != taker {
     ago <= minute
-      and rotation.rows[minute - ago][position].responsible == giver
+      and rotation.rows[minute - ago][position].responsible
+        == rotation.rows[minute - 1][position].responsible
       and rotation.rows[minute - ago][position].incoming == taker
   }
 
