@@ -11,7 +11,8 @@ so the drafts were left as they are.
 ## Rules that must always hold
 1. Every open position has exactly one responsible controller at each minute, who is qualified for
    it and on duty, or that minute is flagged as needing another person.
-2. Nobody takes over a position without sitting through the whole handover first.
+2. Nobody takes over a position without first sitting through the whole handover with the person
+   that they take it from, even if that's whoever fills a gap.
 3. Nobody works past the time limits without a full break. Handover minutes count as work for both
    people, and so does training.
 4. Nobody is at two positions at once, unless the supervisor allows that combination and its traffic

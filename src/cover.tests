@@ -165,8 +165,8 @@ test "an absence leaves no more to fill than that person's own stints" {
   expect_no_worse_than(known)
 }
 
-// Of seeds 0 to 399 with each kind of staff, this is the one shift that the default doesn't cover.
-test "more searches find cover that the default misses" {
+// About one search in ten covers this shift, so the default of eight often misses it.
+test "more searches find cover that the default can miss" {
   set_time_limit(120s)
-  expect planner.plan(known_rotation(204, :part_time, absent: 0).shift, 16).is_fully_covered()
+  expect planner.plan(known_rotation(204, :part_time, absent: 0).shift, 48).is_fully_covered()
 }

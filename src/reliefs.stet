@@ -90,7 +90,7 @@ fn Dispatcher.meet(edit self, edit tower: Tower, need: Need) {
   for _ in 0..most_links {
     chain = @shortest_chain(tower, need) else return
     if @slack(tower, need, chain.links) > lead { return }
-    if not chain.is_ready {
+    if not chain.is_ready or not chain.desk.all(taken => tower.can_hand_over(@outlook, taken)) {
       @reserved.push(chain.who)
       return
     }

@@ -143,8 +143,8 @@ fn is_fit(shift: Shift, occupant: Int?, position: Int, minute: Int) -> Bool {
   controller.is_on_duty(minute) and controller.qualified.has(position)
 }
 
-// Whoever takes over a position that was already open has sat through the whole handover. That goes
-// for the end of a gap too, since the person who fills the gap has to hand over.
+// Whoever takes over a position that was already open has sat through the whole handover, with the
+// person that they take it from. At the end of a gap, that's whoever fills the gap.
 fn every_handover_is_whole(shift: Shift, rows: Rows) -> Bool {
   require has_shape(shift, rows)
 
@@ -156,6 +156,7 @@ fn every_handover_is_whole(shift: Shift, rows: Rows) -> Bool {
         or (minute >= shift.limits.handover
           and every earlier in minute - shift.limits.handover..minute {
             rows[earlier][position].incoming == seat.responsible
+              and rows[earlier][position].responsible == rows[minute - 1][position].responsible
           })
     }
   }

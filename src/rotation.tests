@@ -43,6 +43,10 @@ test "a handover can't be skipped, cut short or done by someone else" {
   expect violation("........", "AAAABB.. ..CC....") == :short_handover
 }
 
+test "a handover can't begin before a gap and end in it" {
+  expect violation("AAA.BBBB ..BB....") == :short_handover
+}
+
 test "nobody works or learns two positions at once" {
   expect violation("AA......", each("AA......", "CCA..... AA......")) == :bad_merge
 }

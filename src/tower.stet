@@ -107,6 +107,29 @@ pub fn Tower.takeover_minute(self, outlook: Outlook, position: Int) -> Int {
   if outlook.is_opening(position, @now) { @now } else { @now + outlook.shift.limits.handover }
 }
 
+// Whether whoever is in charge of this position would stay to the end of a handover that starts
+// now.
+pub fn Tower.can_hand_over(self, outlook: Outlook, position: Int) -> Bool {
+  holder = @seats[position].responsible else return true
+  takeover = @takeover_minute(outlook, position)
+  if @stay_until(outlook, holder, position) < takeover { return false }
+  if not @is_merged(holder) { return true }
+
+  desk = @desk_of(holder)
+  every minute in outlook.together_until(desk, @now)..takeover {
+    outlook.together_until(@still_held(outlook, holder, minute), minute) > minute
+  }
+}
+
+// What's left of this person's desk at a later minute, after closings and the handovers under way.
+fn Tower.still_held(self, outlook: Outlook, who: Int, minute: Int) -> Desk {
+  @desk_of(who).filter(position => {
+    seat = @seats[position]
+    is_handed_over = seat.incoming is some(taker) and taker != who and @taken_at[position] <= minute
+    outlook.open_until(position, @now) > minute and not is_handed_over
+  })
+}
+
 pub fn Tower.start_relief(edit self, outlook: Outlook, who: Int, position: Int) {
   @taken_at[position] = @takeover_minute(outlook, position)
   if @taken_at[position] == @now {
