@@ -170,6 +170,30 @@ test "a chain can relieve a merged desk" {
   expect plan_for("06:00-08:00", facts).is_fully_covered()
 }
 
+// Only Ben can follow Ana, and he has GC and CD until someone comes.
+const ben_is_merged = """
+  position LC
+  position GC
+  position CD
+  traffic 06:00-08:00 LC 1 GC 1 CD 1
+  combine GC CD below 5
+  controller Ana LC
+  controller Ben LC GC CD
+  controller Dee CD
+  duty Ana 06:00-07:00
+  duty Dee 06:30-08:00
+
+  """
+
+test "a chain can share out a merged desk between two people" {
+  facts = ben_is_merged + "controller Cy GC\nduty Cy 06:30-08:00"
+  expect plan_for("06:00-08:00", facts).is_fully_covered()
+}
+
+test "someone can give up part of a merged desk, to merge the rest with another position" {
+  expect plan_for("06:00-08:00", ben_is_merged + "combine LC GC below 5").is_fully_covered()
+}
+
 fn minutes_in_charge(rotation: Rotation, who: Int, position: Int) -> Int {
   rotation.rows.count(row => row[position].responsible == who)
 }
