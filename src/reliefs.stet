@@ -3,7 +3,8 @@
 // If nobody who's free can take a position, a chain may: someone returning from a break relieves a
 // colleague, who relieves the next, until one of them takes the position in need. Only the first
 // link is started. When it has freed its person, the next search finds the rest of the chain. A
-// chain can also begin with someone who merges a quiet position with their own.
+// chain can also begin with someone who merges a quiet position with their own, and a merged desk
+// can be handed on whole or a position at a time.
 import ./outlook { Outlook }
 import ./tactic { Tactic }
 import ./tower { Desk, Tower }
@@ -152,6 +153,9 @@ fn Dispatcher.shortest_chain(self, tower: Tower, need: Need) -> Chain? {
         } else if kept.all(position => tower.seats[position].responsible == who) {
           visited.push(who)
           further.push(kept)
+          if @tactic.splits_desks and kept.size > 1 {
+            for position in kept { further.push([position]) }
+          }
         }
       }
     }

@@ -9,6 +9,7 @@ pub data Tactic {
   shortest_stint: Int = 1,  // nobody takes a position for less, unless it's about to close
   keeps_round_times: Bool = true,  // whether a relief that isn't urgent waits for a round time
   prefers_merges: Bool = false,  // otherwise a merge is the last resort
+  splits_desks: Bool = false,  // whether a merged desk may be split just to free whoever has it
   seeks_hours: Bool = true,  // whether to relieve someone just to give another the hours they need
   trains: Bool = true,
   // whether to use someone who can only stay for the length of a break
@@ -38,6 +39,7 @@ pub type Tweak =
   | shortest_stint(Int)
   | keeps_round_times(Bool)
   | prefers_merges(Bool)
+  | splits_desks(Bool)
   | seeks_hours(Bool)
   | trains(Bool)
   | uses_stand_ins(Bool)
@@ -60,6 +62,7 @@ pub fn Tweak.random(edit rng: random.Rng, shift: Shift) -> Tweak {
     10 => :seeks_hours(rng.chance(0.5))
     11 => :trains(rng.chance(0.7))
     12 => :uses_stand_ins(rng.chance(0.5))
+    13 if shift.combinations.size > 0 => :splits_desks(rng.chance(0.6))
     else => :lead(rng.below(shift.positions.size), lead)
   }
 }
@@ -72,6 +75,7 @@ pub fn Tactic.apply(edit self, tweak: Tweak) {
     :shortest_stint(minutes) => @shortest_stint = minutes
     :keeps_round_times(is_on) => @keeps_round_times = is_on
     :prefers_merges(is_on) => @prefers_merges = is_on
+    :splits_desks(is_on) => @splits_desks = is_on
     :seeks_hours(is_on) => @seeks_hours = is_on
     :trains(is_on) => @trains = is_on
     :uses_stand_ins(is_on) => @uses_stand_ins = is_on
