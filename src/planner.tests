@@ -210,6 +210,19 @@ test "a chain frees someone for practice" {
   expect rotation.is_fully_covered() and minutes_in_charge(rotation, 1, 0) >= 40
 }
 
+test "someone who can practice later makes way for someone who can't" {
+  facts = """
+    position LC
+    controller Ana LC
+    controller Ben LC
+    duty Ana 06:10-07:00
+    practice Ana LC 30m
+    practice Ben LC 1h
+    """
+  rotation = plan_for("06:00-08:00", facts)
+  expect minutes_in_charge(rotation, 0, 0) >= 30 and minutes_in_charge(rotation, 1, 0) >= 60
+}
+
 test "practice never costs cover" {
   facts = "position LC\nposition GC\ncontroller Ana LC GC\ncontroller Ben GC\npractice Ana GC 9h"
   rotation = plan_for("06:00-07:30", facts)
@@ -233,6 +246,42 @@ test "a quiet position stays apart for training" {
   facts =
     two_positions + "{pupil}controller Ben LC\ninstructor Ana GC\ntraffic 06:00-07:00 LC 1 GC 1"
   expect minutes_trained(plan_for("06:00-07:00", facts), 1) == 60
+}
+
+test "a merged desk is split so that its instructor can teach" {
+  facts = """
+    controller Ben LC
+    duty Ben 06:15-08:00
+    instructor Ana GC
+    traffic 06:00-08:00 LC 1 GC 1
+    """
+  expect minutes_trained(plan_for("06:00-08:00", two_positions + pupil + facts), 1) == 100
+}
+
+test "someone else's practice doesn't keep the instructor away" {
+  facts = """
+    controller Ana GC
+    controller Ben GC
+    duty Ana 06:15-08:00
+    instructor Ana GC
+    practice Ben GC 10h
+    """
+  expect minutes_trained(plan_for("06:00-08:00", "position GC\n" + pupil + facts), 0) == 100
+}
+
+test "a trainee who has to leave goes before one who can wait" {
+  facts = """
+    position GC
+    controller Tim
+    controller Uma
+    controller Ana GC
+    duty Uma 06:00-07:00
+    instructor Ana GC
+    training Tim GC 1h
+    training Uma GC 1h
+    """
+  rotation = plan_for("06:00-08:00", facts)
+  expect minutes_trained(rotation, 0) == 60 and minutes_trained(rotation, 1) == 60
 }
 
 test "a trainee who is qualified elsewhere leaves training to cover" {
