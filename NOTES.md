@@ -45,6 +45,8 @@ so the drafts were left as they are.
 - A closed position with no traffic figure counts as having no traffic.
 - Cover comes first. After it, the planner weighs training, practice, few handovers, an even share
   of work, and reliefs that start on a multiple of five minutes.
+- Meeting someone's hours in full counts for more than the minutes alone. Someone who still needs
+  hours may make way for another, and a merged desk may be split so that its instructor can teach.
 - Time in charge of merged positions counts as practice on each. Time spent taking over doesn't count.
 - While a trainee works, the instructor is responsible, and sits with one trainee on one position
   that isn't merged.

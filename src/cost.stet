@@ -10,6 +10,7 @@ pub Cost is Ordered
 // The weights of the discomforts. Only their ratios matter.
 const per_minute_of_missed_training = 60
 const per_minute_of_missed_practice = 40
+const per_unmet_goal = 600  // so that the last few minutes are worth a session or a relief
 const per_handover = 150
 const per_training_session = 300
 const per_minute_of_workload = 4
@@ -68,6 +69,7 @@ pub fn Meter.add_totals(edit self, outlook: Outlook, tower: Tower) {
   for who, person in tower.people {
     work = person.total_work
     @cost.discomfort += per_minute_of_workload * work * work / outlook.duty_minutes(who)
+    @cost.discomfort += per_unmet_goal * person.wanted.count(minutes => minutes > 0)
     for goal in outlook.shift.controllers[who].practice {
       @cost.discomfort += per_minute_of_missed_practice * person.wanted[goal.position]
     }

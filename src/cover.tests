@@ -165,8 +165,9 @@ test "an absence leaves no more to fill than that person's own stints" {
   expect_no_worse_than(known)
 }
 
-// About one search in ten covers this shift, so the default of eight often misses it.
+// As few as one search in ten covers these shifts, so the default of eight can miss them.
 test "more searches find cover that the default can miss" {
   set_time_limit(120s)
-  expect planner.plan(known_rotation(204, :part_time, absent: 0).shift, 48).is_fully_covered()
+  known = known_rotation(each(159, 204), :part_time, absent: 0)
+  expect planner.plan(known.shift, 48).is_fully_covered()
 }

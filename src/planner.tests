@@ -266,7 +266,9 @@ test "someone else's practice doesn't keep the instructor away" {
     instructor Ana GC
     practice Ben GC 10h
     """
-  expect minutes_trained(plan_for("06:00-08:00", "position GC\n" + pupil + facts), 0) == 100
+
+  // Five minutes more would fit, but they aren't worth cutting Ben's stint to twenty.
+  expect minutes_trained(plan_for("06:00-08:00", "position GC\n" + pupil + facts), 0) == 95
 }
 
 test "a trainee who has to leave goes before one who can wait" {

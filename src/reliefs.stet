@@ -9,12 +9,13 @@ import ./outlook { Outlook }
 import ./tactic { Tactic }
 import ./tower { Desk, Tower }
 
-// A position that will be a gap from the minute `due`, unless someone takes it over.
-data Need {
-  position: Int,
-  due: Int,
-  is_for_hours: Bool = false,  // there's no gap coming, but someone else could use the time there
-}
+// A position that someone should take over by the minute `due`.
+data Need { position: Int, due: Int, reason: Reason = :cover }
+
+type Reason =
+  | cover     // it would be a gap
+  | hours     // someone else could use the time there
+  | teaching  // it's merged with one on which its holder could be instructing
 
 // The first link of a chain: `who` takes `desk`. A direct relief is a chain of one link.
 data Chain {
@@ -72,14 +73,25 @@ fn Dispatcher.need_at(self, tower: Tower, position: Int) -> Need? {
 fn Dispatcher.need_for_hours(self, tower: Tower, position: Int) -> Need? {
   seat = tower.seats[position]
   holder = try seat.responsible
-  if seat.incoming is not none or tower.gains_hours(@outlook, holder, position) { return none }
+  if seat.incoming is not none { return none }
   if tower.now - tower.taken_at[position] < @tactic.shortest_stint { return none }
+  if @keeps_from_teaching(tower, holder, position) {
+    return Need { position, due: tower.now, reason: :teaching }
+  }
+
+  if not @tactic.takes_turns and tower.gains_hours(@outlook, holder, position) { return none }
   if not @outlook.available_for(position, tower.now)
-      .any(who => tower.gains_hours(@outlook, who, position)) {
+      .any(who => who != holder and tower.gains_hours(@outlook, who, position)) {
     return none
   }
 
-  Need { position, due: tower.now, is_for_hours: true }
+  Need { position, due: tower.now, reason: :hours }
+}
+
+fn Dispatcher.keeps_from_teaching(self, tower: Tower, holder: Int, position: Int) -> Bool {
+  @tactic.trains and tower.is_merged(holder) and tower.kept_by(holder).any(other => {
+    other != position and tower.has_pupil(@outlook, holder, other)
+  })
 }
 
 fn Dispatcher.meet(edit self, edit tower: Tower, need: Need) {
@@ -116,7 +128,7 @@ fn Dispatcher.is_waiting_for_round_time(self, tower: Tower) -> Bool {
 }
 
 fn Dispatcher.is_urgent(self, tower: Tower, need: Need, links: Int) -> Bool {
-  not need.is_for_hours and @slack(tower, need, links) <= 0
+  need.reason is :cover and @slack(tower, need, links) <= 0
 }
 
 // How many minutes a chain of this length can wait before it has to start.
@@ -135,7 +147,7 @@ fn Dispatcher.shortest_chain(self, tower: Tower, need: Need) -> Chain? {
     for desk in frontier {
       for who in @outlook.available_for(desk[0], tower.now) {
         if @reserved.has(who) or visited.has(who) { continue }
-        if need.is_for_hours
+        if need.reason is :hours
             and links == 1
             and not tower.gains_hours(@outlook, who, need.position) {
           continue
@@ -161,7 +173,7 @@ fn Dispatcher.shortest_chain(self, tower: Tower, need: Need) -> Chain? {
     }
 
     // Only someone who moves on without a break can complete a chain that isn't urgent.
-    if best is not none or (need.is_for_hours and not @tactic.moves_on) { return best }
+    if best is not none or (need.reason is not :cover and not @tactic.moves_on) { return best }
     frontier = further
     links += 1
   }

@@ -9,8 +9,9 @@ pub data Tactic {
   shortest_stint: Int = 1,  // nobody takes a position for less, unless it's about to close
   keeps_round_times: Bool = true,  // whether a relief that isn't urgent waits for a round time
   prefers_merges: Bool = false,  // otherwise a merge is the last resort
-  splits_desks: Bool = false,  // whether a merged desk may be split just to free whoever has it
+  splits_desks: Bool = false,  // whether a chain may split a merged desk to free whoever has it
   seeks_hours: Bool = true,  // whether to relieve someone just to give another the hours they need
+  takes_turns: Bool = false,  // whether someone who still needs hours makes way for another
   trains: Bool = true,
   // whether to use someone who can only stay for the length of a break
   uses_stand_ins: Bool = false,
@@ -41,6 +42,7 @@ pub type Tweak =
   | prefers_merges(Bool)
   | splits_desks(Bool)
   | seeks_hours(Bool)
+  | takes_turns(Bool)
   | trains(Bool)
   | uses_stand_ins(Bool)
   | moves_on(Bool)
@@ -63,8 +65,13 @@ pub fn Tweak.random(edit rng: random.Rng, shift: Shift) -> Tweak {
     11 => :trains(rng.chance(0.7))
     12 => :uses_stand_ins(rng.chance(0.5))
     13 if shift.combinations.size > 0 => :splits_desks(rng.chance(0.6))
+    14 if has_several_learners(shift) => :takes_turns(rng.chance(0.6))
     else => :lead(rng.below(shift.positions.size), lead)
   }
+}
+
+fn has_several_learners(shift: Shift) -> Bool {
+  shift.controllers.count(person => person.practice.size + person.training.size > 0) > 1
 }
 
 pub fn Tactic.apply(edit self, tweak: Tweak) {
@@ -77,6 +84,7 @@ pub fn Tactic.apply(edit self, tweak: Tweak) {
     :prefers_merges(is_on) => @prefers_merges = is_on
     :splits_desks(is_on) => @splits_desks = is_on
     :seeks_hours(is_on) => @seeks_hours = is_on
+    :takes_turns(is_on) => @takes_turns = is_on
     :trains(is_on) => @trains = is_on
     :uses_stand_ins(is_on) => @uses_stand_ins = is_on
     :moves_on(is_on) => @moves_on = is_on

@@ -77,7 +77,11 @@ pub fn Tower.can_add_position(self, who: Int, takeover: Int) -> Bool {
 
 // Whether putting this person in charge of this position would give someone hours that they need.
 pub fn Tower.gains_hours(self, outlook: Outlook, who: Int, position: Int) -> Bool {
-  if @people[who].wanted[position] > 0 { return true }
+  @people[who].wanted[position] > 0 or @has_pupil(outlook, who, position)
+}
+
+// Whether this person may instruct on this position, and someone is ready to train there.
+pub fn Tower.has_pupil(self, outlook: Outlook, who: Int, position: Int) -> Bool {
   outlook.shift.controllers[who].instructs.has(position)
     and outlook.trainees_for(position)
       .any(trainee => @is_ready_to_train(outlook, trainee, position))

@@ -10,8 +10,11 @@ pub fn seat_trainees(edit tower: Tower, outlook: Outlook, tactic: Tactic) {
     instructor = tower.seats[position].responsible else continue
     if not outlook.shift.controllers[instructor].instructs.has(position) { continue }
     if tower.is_merged(instructor) { continue }
-    trainee = continuing_trainee(tower, outlook, position)
-      else new_trainee(tower, outlook, tactic, position, instructor)
+    var trainee = continuing_trainee(tower, outlook, position)
+    if trainee is none or tactic.takes_turns {
+      trainee = best_trainee(tower, outlook, tactic, position, instructor) else trainee
+    }
+
     if trainee is some(who) { tower.seat_trainee(who, position) }
   }
 }
@@ -27,24 +30,21 @@ fn continuing_trainee(tower: Tower, outlook: Outlook, position: Int) -> Int? {
   if can_train(tower, outlook, who, position) { who } else { none }
 }
 
-// Chooses whoever is furthest from their hours, if there's time for a worthwhile session.
-fn new_trainee(
+// Of those with time for a worthwhile session, chooses whoever the tactic favors, and then whoever
+// is furthest from their hours.
+fn best_trainee(
   tower: Tower,
   outlook: Outlook,
   tactic: Tactic,
   position: Int,
   instructor: Int,
 ) -> Int? {
-  var best: Int? = none, most_wanted = 0
-  for who in outlook.trainees_for(position) {
-    wanted = tower.people[who].wanted[position]
-    if wanted <= most_wanted or not can_train(tower, outlook, who, position) { continue }
+  candidates = outlook.trainees_for(position).filter(who => {
+    if not can_train(tower, outlook, who, position) { return false }
     until =
       min(tower.stay_until(outlook, who, position), tower.stay_until(outlook, instructor, position))
-    if until - tower.now >= min(tactic.shortest_stint, wanted) {
-      (best, most_wanted) = (who, wanted)
-    }
-  }
+    until - tower.now >= min(tactic.shortest_stint, tower.people[who].wanted[position])
+  })
 
-  best
+  candidates.max_by(who => (tactic.favor[who], tower.people[who].wanted[position]))
 }
