@@ -1,12 +1,26 @@
 # Notes
 
-## Open question
-Should the planner keep a fit controller off a position, if that makes for fewer or shorter gaps?
-Today it fills a gap as soon as it can, and nobody leaves before they must unless they're relieved.
-Take one controller for 06:00-10:00, with `max-work 95m`, `min-break 25m` and `handover 5m`. The
-draft flags 07:35-08:05 and 09:35-10:00. Keeping her on her break until 08:25 would leave the same
-55 minutes as one gap, so someone would be called in once. SPEC.md only asks that gaps are flagged,
-so the drafts were left as they are.
+## Open questions
+SPEC.md doesn't settle these, so the program does what each says.
+
+1. Should a flagged period include the extra person's own handover and breaks? Today it's just the
+   minutes with nobody in charge. For `08:00-12:00`, they'd have to be there at 07:55, and with
+   `max-work 2h` one person can't fill it. The draft says neither. Adding them to the file and
+   running it again plans both.
+2. Should time off duty count as a break? Today it does, so two hours on position, a 20-minute
+   meeting and two more hours pass `max-work 2h` with `min-break 20m`. Everyone starts the shift
+   rested too, even if they stay on from the last one. The file has no way to say otherwise.
+3. Should the planner keep a fit controller off a position, if that makes for fewer or shorter gaps?
+   Today it fills a gap as soon as it can, and nobody leaves before they must unless they're
+   relieved. Take one controller for 06:00-10:00, with `max-work 95m`, `min-break 25m` and
+   `handover 5m`. The draft flags 07:35-08:05 and 09:35-10:00. Keeping her on her break until 08:25
+   would leave the same 55 minutes as one gap, so someone would be called in once.
+4. When a merge has to end and there's no relief, which positions should the controller keep? Today
+   it's those that are listed first. So someone with LC, GC and CD keeps a busy LC and leaves two
+   gaps, where keeping a quiet GC and CD would leave one.
+5. Should the planner search longer by itself before it flags a gap? The default misses up to one in
+   a hundred tight shifts that can be covered, and `--searches 200` covers nearly all of those. Doing
+   that unasked would slow down every shift that really is short of people.
 
 ## Rules that must always hold
 1. Every open position has exactly one responsible controller at each minute, who is qualified for
