@@ -116,7 +116,7 @@ fn short_staffed_world(seed: Int) -> World {
 
 // The planner fills a gap as soon as it can, and nobody leaves a position before they must unless
 // they're relieved. The model is free to do both differently, and so beats it on these seeds.
-// NOTES.md asks whether that should change. Take a seed out when the planner catches up with it.
+// NOTES.md has that as a rule. Take a seed out when the planner catches up with it.
 const seeds_with_one_more_gap = [
   4, 7, 30, 34, 35, 42, 45, 53, 60, 73, 88, 108, 115, 119, 122, 126, 129, 137, 163, 181, 186, 206,
   230, 233, 243, 245,
