@@ -9,11 +9,11 @@ pub data Entry { span: Span, text: Text }
 // end of a gap.
 data Pair { taker: Int, giver: Int? }
 
-// Every relief, in order, with what it frees the other person to do.
+// Every relief that ends at `now` or later, in order, with what it frees the other person to do.
 pub fn reliefs(rotation: Rotation) -> List<Entry> {
   shift = rotation.shift
   var entries = List<Entry>()
-  for minute in 1..shift.length {
+  for minute in max(shift.now(), 1)..shift.length {
     for pair, desk in desks_taken(rotation, minute) {
       taking = "{shift.controllers[pair.taker].name} takes {shift.desk_name(desk)}"
       text = if pair.giver is some(other) {
@@ -102,14 +102,14 @@ fn next_step(rotation: Rotation, who: Int, minute: Int) -> Text {
   if is_full_break(rotation, who, minute) { "takes a break" } else { "stands by" }
 }
 
-// One person's time on duty, from start to end.
+// One person's time on duty, from `now` to the end.
 pub fn day(rotation: Rotation, who: Int) -> List<Entry> {
   require 0 <= who < rotation.shift.controllers.size
 
-  // Every minute on duty has a line, and no other does.
+  // Every minute on duty from `now` on has a line, and no other does.
   claim every minute in 0..rotation.shift.length {
     result.any(entry => entry.span.has(minute))
-      == rotation.shift.controllers[who].is_on_duty(minute)
+      == (minute >= rotation.shift.now() and rotation.shift.controllers[who].is_on_duty(minute))
   }
 
   // A rest is "standing by" if it's too short to be a full break, and "break" otherwise.
@@ -136,7 +136,7 @@ pub fn day(rotation: Rotation, who: Int) -> List<Entry> {
   }
 
   // Work and standing by never run on for longer than the limit.
-  claim every from in 0..rotation.shift.length - rotation.shift.limits.max_work {
+  claim every from in rotation.shift.now()..rotation.shift.length - rotation.shift.limits.max_work {
     any minute in from..from + rotation.shift.limits.max_work + 1 {
       is_resting(rotation, who, minute)
         and every entry in result { not entry.span.has(minute) or entry.text == "break" }
@@ -159,14 +159,14 @@ pub fn day(rotation: Rotation, who: Int) -> List<Entry> {
       and runs[at..] == activities[start..].chunks_by(text => text)
     invariant every minute in 0..rotation.shift.length {
       entries.any(entry => entry.span.has(minute))
-        == (minute < start and activities[minute] != :off_duty)
+        == (minute < start and activities[minute] != :unlisted)
     }
 
     prove every minute in start..start + run.size { activities[minute] == run[0] }
     span = Span { start, end: start + run.size }
     start = span.end
     match run[0] {
-      :off_duty => {}
+      :unlisted => {}
       :working(text) => entries.push(Entry { span, text })
       :idle => {
         text = if is_full_break(rotation, who, span.start) { "break" } else { "standing by" }
@@ -178,13 +178,16 @@ pub fn day(rotation: Rotation, who: Int) -> List<Entry> {
   entries
 }
 
-type Activity = off_duty | idle | working(Text)
+// A day doesn't list time off duty, or time before `now`.
+type Activity = unlisted | idle | working(Text)
 
 fn activity(rotation: Rotation, who: Int, minute: Int) -> Activity {
-  claim (result is :off_duty) != rotation.shift.controllers[who].is_on_duty(minute)
-  claim if result is not :off_duty { (result is :idle) == is_resting(rotation, who, minute) }
+  claim (result is :unlisted)
+    != (minute >= rotation.shift.now() and rotation.shift.controllers[who].is_on_duty(minute))
+  claim if result is not :unlisted { (result is :idle) == is_resting(rotation, who, minute) }
 
-  if not rotation.shift.controllers[who].is_on_duty(minute) { return :off_duty }
+  if minute < rotation.shift.now() { return :unlisted }
+  if not rotation.shift.controllers[who].is_on_duty(minute) { return :unlisted }
   var parts = List<Text>()
   if desk_where(rotation, minute, seat => seat.responsible == who) is some(desk) {
     parts.push(desk)

@@ -255,3 +255,41 @@ test "only a short rest between two spells of work is standing by" with scenario
     """
   expect_draft(shift, draft)
 }
+
+test "the draft and its exit code cover only now onward" with scenarios {
+  shift = """
+    shift 06:00-09:00
+    max-work 2h
+    min-break 30m
+    handover 5m
+    position LC 06:00-07:00 08:10-09:00
+    position GC 06:00-07:00
+    traffic 06:00-09:00 LC 1 GC 1
+    combine LC GC below 5
+    controller Ana LC
+    controller Ben GC
+    duty Ben 06:00-08:00
+    now 08:00
+    """
+  draft = """
+    Draft rotation for 08:00-09:00
+
+    Every open position is covered.
+
+    BOARD ("A > B" is a handover from A to B, and "A + T" is A instructing T)
+      From   LC   GC
+      08:00  -    -
+      08:10  Ana  -
+
+    CONTROLLERS
+      Ana  works 50m
+           08:00-08:10  break
+           08:10-09:00  LC
+      Ben  works 0m
+
+    QUIET ENOUGH TO MERGE
+      LC+GC  below 5  08:00-09:00
+
+    """
+  expect_draft(shift, draft)
+}

@@ -1,14 +1,14 @@
 // Drafts a rotation for a shift.
 //
-// The shift is cut into blocks, each with its own tactic for choosing reliefs. A search goes
-// through the blocks in order, tweaks the tactics from there on, plays out the rest of the shift,
-// and keeps the tweak unless the rotation got worse. The seeds are fixed, so a shift always gets
-// the same draft.
+// What's left of it is cut into blocks, each with its own tactic for choosing reliefs. A search
+// goes through the blocks in order, tweaks the tactics from there on, plays out the rest of the
+// shift, and keeps the tweak unless the rotation got worse. The seeds are fixed, so a shift always
+// gets the same draft.
 import random
 import ./cost { Cost, Meter }
 import ./outlook { Outlook }
 import ./reliefs
-import ./rotation { Rotation, Rows }
+import ./rotation { Rotation }
 import ./shift { Shift }
 import ./tactic { Tactic, Tweak }
 import ./tower { Tower }
@@ -40,9 +40,9 @@ pub fn plan(shift: Shift, searches: Searches) -> Rotation {
   draft(outlook, best.tactics)
 }
 
-// Plays out the shift with a tactic for each block.
+// Plays out the shift from the end of its log, with a tactic for each block.
 fn draft(outlook: Outlook, tactics: [Tactic]) -> Rotation {
-  var playout = Playout(outlook), rows: Rows = []
+  var playout = Playout(outlook), rows = outlook.shift.log
   for tactic in tactics {
     playout.play_block(outlook, tactic, tower => rows.push(tower.seats))
   }
@@ -50,8 +50,10 @@ fn draft(outlook: Outlook, tactics: [Tactic]) -> Rotation {
   rotation.approve(outlook.shift, rows) catch broken { panic("the planner broke a rule: {broken}") }
 }
 
+fn block_count(shift: Shift) -> Int { (shift.length - shift.now()).ceil_div(block_minutes) }
+
 fn Strategy.uniform(outlook: Outlook, tactic: Tactic) -> Strategy {
-  tactics = List.filled(outlook.shift.length.ceil_div(block_minutes), tactic)
+  tactics = List.filled(block_count(outlook.shift), tactic)
   cost = Playout(outlook).final_cost(outlook, tactics, none) else panic("there's no limit to pass")
   Strategy { tactics, cost }
 }

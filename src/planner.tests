@@ -5,9 +5,9 @@ fn plan_for(hours: Str, facts: Str) -> Rotation {
   plan(shift_from("shift {hours}\n{usual_limits}{facts}"), 2)
 }
 
-// Says who is responsible for a position through the shift, as in "Ana 120, GAP 25".
+// Says who is responsible for a position from `now` on, as in "Ana 120, GAP 25".
 fn stints(rotation: Rotation, position: Int) -> Text {
-  runs = rotation.rows.chunks_by(row => row[position].responsible)
+  runs = rotation.rows[rotation.shift.now()..].chunks_by(row => row[position].responsible)
   runs
     .map(run => {
       name = if run[0][position].responsible is some(who) {
@@ -301,6 +301,13 @@ test "a trainee who is qualified elsewhere leaves training to cover" {
   expect stints(rotation, 0) == "Ben 60, Tim 30" and minutes_trained(rotation, 0) == 55
 }
 
+test "a position that was already open is a gap until someone has had a handover" {
+  facts = "position LC\nposition GC 07:00-08:00\ncontroller Ana LC\ncontroller Ben GC\nnow 07:00"
+  rotation = plan_for("06:00-08:00", facts)
+  expect stints(rotation, 0) == "GAP 5, Ana 55" and stints(rotation, 1) == "Ben 60"
+  expect stints(plan_for("07:00-08:00", facts), 0) == "Ana 60"
+}
+
 // The check allows a handover that leads nowhere, but it would waste someone's time.
 fn expect_handovers_to_finish(rotation: Rotation) {
   for minute, row in rotation.rows {
@@ -319,7 +326,7 @@ test "every shift gets a rotation that passes the check" (small: SmallWorld) {
 // drops nearly all the drafts that it tries, so it would hide a tactic that breaks a rule.
 pub fn any_draft(shift: Shift, edit rng: random.Rng) -> Rotation {
   start = if rng.chance(0.5) { Tactic.plain(shift) } else { Tactic.eager(shift) }
-  var tactics = List.filled(shift.length.ceil_div(block_minutes), start)
+  var tactics = List.filled(block_count(shift), start)
   for block in 0..tactics.size {
     rest = tweaked(tactics[block..], edit rng, shift)
     tactics.truncate(block)

@@ -8,8 +8,8 @@ import ./times { Span }
 type Table = List<List<Text>>
 
 pub fn render(rotation: Rotation) -> Text {
-  whole_shift = Span { start: 0, end: rotation.shift.length }
-  var text = "Draft rotation for {rotation.shift.format_span(whole_shift)}\n"
+  drafted = Span { start: rotation.shift.now(), end: rotation.shift.length }
+  var text = "Draft rotation for {rotation.shift.format_span(drafted)}\n"
   if rotation.is_fully_covered() { text.add("\nEvery open position is covered.\n") }
   text.add(section("NEEDS ANOTHER PERSON", gap_table(rotation)))
   text.add(
@@ -52,7 +52,7 @@ fn board(rotation: Rotation) -> Table {
   var rows: Table = [["From"]]
   rows[0].extend(shift.positions.map(position => position.name))
   var previous = List<Text>()
-  for minute in 0..shift.length {
+  for minute in shift.now()..shift.length {
     cells = List.filled_by(shift.positions.size, position => board_cell(rotation, minute, position))
     if cells != previous { rows.push([shift.format_time(minute)] + cells) }
     previous = cells
@@ -98,7 +98,10 @@ fn goal_cells(shift: Shift, goal: Goal, done: Int) -> List<Text> {
 
 fn quiet_table(shift: Shift) -> Table {
   shift.combinations.map(combination => {
-    is_quiet = List.filled_by(shift.length, minute => shift.is_quiet(combination, minute))
+    is_quiet = List.filled_by(shift.length, minute => {
+      minute >= shift.now() and shift.is_quiet(combination, minute)
+    })
+
     periods = times.marked_spans(is_quiet).map(span => shift.format_span(span))
     [
       shift.desk_name(combination.positions),

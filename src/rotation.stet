@@ -30,11 +30,13 @@ pub fn positions_where(seats: [Seat], is_wanted: fn(Seat) -> Bool) -> List<Int> 
   positions
 }
 
-// A row for each minute of the shift, with a seat for each position.
+// A row for each minute, with a seat for each position.
 pub type Rows = List<List<Seat>>
 
+// Its rows are the log's, and then the draft's from `now` on.
 pub type Rotation { pub readonly shift: Shift, pub readonly rows: Rows }
   claim has_shape(@shift, @rows)
+  claim starts_with_the_log(@shift, @rows)
   claim everyone_is_fit(@shift, @rows)
   claim every_handover_is_whole(@shift, @rows)
   claim merges_only_when_quiet(@shift, @rows)
@@ -44,6 +46,7 @@ pub type Rotation { pub readonly shift: Shift, pub readonly rows: Rows }
 
 pub type Violation =
   | wrong_shape
+  | changed_log
   | unfit
   | short_handover
   | bad_merge
@@ -58,6 +61,7 @@ pub fn approve(take shift: Shift, take rows: Rows) -> Rotation {
   claim succeeds or not keeps_every_rule(old shift, old rows)
 
   if not has_shape(shift, rows) { fail Violation.wrong_shape }
+  if not starts_with_the_log(shift, rows) { fail Violation.changed_log }
   if not everyone_is_fit(shift, rows) { fail Violation.unfit }
   if not every_handover_is_whole(shift, rows) { fail Violation.short_handover }
   if not keeps_traffic_limits(shift, rows) { fail Violation.bad_merge }
@@ -69,6 +73,7 @@ pub fn approve(take shift: Shift, take rows: Rows) -> Rotation {
 
 spec fn keeps_every_rule(shift: Shift, rows: Rows) -> Bool {
   has_shape(shift, rows)
+    and starts_with_the_log(shift, rows)
     and everyone_is_fit(shift, rows)
     and every_handover_is_whole(shift, rows)
     and merges_only_when_quiet(shift, rows)
@@ -77,20 +82,24 @@ spec fn keeps_every_rule(shift: Shift, rows: Rows) -> Bool {
     and everyone_leaves_in_time(shift, rows)
 }
 
-// The periods in which this position needs another person.
+// The periods from `now` on in which this position needs another person.
 pub fn Rotation.gaps(self, position: Int) -> List<Span> {
   require 0 <= position < @shift.positions.size
 
   // No open minute is left out, and none is flagged in vain.
   claim every minute, row in @rows {
     result.any(gap => gap.has(minute))
-      == (@shift.positions[position].is_open(minute) and row[position].responsible is none)
+      == (minute >= @shift.now()
+        and @shift.positions[position].is_open(minute)
+        and row[position].responsible is none)
   }
 
   claim every gap in result { 0 <= gap.start < gap.end <= @rows.size }
 
   times.marked_spans(List.filled_by(@rows.size, minute => {
-    @shift.positions[position].is_open(minute) and @rows[minute][position].responsible is none
+    minute >= @shift.now()
+      and @shift.positions[position].is_open(minute)
+      and @rows[minute][position].responsible is none
   }))
 }
 
@@ -109,10 +118,10 @@ pub fn Rotation.is_fully_covered(self) -> Bool {
   true
 }
 
-// Whether some position is ever open with nobody in charge.
+// Whether some position is ever open with nobody in charge, from `now` on.
 pub spec fn Rotation.has_unstaffed_minute(self) -> Bool {
   any minute, row in @rows {
-    any position, seat in row {
+    minute >= @shift.now() and any position, seat in row {
       seat.responsible is none
         and @shift.positions[position].open.any(span => span.start <= minute < span.end)
     }
@@ -121,6 +130,10 @@ pub spec fn Rotation.has_unstaffed_minute(self) -> Bool {
 
 fn has_shape(shift: Shift, rows: Rows) -> Bool {
   rows.size == shift.length and rows.all(row => row.size == shift.positions.size)
+}
+
+fn starts_with_the_log(shift: Shift, rows: Rows) -> Bool {
+  shift.now() <= rows.size and every minute, row in shift.log { rows[minute] == row }
 }
 
 // Only open positions are staffed, by people who are on duty and qualified.

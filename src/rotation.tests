@@ -88,3 +88,9 @@ test "a trainee is on duty, and neither of the pair has another position" {
 test "training counts as work" {
   expect violation("....AAAA ..AA.... ....CCCC", "CCC.....", lessons) == :overworked
 }
+
+test "nothing is drafted before now, and nobody just walks onto an open position then" {
+  expect violation("....AAAA ..AA....", facts: "now 00:02") is none
+  expect violation("...AAAA. .AA.....", facts: "now 00:02") == :changed_log
+  expect violation("..AAAA..", facts: "now 00:02") == :short_handover
+}

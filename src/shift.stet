@@ -1,5 +1,6 @@
 // What the supervisor knows about a shift. Every minute here counts from the start of the shift,
 // and positions and controllers are named by their places in the shift's lists.
+import ./rotation { Rows }
 import ./times { Span }
 
 pub type Length = Int where 1 <= it <= u32.max_value()  // in minutes
@@ -11,7 +12,11 @@ pub data Shift {
   positions: List<Position>,
   controllers: List<Controller>,
   combinations: List<Combination>,
+  log: Rows,  // who was where in each minute before the draft starts
 }
+
+// The first minute to draft.
+pub fn Shift.now(self) -> Int { @log.size }
 
 pub data Limits {
   max_work: Length,  // the longest time from the end of one full break to the start of the next

@@ -1,5 +1,6 @@
 // Reads the shift file, which has one fact on each line. README.md describes it.
 import unicode
+import ./rotation { Seat }
 import ./shift { Combination, Controller, Goal, Length, Limits, Position, Shift, Traffic }
 import ./times { Span }
 
@@ -23,7 +24,11 @@ table Keyword | word: Str    | operands: Str {
   practice    | "practice"   | "CONTROLLER POSITION LENGTH"
   instructor  | "instructor" | "CONTROLLER POSITION..."
   training    | "training"   | "CONTROLLER POSITION LENGTH"
+  now         | "now"        | "TIME"
 }
+
+// The `now` line, which may stand anywhere. Its time is in minutes after midnight.
+data NowLine { line: Int, time: Int }
 
 // The facts that have been read so far.
 type Reader {
@@ -34,6 +39,7 @@ type Reader {
   positions: List<Position> = [],
   controllers: List<Controller> = [],
   combinations: List<Combination> = [],
+  now: NowLine? = none,
 }
 
 pub fn parse(text: Str) -> Shift {
@@ -42,7 +48,7 @@ pub fn parse(text: Str) -> Shift {
     (content, _) = line.cut('#')
     words = unicode.words(content)
     if words.is_empty() { continue }
-    reader.read_line(words[0], words[1..]) catch e {
+    reader.read_line(index + 1, words[0], words[1..]) catch e {
       fail Mistake { line: index + 1, message: e.message }
     }
   }
@@ -50,7 +56,7 @@ pub fn parse(text: Str) -> Shift {
   reader.finish()
 }
 
-fn Reader.read_line(edit self, word: Str, operands: [Str]) {
+fn Reader.read_line(edit self, line: Int, word: Str, operands: [Str]) {
   keyword = Keyword.all.first_where(known => known.word == word) else {
     known = Keyword.all.map(known => known.word).join(", ")
     fail BadLine { message: "'{word}' isn't one of {known}" }
@@ -76,6 +82,7 @@ fn Reader.read_line(edit self, word: Str, operands: [Str]) {
     (:practice, [name, position, length]) => @add_practice(name, position, length)
     (:instructor, [name, _, ..]) => @add_instructor(name, operands[1..])
     (:training, [name, position, length]) => @add_training(name, position, length)
+    (:now, [time]) => set_once(edit @now, NowLine { line, time: parse_time(time) })
     else => fail BadLine { message: "expected '{keyword.word} {keyword.operands}'" }
   }
 }
@@ -147,6 +154,8 @@ fn Reader.finish(take self) -> Shift {
   }
 
   if @positions.is_empty() { fail missing(:position) }
+  now = @now_in(hours)
+  log = List.filled(now, List.filled(@positions.size, Seat {}))
 
   // Where no periods were given, the whole shift is meant.
   whole_shift = Span { start: 0, end: hours.length() }
@@ -166,7 +175,19 @@ fn Reader.finish(take self) -> Shift {
     positions,
     controllers,
     combinations: take @combinations,
+    log,
   }
+}
+
+// Returns `now` in minutes from the start of the shift.
+fn Reader.now_in(self, hours: Span) -> Int {
+  NowLine { line, time } = @now else return 0
+  now = (time - hours.start).floor_mod(times.minutes_per_day)
+  if now >= hours.length() {
+    fail Mistake { line, message: "now has to be from the shift's start to before its end" }
+  }
+
+  now
 }
 
 fn missing(keyword: Keyword) -> Mistake {
@@ -238,6 +259,10 @@ fn set_once<T>(edit setting: T?, take value: T) {
 }
 
 fn already_set() -> BadLine { BadLine { message: "an earlier line already sets this" } }
+
+fn parse_time(text: Str) -> Int {
+  times.parse_time(text) else fail BadLine { message: "'{text}' isn't a time like 10:00" }
+}
 
 fn parse_period(text: Str) -> Span {
   times.parse_period(text) else fail BadLine { message: "'{text}' isn't a period like 06:00-14:00" }

@@ -124,3 +124,13 @@ test "an instructor is qualified, and a trainee isn't" {
   expect mistake_in("controller Bo GC\ninstructor Bo GC LC") == "9: Bo isn't qualified on LC"
   expect mistake_in("training Ana LC 1h") == "8: Ana is already qualified on LC, so use 'practice'"
 }
+
+test "now is the shift's start unless it's given, and comes before its end" {
+  expect parse(night).now() == 0 and parse(night + "now 22:00") == parse(night)
+  expect parse(night + "now 05:59").now() == 479 and parse("now 24:00\n" + night).now() == 120
+  expect mistake_in(each("now 21:59", "now 06:00"))
+    == "8: now has to be from the shift's start to before its end"
+  expect mistake_in("now 23:00\nnow 23:00") == "9: an earlier line already sets this"
+  expect mistake_in("now 23") == "8: '23' isn't a time like 10:00"
+  expect mistake_in(each("now", "now 23:00 23:30")) == "8: expected 'now TIME'"
+}

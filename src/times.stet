@@ -10,7 +10,7 @@ pub fn Span.has(self, minute: Int) -> Bool { @start <= minute < @end }
 pub fn Span.overlaps(self, other: Span) -> Bool { @start < other.end and other.start < @end }
 
 // Reads a time such as 06:30 as minutes after midnight. 24:00 is the same as 00:00.
-fn parse_time(text: Str) -> Int? {
+pub fn parse_time(text: Str) -> Int? {
   (hour_digits, some(minute_digits)) = text.cut(':') else return none
   if hour_digits.size > 2 or minute_digits.size != 2 { return none }
   hours = try u8.of(try hour_digits.parse_digits(10))

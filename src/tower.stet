@@ -29,7 +29,7 @@ fn Person.gain_experience(edit self, position: Int) {
 pub fn Person.is_rested(self) -> Bool { @working_since is none }
 
 pub type Tower {
-  pub readonly now: Int = 0,
+  pub readonly now: Int,
   pub readonly seats: List<Seat>,
   // For each position, when its latest handover ends or ended.
   pub readonly taken_at: List<Int>,
@@ -41,6 +41,7 @@ pub type Tower {
 pub fn Tower.new(outlook: Outlook) -> Tower {
   positions = outlook.shift.positions.size
   Tower {
+    now: outlook.shift.now(),
     seats: List.filled(positions, Seat {}),
     taken_at: List.filled(positions, 0),
     last_trainees: List.filled(positions, none),
