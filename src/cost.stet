@@ -27,7 +27,13 @@ pub type Meter { pub readonly cost: Cost = Cost {}, stints: List<Stint?> }
 data Stint { who: Int?, start: Int }
 
 pub fn Meter.new(outlook: Outlook) -> Meter {
-  Meter { stints: outlook.shift.positions.map(_ => none) }
+  shift = outlook.shift
+  Meter {
+    stints: List.filled_by(shift.positions.size, position => {
+      if not shift.was_open(position) { return none }
+      Stint { who: shift.last_in_charge(position), start: shift.stint_start(position) }
+    }),
+  }
 }
 
 pub fn Meter.add_minute(edit self, outlook: Outlook, tower: Tower) {
@@ -55,7 +61,7 @@ pub fn Meter.add_minute(edit self, outlook: Outlook, tower: Tower) {
 
 fn change_cost(outlook: Outlook, ended: Stint, now: Int) -> Int {
   shift = outlook.shift
-  worthwhile = min(shift.limits.max_work, shift.length).ceil_div(stints_per_limit)
+  worthwhile = min(shift.limits.max_work, shift.own_length()).ceil_div(stints_per_limit)
   too_short = max(worthwhile - (now - ended.start), 0)
   brevity = per_fleeting_stint * too_short * too_short / (worthwhile * worthwhile)
   per_handover

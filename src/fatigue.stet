@@ -1,8 +1,10 @@
-// The time limits, for one person. Each list has an item for every minute of the shift.
+// The time limits, for one person. Each list has an item for every minute of the log and the draft.
+// The draft starts at `now`. Earlier work counts toward a limit, but may itself have passed one.
 
-// Any two minutes of work that are too far apart have a full break between them.
-pub spec fn rests_in_time(worked: [Bool], max_work: Int, min_break: Int) -> Bool {
-  every last in 0..worked.size { is_rested_at(worked, last, max_work, min_break) }
+// Any two minutes of work that are too far apart have a full break between them, if the later one
+// is drafted.
+pub spec fn rests_in_time(worked: [Bool], now: Int, max_work: Int, min_break: Int) -> Bool {
+  every last in now..worked.size { is_rested_at(worked, last, max_work, min_break) }
 }
 
 spec fn is_rested_at(worked: [Bool], last: Int, max_work: Int, min_break: Int) -> Bool {
@@ -13,11 +15,20 @@ spec fn is_rested_at(worked: [Bool], last: Int, max_work: Int, min_break: Int) -
   }
 }
 
-// Any period with too many minutes at the position includes a full break.
-pub spec fn leaves_in_time(worked: [Bool], present: [Bool], max_time: Int, min_break: Int) -> Bool {
-  every to in 0..present.size + 1 {
+// Any period with too many minutes at the position includes a full break, if it ends with a drafted
+// minute there.
+pub spec fn leaves_in_time(
+  worked: [Bool],
+  present: [Bool],
+  now: Int,
+  max_time: Int,
+  min_break: Int,
+) -> Bool {
+  every to in now + 1..present.size + 1 {
     every from in 0..to {
-      if present[from..to].count(it => it) > max_time { has_break(worked, from, to, min_break) }
+      if present[to - 1] and present[from..to].count(it => it) > max_time {
+        has_break(worked, from, to, min_break)
+      }
     }
   }
 }
@@ -41,17 +52,23 @@ pub spec fn is_in_short_rest(worked: [Bool], minute: Int, min_break: Int) -> Boo
 }
 
 // Someone who rests in time stays within the limit even if their short rests count as work.
-pub proof fn short_rests_fit_in_limit(worked: [Bool], from: Int, max_work: Int, min_break: Int) {
-  require max_work > 0 and min_break > 0 and rests_in_time(worked, max_work, min_break)
-  require 0 <= from and from + max_work < worked.size
+pub proof fn short_rests_fit_in_limit(
+  worked: [Bool],
+  now: Int,
+  from: Int,
+  max_work: Int,
+  min_break: Int,
+) {
+  require max_work > 0 and min_break > 0 and rests_in_time(worked, now, max_work, min_break)
+  require 0 <= now <= from and from + max_work < worked.size
   claim any minute in from..from + max_work + 1 {
     not worked[minute] and not is_in_short_rest(worked, minute, min_break)
   }
 }
 
-pub fn keeps_max_work(worked: [Bool], max_work: Int, min_break: Int) -> Bool {
-  require max_work > 0 and min_break > 0
-  claim result == rests_in_time(worked, max_work, min_break)
+pub fn keeps_max_work(worked: [Bool], now: Int, max_work: Int, min_break: Int) -> Bool {
+  require now >= 0 and max_work > 0 and min_break > 0
+  claim result == rests_in_time(worked, now, max_work, min_break)
 
   var idle = 0, first_since_break: Int? = none
 
@@ -68,7 +85,7 @@ pub fn keeps_max_work(worked: [Bool], max_work: Int, min_break: Int) -> Bool {
 
     if is_working {
       first = first_since_break else minute
-      if minute - first >= max_work { return false }
+      if minute >= now and minute - first >= max_work { return false }
       first_since_break = first
       idle = 0
     } else {
@@ -83,13 +100,19 @@ pub fn keeps_max_work(worked: [Bool], max_work: Int, min_break: Int) -> Bool {
   true
 }
 
-pub fn keeps_max_time(worked: [Bool], present: [Bool], max_time: Int, min_break: Int) -> Bool {
-  require max_time > 0 and min_break > 0 and worked.size == present.size
+pub fn keeps_max_time(
+  worked: [Bool],
+  present: [Bool],
+  now: Int,
+  max_time: Int,
+  min_break: Int,
+) -> Bool {
+  require now >= 0 and max_time > 0 and min_break > 0 and worked.size == present.size
   require every minute in 0..worked.size {
     if present[minute] { worked[minute] }
   }
 
-  claim result == leaves_in_time(worked, present, max_time, min_break)
+  claim result == leaves_in_time(worked, present, now, max_time, min_break)
 
   var idle = 0, total = 0
   spec var break_end = 0
@@ -97,7 +120,7 @@ pub fn keeps_max_time(worked: [Bool], present: [Bool], max_time: Int, min_break:
     invariant 0 <= idle <= minute and is_idle(worked, minute - idle, minute)
     invariant 0 <= break_end <= minute and is_idle(worked, break_end - min_break, break_end)
     invariant idle == minute or worked[minute - idle - 1]
-    invariant total <= max_time and total == present[break_end..minute].count(it => it)
+    invariant total == present[break_end..minute].count(it => it)
     invariant not has_break(worked, break_end, minute, min_break)
 
     // A period that starts too late to hold the latest break has no more than the total.
@@ -107,7 +130,7 @@ pub fn keeps_max_time(worked: [Bool], present: [Bool], max_time: Int, min_break:
 
     if present[minute] { total += 1 }
     prove if is_working { not has_break(worked, break_end, minute + 1, min_break) }
-    if total > max_time { return false }
+    if minute >= now and present[minute] and total > max_time { return false }
     idle = if is_working { 0 } else { idle + 1 }
     if idle >= min_break {
       total = 0

@@ -34,7 +34,7 @@ pub fn reliefs(rotation: Rotation) -> List<Entry> {
 
 // The reliefs whose handovers end at this minute.
 fn desks_taken(rotation: Rotation, minute: Int) -> Map<Pair, List<Int>> {
-  require 1 <= minute < rotation.rows.size
+  require max(rotation.shift.now(), 1) <= minute < rotation.rows.size
 
   // No change of hands is left out.
   claim every position in 0..rotation.shift.positions.size {
@@ -82,6 +82,7 @@ spec fn change_of_hands(rotation: Rotation, minute: Int, position: Int) -> Pair?
   before = try (try rotation.rows.get(minute - 1)).get(position)
   taker = try (try (try rotation.rows.get(minute)).get(position)).responsible
   was_open = (try rotation.shift.positions.get(position)).is_open(minute - 1)
+    or before.responsible is not none
   if was_open and before.responsible != taker {
     Pair { taker, giver: before.responsible }
   } else {
@@ -144,6 +145,7 @@ pub fn day(rotation: Rotation, who: Int) -> List<Entry> {
   } by {
     fatigue.short_rests_fit_in_limit(
       minutes_worked(rotation.rows, who),
+      rotation.shift.now(),
       from,
       rotation.shift.limits.max_work,
       rotation.shift.limits.min_break,

@@ -80,9 +80,9 @@ test "the example is covered, and everyone gets their hours" with scenarios {
   })
 }
 
-fn expect_draft(shift: Str, draft: Str) {
+fn expect_draft(shift: Str, draft: Str, exit_code: u8 = 0) {
   with_tool(() => {
-    expect run_command("", input: shift) == CommandResult { exit_code: 0, stdout: draft }
+    expect run_command("", input: shift) == CommandResult { exit_code, stdout: draft }
   })
 }
 
@@ -292,4 +292,109 @@ test "the draft and its exit code cover only now onward" with scenarios {
 
     """
   expect_draft(shift, draft)
+}
+
+test "work before the shift counts toward a limit, but not toward the total" with scenarios {
+  shift = """
+    shift 00:10-02:00
+    max-work 2h
+    min-break 30m
+    handover 5m
+    position LC
+    max-time LC 90m
+    controller Ana LC
+    worked Ana LC 23:10-00:10
+    """
+  draft = """
+    Draft rotation for 00:10-02:00
+
+    NEEDS ANOTHER PERSON
+      00:40-01:15  LC  35m
+
+    BOARD ("A > B" is a handover from A to B, and "A + T" is A instructing T)
+      From   LC
+      00:10  Ana
+      00:40  GAP
+      01:10  GAP > Ana
+      01:15  Ana
+
+    RELIEFS
+      01:10-01:15  Ana takes LC from whoever fills the gap
+
+    CONTROLLERS
+      Ana  works 1h20m
+           00:10-00:40  LC
+           00:40-01:10  break
+           01:10-01:15  taking over LC
+           01:15-02:00  LC
+
+    """
+  expect_draft(shift, draft, exit_code: 1)
+}
+
+test "a logged merge that has to end at now keeps the position that's listed first" with scenarios {
+  shift = """
+    shift 06:00-11:00
+    max-work 2h
+    min-break 30m
+    handover 5m
+    position LC
+    position GC
+    traffic 06:00-10:00 LC 4 GC 3
+    traffic 10:00-11:00 LC 20 GC 15
+    combine LC GC below 10
+    controller Ana LC GC
+    controller Dee GC
+    now 10:00
+    worked Dee GC 07:00-09:40
+    worked Ana LC 09:00-10:00
+    worked Ana GC 09:40-10:00
+    """
+  draft = """
+    Draft rotation for 10:00-11:00
+
+    NEEDS ANOTHER PERSON
+      10:00-10:15  GC  15m
+
+    BOARD ("A > B" is a handover from A to B, and "A + T" is A instructing T)
+      From   LC   GC
+      10:00  Ana  GAP
+      10:10  Ana  GAP > Dee
+      10:15  Ana  Dee
+
+    RELIEFS
+      10:10-10:15  Dee takes GC from whoever fills the gap
+
+    CONTROLLERS
+      Ana  works 2h
+           10:00-11:00  LC
+      Dee  works 3h30m
+           10:00-10:10  break
+           10:10-10:15  taking over GC
+           10:15-11:00  GC
+
+    QUIET ENOUGH TO MERGE
+      LC+GC  below 10  never
+
+    """
+  expect_draft(shift, draft, exit_code: 1)
+}
+
+test "of two lines that clash, the later is named" with scenarios {
+  shift = """
+    shift 06:00-12:00
+    max-work 2h
+    min-break 30m
+    handover 5m
+    position LC
+    controller Ana LC
+    controller Ben LC
+    now 10:00
+    worked Ben LC 06:30-08:30
+    worked Ana LC 08:29-10:00
+    """
+  with_tool(() => {
+    expect run_command("", input: shift)
+      == refusal("line 10: Ben is in charge of LC for part of 08:29-10:00")
+  })
 }

@@ -74,7 +74,8 @@ pub fn Outlook.on_duty_until(self, who: Int, now: Int) -> Int { @on_duty[who][no
 pub fn Outlook.is_open(self, position: Int, now: Int) -> Bool { @open_until(position, now) > now }
 
 pub fn Outlook.is_opening(self, position: Int, now: Int) -> Bool {
-  @is_open(position, now) and (now == 0 or not @is_open(position, now - 1))
+  if not @is_open(position, now) { return false }
+  if now == @shift.now() { not @shift.was_open(position) } else { not @is_open(position, now - 1) }
 }
 
 // The minute at which one person could no longer have all these positions.

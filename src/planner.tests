@@ -308,6 +308,55 @@ test "a position that was already open is a gap until someone has had a handover
   expect stints(plan_for("07:00-08:00", facts), 0) == "Ana 60"
 }
 
+const ana_and_ben = "position LC\ncontroller Ana LC\ncontroller Ben LC\n"
+
+test "whoever is logged in charge stays, even where the position would just be opening" {
+  facts = ana_and_ben + "worked Ana LC 06:50-07:00\nnow 07:00\npractice Ben LC 2h"
+  expect stints(plan_for(each("06:00-08:00", "07:00-08:00"), facts), 0) == "Ana 5, Ben 55"
+  late_opening = facts.replace("position LC", "position LC 07:00-08:00")
+  expect stints(plan_for("06:00-08:00", late_opening), 0) == "Ana 5, Ben 55"
+}
+
+test "someone who is at or past a limit leaves at now, even at the shift's start" {
+  log = each("05:00-07:00", "03:00-07:00", "05:00-06:00 06:19-07:00")
+  rotation =
+    plan_for(each("06:00-08:00", "07:00-08:00"), ana_and_ben + "now 07:00\nworked Ana LC {log}")
+  expect stints(rotation, 0) == "GAP 5, Ben 55"
+}
+
+test "a break that began in the log carries on" {
+  facts = "position LC\ncontroller Ana LC\nnow 08:00\nworked Ana LC 05:50-07:50"
+  expect stints(plan_for("06:00-09:00", facts), 0) == "GAP 15, Ana 45"
+}
+
+test "someone who overstayed at one position can still work another" {
+  facts = """
+    position LC
+    position GC
+    max-time LC 30m
+    controller Ana LC GC
+    now 07:00
+    worked Ana LC 06:00-07:00
+    worked Ana GC 06:00-07:00
+    """
+  rotation = plan_for("06:00-07:15", facts)
+  expect stints(rotation, 0) == "GAP 15" and stints(rotation, 1) == "Ana 15"
+}
+
+test "logged work counts toward an even share, but only within the shift" {
+  facts = ana_and_ben + "now 08:00\nworked "
+  expect stints(plan_for("06:00-09:00", facts + "Ana LC 06:00-07:00"), 0) == "GAP 5, Ben 55"
+  expect stints(plan_for("06:00-09:00", facts + "Ben LC 06:00-07:00"), 0) == "GAP 5, Ana 55"
+  early = facts + "Ana LC 02:00-06:10\nworked Ben LC 06:10-06:40"
+  expect stints(plan_for("06:00-09:00", early), 0) == "GAP 5, Ana 55"
+}
+
+test "logged time counts toward practice, but only within the shift" {
+  facts = ana_and_ben + "practice Ben LC 1h\nnow 08:00\nworked Ben LC "
+  expect stints(plan_for("06:00-09:00", facts + "06:00-07:00"), 0) == "GAP 5, Ana 55"
+  expect stints(plan_for("06:00-09:00", facts + "05:05-06:05"), 0) == "GAP 5, Ben 55"
+}
+
 // The check allows a handover that leads nowhere, but it would waste someone's time.
 fn expect_handovers_to_finish(rotation: Rotation) {
   for minute, row in rotation.rows {

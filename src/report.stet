@@ -72,15 +72,16 @@ fn board_cell(rotation: Rotation, minute: Int, position: Int) -> Text {
 }
 
 fn goal_table(rotation: Rotation) -> Table {
+  lead_in = rotation.shift.lead_in
   var rows: Table = []
   for who, controller in rotation.shift.controllers {
     for goal in controller.practice {
-      done = rotation.rows.count(row => row[goal.position].responsible == who)
+      done = rotation.rows[lead_in..].count(row => row[goal.position].responsible == who)
       rows.push([controller.name, "practice"] + goal_cells(rotation.shift, goal, done))
     }
 
     for goal in controller.training {
-      done = rotation.rows.count(row => row[goal.position].trainee == who)
+      done = rotation.rows[lead_in..].count(row => row[goal.position].trainee == who)
       rows.push([controller.name, "training"] + goal_cells(rotation.shift, goal, done))
     }
   }
@@ -115,11 +116,11 @@ fn relief_table(rotation: Rotation) -> Table {
   itinerary.reliefs(rotation).map(entry => [rotation.shift.format_span(entry.span), entry.text])
 }
 
-// Each person's day, headed by their name and their total.
+// Each person's day, headed by their name and their total for the whole shift.
 fn day_table(rotation: Rotation) -> Table {
   var rows: Table = []
   for who, controller in rotation.shift.controllers {
-    total = minutes_worked(rotation.rows, who).count(is_working => is_working)
+    total = minutes_worked(rotation.rows, who)[rotation.shift.lead_in..].count(it => it)
     rows.push([controller.name, "works {times.format_length(total)}"])
     for entry in itinerary.day(rotation, who) {
       rows.push(["", rotation.shift.format_span(entry.span), entry.text])

@@ -1,5 +1,5 @@
-// A rotation that keeps the rules in NOTES.md. The planner only proposes one. Nothing is printed
-// unless `approve` accepts it, and the claims on Rotation say what that guarantees.
+// A rotation that keeps the rules in NOTES.md from `now` on. The planner only proposes one. Nothing
+// is printed unless `approve` accepts it, and the claims on Rotation say what that guarantees.
 import ./fatigue
 import ./shift { Combination, Shift }
 import ./times { Span }
@@ -141,7 +141,7 @@ fn everyone_is_fit(shift: Shift, rows: Rows) -> Bool {
   require has_shape(shift, rows)
 
   every minute, row in rows {
-    every position, seat in row {
+    minute < shift.now() or every position, seat in row {
       (shift.positions[position].is_open(minute) or seat == Seat {})
         and is_fit(shift, seat.responsible, position, minute)
         and is_fit(shift, seat.incoming, position, minute)
@@ -157,15 +157,17 @@ fn is_fit(shift: Shift, occupant: Int?, position: Int, minute: Int) -> Bool {
 }
 
 // Whoever takes over a position that was already open has sat through the whole handover, with the
-// person that they take it from. At the end of a gap, that's whoever fills the gap.
+// person that they take it from. At the end of a gap, that's whoever fills the gap. A position
+// was open if the log has someone in charge of it, whatever its hours are.
 fn every_handover_is_whole(shift: Shift, rows: Rows) -> Bool {
   require has_shape(shift, rows)
 
-  every minute in 1..rows.size {
+  every minute in max(shift.now(), 1)..rows.size {
     every position, seat in rows[minute] {
       seat.responsible is none
         or seat.responsible == rows[minute - 1][position].responsible
-        or not shift.positions[position].is_open(minute - 1)
+        or not (shift.positions[position].is_open(minute - 1)
+          or rows[minute - 1][position].responsible is not none)
         or (minute >= shift.limits.handover
           and every earlier in minute - shift.limits.handover..minute {
             rows[earlier][position].incoming == seat.responsible
@@ -178,7 +180,8 @@ fn every_handover_is_whole(shift: Shift, rows: Rows) -> Bool {
 // Anyone at several positions, even just for a handover, is within one combination that's quiet.
 spec fn merges_only_when_quiet(shift: Shift, rows: Rows) -> Bool {
   every minute, row in rows {
-    every who in 0..shift.controllers.size { merges_quietly(shift, row, who, minute) }
+    minute < shift.now()
+      or every who in 0..shift.controllers.size { merges_quietly(shift, row, who, minute) }
   }
 }
 
@@ -194,7 +197,8 @@ fn keeps_traffic_limits(shift: Shift, rows: Rows) -> Bool {
   claim result == merges_only_when_quiet(shift, rows)
 
   every minute, row in rows {
-    every who in 0..shift.controllers.size { keeps_traffic_limit(shift, row, who, minute) }
+    minute < shift.now()
+      or every who in 0..shift.controllers.size { keeps_traffic_limit(shift, row, who, minute) }
   }
 }
 
@@ -217,7 +221,7 @@ fn keeps_traffic_limit(shift: Shift, row: [Seat], who: Int, minute: Int) -> Bool
 // Neither of them is anywhere else.
 fn every_trainee_has_an_instructor(shift: Shift, rows: Rows) -> Bool {
   every minute, row in rows {
-    every position, seat in row {
+    minute < shift.now() or every position, seat in row {
       seat.trainee is not some(trainee)
         or (seat.responsible is some(instructor)
           and instructor != trainee
@@ -260,7 +264,12 @@ fn minutes_present(rows: Rows, who: Int, position: Int) -> List<Bool> {
 
 spec fn everyone_rests_in_time(shift: Shift, rows: Rows) -> Bool {
   every who in 0..shift.controllers.size {
-    fatigue.rests_in_time(minutes_worked(rows, who), shift.limits.max_work, shift.limits.min_break)
+    fatigue.rests_in_time(
+      minutes_worked(rows, who),
+      shift.now(),
+      shift.limits.max_work,
+      shift.limits.min_break,
+    )
   }
 }
 
@@ -268,7 +277,12 @@ fn keeps_max_work(shift: Shift, rows: Rows) -> Bool {
   claim result == everyone_rests_in_time(shift, rows)
 
   every who in 0..shift.controllers.size {
-    fatigue.keeps_max_work(minutes_worked(rows, who), shift.limits.max_work, shift.limits.min_break)
+    fatigue.keeps_max_work(
+      minutes_worked(rows, who),
+      shift.now(),
+      shift.limits.max_work,
+      shift.limits.min_break,
+    )
   }
 }
 
@@ -279,6 +293,7 @@ spec fn everyone_leaves_in_time(shift: Shift, rows: Rows) -> Bool {
         fatigue.leaves_in_time(
           minutes_worked(rows, who),
           minutes_present(rows, who, position),
+          shift.now(),
           max_time,
           shift.limits.min_break,
         )
@@ -296,6 +311,7 @@ fn keeps_max_times(shift: Shift, rows: Rows) -> Bool {
         or fatigue.keeps_max_time(
           minutes_worked(rows, who),
           minutes_present(rows, who, position),
+          shift.now(),
           max_time,
           shift.limits.min_break,
         )
@@ -306,10 +322,18 @@ fn keeps_max_times(shift: Shift, rows: Rows) -> Bool {
 // The rest of this file states the harms that the rules are there to prevent, in terms of the seats
 // themselves, so a slip in a helper above can't hide one.
 
-// Nobody is in the tower's seats for longer than the limit at a stretch, in any mix of roles.
+// The past isn't redrafted, so nobody is credited with a break that they didn't have.
+pub proof fn the_log_is_fact(rotation: Rotation, minute: Int) {
+  require 0 <= minute < rotation.shift.log.size
+  claim rotation.rows.get(minute) == rotation.shift.log[minute]
+}
+
+// Nobody is in the tower's seats for longer than the limit at a stretch, in any mix of roles,
+// unless it's all in the log.
 pub proof fn nobody_works_straight_through(rotation: Rotation, who: Int, start: Int) {
   require 0 <= who < rotation.shift.controllers.size
-  require 0 <= start and start + rotation.shift.limits.max_work < rotation.rows.size
+  require 0 <= start
+    and rotation.shift.now() <= start + rotation.shift.limits.max_work < rotation.rows.size
   claim any minute in start..start + rotation.shift.limits.max_work + 1 {
     every seat in rotation.rows[minute] {
       seat.responsible != who and seat.incoming != who and seat.trainee != who
@@ -330,10 +354,11 @@ pub proof fn nobody_works_straight_through(rotation: Rotation, who: Int, start: 
 }
 
 // Someone who is in a seat at two minutes that are too far apart was in none for a full break
-// between them.
+// between them, unless both are in the log.
 pub proof fn a_pause_is_no_break(rotation: Rotation, who: Int, first: Int, last: Int) {
   require 0 <= who < rotation.shift.controllers.size
   require 0 <= first and first + rotation.shift.limits.max_work <= last < rotation.rows.size
+  require last >= rotation.shift.now()
   require any seat in rotation.rows[first] { is_seated_at(seat, who) }
   require any seat in rotation.rows[last] { is_seated_at(seat, who) }
   claim has_full_break(rotation, who, first, last)
@@ -343,6 +368,7 @@ pub proof fn a_pause_is_no_break(rotation: Rotation, who: Int, first: Int, last:
 
 // Someone who is in one position's seats for more minutes of a period than its limit allows, in any
 // mix of roles and visits, was in no seat at all for a full break within that period.
+// That's unless all those minutes are in the log.
 pub proof fn nobody_overstays(rotation: Rotation, who: Int, position: Int, from: Int, to: Int) {
   require 0 <= who < rotation.shift.controllers.size
   require 0 <= position < rotation.shift.positions.size and 0 <= from <= to <= rotation.rows.size
@@ -351,9 +377,17 @@ pub proof fn nobody_overstays(rotation: Rotation, who: Int, position: Int, from:
       row.get(position) is some(seat) and is_seated_at(seat, who)
     }) > max_time
 
+  require from >= rotation.shift.now()
+    or any minute in rotation.shift.now()..to { is_seated_at(rotation.rows[minute][position], who) }
+
   claim has_full_break(rotation, who, from, to)
 
-  break_is_out_of_the_seats(rotation, who, from, to)
+  // Shorten the period until it ends with a minute at the position.
+  if is_seated_at(rotation.rows[to - 1][position], who) {
+    break_is_out_of_the_seats(rotation, who, from, to)
+  } else {
+    nobody_overstays(rotation, who, position, from, to - 1)
+  }
 }
 
 proof fn break_is_out_of_the_seats(rotation: Rotation, who: Int, from: Int, to: Int) {
@@ -387,7 +421,8 @@ spec fn is_away(rows: Rows, who: Int, from: Int, to: Int) -> Bool {
 // Traffic is never in the hands of someone who has gone home or isn't qualified, even if there's a
 // trainee at the position.
 pub proof fn whoever_is_in_charge_can_be(rotation: Rotation, minute: Int, position: Int) {
-  require 0 <= minute < rotation.rows.size and 0 <= position < rotation.shift.positions.size
+  require rotation.shift.now() <= minute < rotation.rows.size
+    and 0 <= position < rotation.shift.positions.size
   claim match rotation.rows[minute][position].responsible {
     some(who) => rotation.shift.controllers[who].qualified.has(position)
       and rotation.shift.controllers[who].duty.any(span => span.start <= minute < span.end)
@@ -397,7 +432,8 @@ pub proof fn whoever_is_in_charge_can_be(rotation: Rotation, minute: Int, positi
 
 // Whoever is taking a position over is as fit for it as whoever is in charge, and is someone else.
 pub proof fn whoever_is_taking_over_can_be(rotation: Rotation, minute: Int, position: Int) {
-  require 0 <= minute < rotation.rows.size and 0 <= position < rotation.shift.positions.size
+  require rotation.shift.now() <= minute < rotation.rows.size
+    and 0 <= position < rotation.shift.positions.size
   claim if rotation.rows[minute][position].incoming is some(who) {
     rotation.shift.controllers[who].qualified.has(position)
       and rotation.shift.controllers[who].duty.any(span => span.start <= minute < span.end)
@@ -414,7 +450,8 @@ pub proof fn nobody_has_two_busy_positions(
   one: Int,
   other: Int,
 ) {
-  require 0 <= who < rotation.shift.controllers.size and 0 <= minute < rotation.rows.size
+  require 0 <= who < rotation.shift.controllers.size
+    and rotation.shift.now() <= minute < rotation.rows.size
   require 0 <= one < other < rotation.rows[minute].size
   require is_seated_at(rotation.rows[minute][one], who)
   require is_seated_at(rotation.rows[minute][other], who)
@@ -441,7 +478,7 @@ spec fn has_no_busy_position(shift: Shift, combination: Combination, minute: Int
 
 // A trainee is never left alone, or with an instructor whose attention is on another position.
 pub proof fn no_trainee_is_left_alone(rotation: Rotation, minute: Int, position: Int, other: Int) {
-  require 0 <= minute < rotation.rows.size
+  require rotation.shift.now() <= minute < rotation.rows.size
   require 0 <= position < rotation.rows[minute].size and 0 <= other < rotation.rows[minute].size
   claim if rotation.rows[minute][position].trainee is some(trainee) {
     rotation.rows[minute][position].responsible is some(instructor)
@@ -456,9 +493,11 @@ pub proof fn no_trainee_is_left_alone(rotation: Rotation, minute: Int, position:
 // When a position passes from one person to another, both were there for the whole handover, so
 // it's work for both. Where the giver is whoever fills a gap, the whole handover is in that gap.
 pub proof fn both_sit_through_a_handover(rotation: Rotation, minute: Int, position: Int, ago: Int) {
-  require 1 <= minute < rotation.rows.size and 0 <= position < rotation.shift.positions.size
+  require max(rotation.shift.now(), 1) <= minute < rotation.rows.size
+  require 0 <= position < rotation.shift.positions.size
   require 1 <= ago <= rotation.shift.limits.handover
-  claim if rotation.shift.positions[position].is_open(minute - 1)
+  claim if (rotation.shift.positions[position].is_open(minute - 1)
+        or rotation.rows[minute - 1][position].responsible is not none)
       and rotation.rows[minute][position].responsible is some(taker)
       and rotation.rows[minute - 1][position].responsible != taker {
     ago <= minute

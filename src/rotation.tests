@@ -94,3 +94,18 @@ test "nothing is drafted before now, and nobody just walks onto an open position
   expect violation("...AAAA. .AA.....", facts: "now 00:02") == :changed_log
   expect violation("..AAAA..", facts: "now 00:02") == :short_handover
 }
+
+test "the log may break any rule, but the draft can't change it or add to the harm" {
+  facts = "now 00:04\nworked A LC 00:00-00:04\nworked A GC 00:00-00:04\nmax-time GC 2m"
+  expect violation("AAAAAA..", "AAAA....", facts) is none
+  expect violation("AAAAAA..", "AAA.....", facts) == :changed_log
+  expect violation("AAAAAAA.", "AAAA....", facts) == :overworked
+  expect violation("AAAA....", "AAAAA...", facts) == :overstayed
+  expect violation("AAAAA...", "AAAAA...", facts) == :bad_merge
+}
+
+test "whoever is logged in charge at the shift's start has to hand over" {
+  facts = "worked A LC 23:59-00:00"
+  expect violation("AAABB.... .BB......", ".........", facts) is none
+  expect violation("ABB......", ".........", facts) == :short_handover
+}

@@ -1,13 +1,15 @@
 // What the supervisor knows about a shift. Every minute here counts from the start of the shift,
-// and positions and controllers are named by their places in the shift's lists.
+// or of its log if that's earlier. Positions and controllers are named by their places in the
+// shift's lists.
 import ./rotation { Rows }
 import ./times { Span }
 
 pub type Length = Int where 1 <= it <= u32.max_value()  // in minutes
 
 pub data Shift {
-  starts_at: Int,  // in minutes after midnight
-  length: Int,
+  starts_at: Int,  // the time of minute 0, in minutes after midnight
+  lead_in: Int,    // the minutes of log before the shift itself starts
+  length: Int,     // including the lead-in
   limits: Limits,
   positions: List<Position>,
   controllers: List<Controller>,
@@ -17,6 +19,23 @@ pub data Shift {
 
 // The first minute to draft.
 pub fn Shift.now(self) -> Int { @log.size }
+
+pub fn Shift.own_length(self) -> Int { @length - @lead_in }
+
+// Who is logged in charge of this position up to `now`.
+pub fn Shift.last_in_charge(self, position: Int) -> Int? { (try @log.last())[position].responsible }
+
+// Since when that person has been in charge, or since when nobody has.
+pub fn Shift.stint_start(self, position: Int) -> Int {
+  holder = @last_in_charge(position)
+  before = @log.find_last_where(row => row[position].responsible != holder) else return 0
+  before + 1
+}
+
+// Whether taking this position at `now` needs a handover.
+pub fn Shift.was_open(self, position: Int) -> Bool {
+  @positions[position].is_open(@now() - 1) or @last_in_charge(position) is not none
+}
 
 pub data Limits {
   max_work: Length,  // the longest time from the end of one full break to the start of the next

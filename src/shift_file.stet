@@ -1,8 +1,10 @@
 // Reads the shift file, which has one fact on each line. README.md describes it.
 import unicode
-import ./rotation { Seat }
+import ./rotation { Rows, Seat }
 import ./shift { Combination, Controller, Goal, Length, Limits, Position, Shift, Traffic }
 import ./times { Span }
+
+const most_hours_before_shift = 12  // how early a logged period may start
 
 // What's wrong with the file. There's no line number if the mistake is something that's missing.
 pub data Mistake { line: Int?, message: Text }
@@ -25,10 +27,14 @@ table Keyword | word: Str    | operands: Str {
   instructor  | "instructor" | "CONTROLLER POSITION..."
   training    | "training"   | "CONTROLLER POSITION LENGTH"
   now         | "now"        | "TIME"
+  worked      | "worked"     | "CONTROLLER POSITION PERIOD..."
 }
 
 // The `now` line, which may stand anywhere. Its time is in minutes after midnight.
 data NowLine { line: Int, time: Int }
+
+// One period of the log, in minutes after midnight. Its day isn't known until `now` is.
+data Logged { line: Int, who: Int, position: Int, period: Span }
 
 // The facts that have been read so far.
 type Reader {
@@ -40,6 +46,7 @@ type Reader {
   controllers: List<Controller> = [],
   combinations: List<Combination> = [],
   now: NowLine? = none,
+  logged: List<Logged> = [],
 }
 
 pub fn parse(text: Str) -> Shift {
@@ -83,6 +90,10 @@ fn Reader.read_line(edit self, line: Int, word: Str, operands: [Str]) {
     (:instructor, [name, _, ..]) => @add_instructor(name, operands[1..])
     (:training, [name, position, length]) => @add_training(name, position, length)
     (:now, [time]) => set_once(edit @now, NowLine { line, time: parse_time(time) })
+    (:worked, [name, position, _, ..]) => {
+      who = @find_controller(name)
+      @add_logged(line, who, @find_qualification(who, position), operands[2..])
+    }
     else => fail BadLine { message: "expected '{keyword.word} {keyword.operands}'" }
   }
 }
@@ -145,6 +156,12 @@ fn add_goal(edit goals: List<Goal>, goal: Goal) {
   goals.push(goal)
 }
 
+fn Reader.add_logged(edit self, line: Int, who: Int, position: Int, periods: [Str]) {
+  for period in periods {
+    @logged.push(Logged { line, who, position, period: parse_period(period) })
+  }
+}
+
 fn Reader.finish(take self) -> Shift {
   hours = @hours else fail missing(:shift)
   limits = Limits {
@@ -155,22 +172,28 @@ fn Reader.finish(take self) -> Shift {
 
   if @positions.is_empty() { fail missing(:position) }
   now = @now_in(hours)
-  log = List.filled(now, List.filled(@positions.size, Seat {}))
+  log = @log_until(hours, now)
+  lead_in = log.size - now
 
-  // Where no periods were given, the whole shift is meant.
+  // Where no periods were given, the whole shift is meant. Then every period is moved, to count
+  // from the start of the log.
   whole_shift = Span { start: 0, end: hours.length() }
   var positions = take @positions, controllers = take @controllers
   for edit position in positions {
     if position.open.is_empty() { position.open.push(whole_shift) }
+    for edit span in position.open { span.delay(lead_in) }
+    for edit entry in position.traffic { entry.span.delay(lead_in) }
   }
 
   for edit controller in controllers {
     if controller.duty.is_empty() { controller.duty.push(whole_shift) }
+    for edit span in controller.duty { span.delay(lead_in) }
   }
 
   Shift {
-    starts_at: hours.start,
-    length: hours.length(),
+    starts_at: (hours.start - lead_in).floor_mod(times.minutes_per_day),
+    lead_in,
+    length: lead_in + hours.length(),
     limits,
     positions,
     controllers,
@@ -188,6 +211,47 @@ fn Reader.now_in(self, hours: Span) -> Int {
   }
 
   now
+}
+
+// Returns a row for each minute before `now`, from the start of the shift or the first minute
+// that's logged, whichever is earlier.
+fn Reader.log_until(self, hours: Span, now: Int) -> Rows {
+  longest_lead_in = most_hours_before_shift * 60
+  nobody = List.filled(@positions.size, Seat {})
+  var log: Rows = List.filled(longest_lead_in + now, nobody)
+  for entry in @logged {
+    @record(edit log, entry, hours.start + now) catch e {
+      fail Mistake { line: entry.line, message: e.message }
+    }
+  }
+
+  first = log[..longest_lead_in].find_where(row => row != nobody) else longest_lead_in
+  log.split_off(first)
+}
+
+// Adds a period to a log that ends at this time of day.
+fn Reader.record(self, edit log: Rows, entry: Logged, ends_at: Int) {
+  period = "{times.format_time(entry.period.start)}-{times.format_time(entry.period.end)}"
+  start = log.size - times.minutes_since(entry.period.start, ends_at)
+  end = start + entry.period.length()
+  if end > log.size { fail BadLine { message: "{period} doesn't end by now" } }
+  if start < 0 {
+    fail BadLine {
+      message: "{period} isn't before now, or starts over {most_hours_before_shift} hours before the shift",
+    }
+  }
+
+  position = @positions[entry.position].name
+  for edit row in log[start..end] {
+    edit seat = row[entry.position]
+    if seat.responsible is some(other) and other != entry.who {
+      fail BadLine {
+        message: "{@controllers[other].name} is in charge of {position} for part of {period}",
+      }
+    }
+
+    seat.responsible = entry.who
+  }
 }
 
 fn missing(keyword: Keyword) -> Mistake {

@@ -134,3 +134,47 @@ test "now is the shift's start unless it's given, and comes before its end" {
   expect mistake_in("now 23") == "8: '23' isn't a time like 10:00"
   expect mistake_in(each("now", "now 23:00 23:30")) == "8: expected 'now TIME'"
 }
+
+// Draws who is logged in charge of LC, with a letter or a dot for each hour from the log's start.
+fn hourly_log(lines: Str) -> Text {
+  log = parse(night + "controller Ben LC\n" + lines).log
+  log.chunks(60)
+    .map(hour => if hour[0][0].responsible is some(who) { ["A", "B"][who] } else { "." })
+    .join("")
+}
+
+test "a logged period starts at the last such time before now, wherever that line stands" {
+  expect hourly_log("worked Ana LC 20:00-22:00") == "AA"
+  expect hourly_log("worked Ana LC 21:00-23:00 01:00-02:00\nnow 03:00") == "AA..A."
+  expect hourly_log("now 00:00\nworked ben lc 23:00-24:00") == ".B"
+  expect hourly_log("worked Ben LC 10:00-11:00") == "B..........."
+}
+
+test "repeated minutes count once, and one person may follow another at once" {
+  lines =
+    "worked Ana LC 18:00-20:00 19:00-21:00\nworked Ben LC 21:00-22:00\nworked Ana LC 18:00-19:00"
+  expect hourly_log(lines) == "AAAB"
+}
+
+test "a log from before the shift moves every period along with it" {
+  shift = parse(night + "worked Ana LC 21:30-21:40\ntraffic 22:00-23:00 LC 4\nnow 22:10")
+  expect shift.lead_in == 30 and shift.now() == 40 and shift.own_length() == 480
+  expect shift.format_span(shift.positions[1].open[0]) == "22:00-00:30"
+  expect shift.format_span(shift.positions[0].traffic[0].span) == "22:00-23:00"
+  expect shift.format_span(shift.controllers[0].duty[0]) == "22:00-06:00"
+}
+
+test "a logged period ends by now, and starts at most 12 hours before the shift" {
+  expect mistake_in("worked Ana LC 22:00-23:01\nnow 23:00") == "8: 22:00-23:01 doesn't end by now"
+  expect mistake_in("worked Ana LC 09:59-11:00")
+    == "8: 09:59-11:00 isn't before now, or starts over 12 hours before the shift"
+  expect mistake_in("now 23:00\nworked Ana LC 22:00-22:30 23:00-23:30")
+    == "9: 23:00-23:30 isn't before now, or starts over 12 hours before the shift"
+  expect mistake_in("worked Ana LC") == "8: expected 'worked CONTROLLER POSITION PERIOD...'"
+}
+
+test "only one person, who is qualified, can have been in charge" {
+  expect mistake_in("controller Bo GC\nworked Bo LC 21:00-22:00") == "9: Bo isn't qualified on LC"
+  expect mistake_in("controller Bo LC\nworked Bo LC 20:59-22:00\nworked Ana LC 20:00-21:00")
+    == "10: Bo is in charge of LC for part of 20:00-21:00"
+}

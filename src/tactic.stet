@@ -29,7 +29,7 @@ pub fn Tactic.plain(shift: Shift) -> Tactic {
 
 // Relieves people as soon as anyone is rested, which a shift with no slack may need throughout.
 pub fn Tactic.eager(shift: Shift) -> Tactic {
-  leads = List.filled(shift.positions.size, shift.length)
+  leads = List.filled(shift.positions.size, shift.own_length())
   Tactic { ..Tactic.plain(shift), leads, keeps_round_times: false }
 }
 
@@ -49,7 +49,7 @@ pub type Tweak =
   | cuts_breaks(Bool)
 
 pub fn Tweak.random(edit rng: random.Rng, shift: Shift) -> Tweak {
-  longest = min(shift.limits.max_work, shift.length)
+  longest = min(shift.limits.max_work, shift.own_length())
   lead = if rng.chance(0.25) { 0 } else { rng.between(0, longest) }
   match rng.below(16) {
     0..=1 => :all_leads(lead)

@@ -9,6 +9,10 @@ pub fn Span.length(self) -> Int { @end - @start }
 pub fn Span.has(self, minute: Int) -> Bool { @start <= minute < @end }
 pub fn Span.overlaps(self, other: Span) -> Bool { @start < other.end and other.start < @end }
 
+pub fn Span.delay(edit self, minutes: Int) {
+  self = Span { start: @start + minutes, end: @end + minutes }
+}
+
 // Reads a time such as 06:30 as minutes after midnight. 24:00 is the same as 00:00.
 pub fn parse_time(text: Str) -> Int? {
   (hour_digits, some(minute_digits)) = text.cut(':') else return none
@@ -19,6 +23,9 @@ pub fn parse_time(text: Str) -> Int? {
   if minutes >= 60 or total > minutes_per_day { return none }
   total % minutes_per_day
 }
+
+// The minutes since the clock last showed `time`, from 1 to a whole day.
+pub fn minutes_since(time: Int, now: Int) -> Int { (now - time - 1).floor_mod(minutes_per_day) + 1 }
 
 // Reads a period such as 06:00-14:00 as minutes after midnight. An end that isn't later than the
 // start is on the next day.

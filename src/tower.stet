@@ -3,7 +3,7 @@
 // one.
 import ./outlook { Outlook }
 import ./rotation { Seat }
-import ./shift { Controller }
+import ./shift { Shift }
 
 // The positions that one person works together. Usually there's just one.
 pub type Desk = List<Int>
@@ -11,15 +11,29 @@ pub type Desk = List<Int>
 pub data Person {
   working_since: Int? = none,  // the first minute of work since the last full break
   last_worked: Int = 0,
-  time_at: List<Int>,  // minutes at each position since the last full break
-  total_work: Int = 0,
-  wanted: List<Int>,  // minutes of practice or training that they still need at each position
+  time_at: List<Int>,   // minutes at each position since the last full break
+  total_work: Int = 0,  // within the shift
+  wanted: List<Int>,    // minutes of practice or training that they still need at each position
 }
 
-fn Person.new(controller: Controller, positions: Int) -> Person {
-  var wanted = List.filled(positions, 0)
+// This person as the log leaves them.
+fn Person.new(shift: Shift, who: Int) -> Person {
+  controller = shift.controllers[who]
+  var wanted = List.filled(shift.positions.size, 0)
   for goal in controller.practice + controller.training { wanted[goal.position] = goal.minutes }
-  Person { time_at: List.filled(positions, 0), wanted }
+  var person = Person { time_at: List.filled(shift.positions.size, 0), wanted }
+  for minute, row in shift.log {
+    for position, seat in row {
+      if not seat.has(who) { continue }
+      person.work(position, minute)
+      if minute >= shift.lead_in { person.gain_experience(position) }
+    }
+
+    if minute < shift.lead_in { person.total_work = 0 }
+    person.end_minute(minute, shift.limits.min_break)
+  }
+
+  person
 }
 
 fn Person.gain_experience(edit self, position: Int) {
@@ -38,15 +52,23 @@ pub type Tower {
   pub readonly people: List<Person>,
 }
 
+// The tower as the log leaves it. Whoever was in charge stays, unless they have to leave at once.
 pub fn Tower.new(outlook: Outlook) -> Tower {
-  positions = outlook.shift.positions.size
-  Tower {
-    now: outlook.shift.now(),
-    seats: List.filled(positions, Seat {}),
-    taken_at: List.filled(positions, 0),
+  shift = outlook.shift
+  positions = shift.positions.size
+  var tower = Tower {
+    now: shift.now(),
+    seats: List.filled_by(positions, position => Seat {
+      responsible: shift.last_in_charge(position),
+    }),
+    taken_at: List.filled_by(positions, position => shift.stint_start(position)),
     last_trainees: List.filled(positions, none),
-    people: outlook.shift.controllers.map(controller => Person(controller, positions)),
+    people: List.filled_by(shift.controllers.size, who => Person(shift, who)),
   }
+
+  for position in 0..positions { tower.update_seat(outlook, position) }
+  tower.split_busy_desks(outlook)
+  tower
 }
 
 pub fn Tower.is_free(self, who: Int) -> Bool { not @seats.any(seat => seat.has(who)) }
@@ -159,13 +181,7 @@ pub fn Tower.advance(edit self, outlook: Outlook) {
     if seat.incoming is some(who) { @people[who].work(position, @now) }
   }
 
-  for edit person in @people {
-    if not person.is_rested() and @now - person.last_worked >= outlook.shift.limits.min_break {
-      person.working_since = none
-      for edit minutes in person.time_at { minutes = 0 }
-    }
-  }
-
+  for edit person in @people { person.end_minute(@now, outlook.shift.limits.min_break) }
   @now += 1
   for position in 0..@seats.size { @update_seat(outlook, position) }
   @split_busy_desks(outlook)
@@ -176,6 +192,14 @@ fn Person.work(edit self, position: Int, now: Int) {
   @working_since = @working_since else now
   @last_worked = now
   @time_at[position] += 1
+}
+
+// Someone whose rest becomes a full break with this minute starts afresh.
+fn Person.end_minute(edit self, now: Int, min_break: Int) {
+  if not @is_rested() and now - @last_worked >= min_break {
+    @working_since = none
+    for edit minutes in @time_at { minutes = 0 }
+  }
 }
 
 fn Tower.update_seat(edit self, outlook: Outlook, position: Int) {
