@@ -357,6 +357,34 @@ test "logged time counts toward practice, but only within the shift" {
   expect stints(plan_for("06:00-09:00", facts + "05:05-06:05"), 0) == "GAP 5, Ben 55"
 }
 
+test "minutes sat count toward a limit, but taking over isn't practice" {
+  facts =
+    "position LC\ncontroller Ana LC\nnow 07:00\nsat Ana LC 06:00-06:30\nworked Ana LC 06:30-07:00"
+  expect stints(plan_for("06:00-08:10", facts), 0) == "Ana 60, GAP 10"
+  facts_with_practice = ana_and_ben + "practice Ben LC 1h\nnow 08:00\nsat Ben LC 06:00-07:00"
+  expect stints(plan_for("06:00-09:00", facts_with_practice), 0) == "GAP 5, Ben 55"
+}
+
+const lesson =
+  "position GC\n{pupil}controller Ana GC\ninstructor Ana GC\nnow 09:00\nworked Ana GC 08:55-09:00\n"
+
+test "a session carries on until the trainee's limit or hours are reached" {
+  expect minutes_trained(plan_for("06:00-09:45", lesson + "sat Tim GC 07:30-09:00"), 0) == 30
+  earlier = "sat Tim GC 05:00-08:00 08:20-09:00"
+  expect minutes_trained(plan_for("06:00-09:45", lesson + earlier), 0) == 20
+}
+
+test "a session that has stopped starts again only after a full break" {
+  expect minutes_trained(plan_for("06:00-10:00", lesson + "sat Tim GC 08:30-08:59"), 0) == 41
+}
+
+test "of two trainees who were logged together, one who is able to carries on" {
+  facts =
+    lesson + "controller Uma\ntraining Uma GC 1h\nsat Tim GC 07:00-09:00\nsat Uma GC 08:50-09:00"
+  rotation = plan_for("06:00-09:15", facts)
+  expect minutes_trained(rotation, 0) == 0 and minutes_trained(rotation, 2) == 15
+}
+
 // The check allows a handover that leads nowhere, but it would waste someone's time.
 fn expect_handovers_to_finish(rotation: Rotation) {
   for minute, row in rotation.rows {

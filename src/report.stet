@@ -81,7 +81,7 @@ fn goal_table(rotation: Rotation) -> Table {
     }
 
     for goal in controller.training {
-      done = rotation.rows[lead_in..].count(row => row[goal.position].trainee == who)
+      done = rotation.rows[lead_in..].count(row => row[goal.position].has(who))
       rows.push([controller.name, "training"] + goal_cells(rotation.shift, goal, done))
     }
   }

@@ -9,11 +9,14 @@ pub data Seat {
   responsible: Int? = none,
   incoming: Int? = none,  // sitting through the handover before taking over
   trainee: Int? = none,   // working under the responsible controller, who is their instructor
+
+  // The log has this in place of those two, since any number of people may have sat here.
+  sat: List<Int> = [],
 }
 
 // Whether this person is working here, in any role.
 pub fn Seat.has(self, who: Int) -> Bool {
-  @responsible == who or @incoming == who or @trainee == who
+  @responsible == who or @incoming == who or @trainee == who or @sat.has(who)
 }
 
 pub fn positions_where(seats: [Seat], is_wanted: fn(Seat) -> Bool) -> List<Int> {
@@ -146,6 +149,7 @@ fn everyone_is_fit(shift: Shift, rows: Rows) -> Bool {
         and is_fit(shift, seat.responsible, position, minute)
         and is_fit(shift, seat.incoming, position, minute)
         and (seat.incoming is none or seat.incoming != seat.responsible)
+        and seat.sat.is_empty()
     }
   }
 }
@@ -243,7 +247,7 @@ pub fn minutes_worked(rows: Rows, who: Int) -> List<Bool> {
   // Both sides of a handover count, and so does training.
   claim every minute, row in rows {
     result[minute] == any seat in row {
-      seat.responsible == who or seat.incoming == who or seat.trainee == who
+      seat.responsible == who or seat.incoming == who or seat.trainee == who or seat.sat.has(who)
     }
   }
 
@@ -336,7 +340,10 @@ pub proof fn nobody_works_straight_through(rotation: Rotation, who: Int, start: 
     and rotation.shift.now() <= start + rotation.shift.limits.max_work < rotation.rows.size
   claim any minute in start..start + rotation.shift.limits.max_work + 1 {
     every seat in rotation.rows[minute] {
-      seat.responsible != who and seat.incoming != who and seat.trainee != who
+      seat.responsible != who
+        and seat.incoming != who
+        and seat.trainee != who
+        and not seat.sat.has(who)
     }
   }
 
@@ -402,7 +409,7 @@ proof fn break_is_out_of_the_seats(rotation: Rotation, who: Int, from: Int, to: 
 }
 
 spec fn is_seated_at(seat: Seat, who: Int) -> Bool {
-  seat.responsible == who or seat.incoming == who or seat.trainee == who
+  seat.responsible == who or seat.incoming == who or seat.trainee == who or seat.sat.has(who)
 }
 
 // Whether the minutes in `from..to` include enough in a row with this person in no seat.

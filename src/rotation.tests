@@ -109,3 +109,9 @@ test "whoever is logged in charge at the shift's start has to hand over" {
   expect violation("AAABB.... .BB......", ".........", facts) is none
   expect violation("ABB......", ".........", facts) == :short_handover
 }
+
+test "minutes sat count toward a limit, and only the log can have them" {
+  shift = shift_file.parse(tower + "now 00:02\nsat A LC 00:00-00:02\nmax-time LC 3m")
+  expect approve(shift, shift.log + draw(["...... AA....", "......"])) fails :overstayed
+  expect approve(shift, shift.log + shift.log + draw(["....", "...."])) fails :unfit
+}

@@ -28,13 +28,14 @@ table Keyword | word: Str    | operands: Str {
   training    | "training"   | "CONTROLLER POSITION LENGTH"
   now         | "now"        | "TIME"
   worked      | "worked"     | "CONTROLLER POSITION PERIOD..."
+  sat         | "sat"        | "CONTROLLER POSITION PERIOD..."
 }
 
 // The `now` line, which may stand anywhere. Its time is in minutes after midnight.
 data NowLine { line: Int, time: Int }
 
 // One period of the log, in minutes after midnight. Its day isn't known until `now` is.
-data Logged { line: Int, who: Int, position: Int, period: Span }
+data Logged { line: Int, who: Int, position: Int, is_in_charge: Bool, period: Span }
 
 // The facts that have been read so far.
 type Reader {
@@ -90,9 +91,8 @@ fn Reader.read_line(edit self, line: Int, word: Str, operands: [Str]) {
     (:instructor, [name, _, ..]) => @add_instructor(name, operands[1..])
     (:training, [name, position, length]) => @add_training(name, position, length)
     (:now, [time]) => set_once(edit @now, NowLine { line, time: parse_time(time) })
-    (:worked, [name, position, _, ..]) => {
-      who = @find_controller(name)
-      @add_logged(line, who, @find_qualification(who, position), operands[2..])
+    (:worked | :sat, [name, position, _, ..]) => {
+      @add_logged(line, keyword is :worked, name, position, operands[2..])
     }
     else => fail BadLine { message: "expected '{keyword.word} {keyword.operands}'" }
   }
@@ -156,9 +156,23 @@ fn add_goal(edit goals: List<Goal>, goal: Goal) {
   goals.push(goal)
 }
 
-fn Reader.add_logged(edit self, line: Int, who: Int, position: Int, periods: [Str]) {
+fn Reader.add_logged(
+  edit self,
+  line: Int,
+  is_in_charge: Bool,
+  name: Str,
+  position_name: Str,
+  periods: [Str],
+) {
+  who = @find_controller(name)
+  position = if is_in_charge {
+    @find_qualification(who, position_name)
+  } else {
+    @find_position(position_name)
+  }
+
   for period in periods {
-    @logged.push(Logged { line, who, position, period: parse_period(period) })
+    @logged.push(Logged { line, who, position, is_in_charge, period: parse_period(period) })
   }
 }
 
@@ -241,16 +255,27 @@ fn Reader.record(self, edit log: Rows, entry: Logged, ends_at: Int) {
     }
   }
 
+  person = @controllers[entry.who]
   position = @positions[entry.position].name
+  if not person.qualified.has(entry.position)
+      and not person.training.any(goal => goal.position == entry.position) {
+    fail BadLine { message: "{person.name} is neither qualified nor training on {position}" }
+  }
+
   for edit row in log[start..end] {
     edit seat = row[entry.position]
-    if seat.responsible is some(other) and other != entry.who {
+    if entry.is_in_charge and seat.responsible is some(other) and other != entry.who {
       fail BadLine {
         message: "{@controllers[other].name} is in charge of {position} for part of {period}",
       }
     }
 
-    seat.responsible = entry.who
+    if entry.is_in_charge { seat.responsible = entry.who } else { seat.sat.push_unique(entry.who) }
+    if seat.responsible == entry.who and seat.sat.has(entry.who) {
+      fail BadLine {
+        message: "{person.name} both worked and sat at {position} for part of {period}",
+      }
+    }
   }
 }
 

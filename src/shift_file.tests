@@ -178,3 +178,26 @@ test "only one person, who is qualified, can have been in charge" {
   expect mistake_in("controller Bo LC\nworked Bo LC 20:59-22:00\nworked Ana LC 20:00-21:00")
     == "10: Bo is in charge of LC for part of 20:00-21:00"
 }
+
+test "any number of people may have sat at a position, if they're qualified or training there" {
+  lines = """
+    controller Bo LC
+    controller Tim
+    sat Tim LC 21:58-22:00 21:59-22:00
+    sat Bo LC 21:59-22:00
+    worked Ana LC 21:59-22:00
+    training Tim LC 1h
+    """
+  expect parse(night + lines).log.map(row => row[0])
+    == [Seat { sat: [2] }, Seat { responsible: 0, sat: [2, 1] }]
+  expect mistake_in(lines + "\nsat Tim GC 21:00-22:00")
+    == "14: Tim is neither qualified nor training on GC"
+}
+
+test "nobody both worked and sat at one position at once" {
+  (first, second) = each(("worked", "sat"), ("sat", "worked"))
+  expect mistake_in("{first} Ana LC 20:00-21:01\n{second} Ana LC 21:00-22:00")
+    == "9: Ana both worked and sat at LC for part of 21:00-22:00"
+  expect mistake_in("{first} Ana LC 20:00-21:00\n{second} Ana LC 21:00-22:00") == "accepted"
+  expect mistake_in("{first} Ana LC 21:00-22:00\n{second} Ana GC 21:00-22:00") == "accepted"
+}

@@ -26,7 +26,8 @@ fn Person.new(shift: Shift, who: Int) -> Person {
     for position, seat in row {
       if not seat.has(who) { continue }
       person.work(position, minute)
-      if minute >= shift.lead_in { person.gain_experience(position) }
+      is_taking_over = seat.responsible != who and controller.qualified.has(position)
+      if minute >= shift.lead_in and not is_taking_over { person.gain_experience(position) }
     }
 
     if minute < shift.lead_in { person.total_work = 0 }
@@ -68,7 +69,19 @@ pub fn Tower.new(outlook: Outlook) -> Tower {
 
   for position in 0..positions { tower.update_seat(outlook, position) }
   tower.split_busy_desks(outlook)
+  for position in 0..positions {
+    tower.last_trainees[position] = tower.logged_trainee(outlook, position)
+  }
+
   tower
+}
+
+// Of those who trained here up to now and could carry on, whoever is furthest from their hours.
+fn Tower.logged_trainee(self, outlook: Outlook, position: Int) -> Int? {
+  sat = (try outlook.shift.log.last())[position].sat
+  outlook.trainees_for(position)
+    .filter(who => sat.has(who) and @is_free(who) and @stay_until(outlook, who, position) > @now)
+    .max_by(who => @people[who].wanted[position])
 }
 
 pub fn Tower.is_free(self, who: Int) -> Bool { not @seats.any(seat => seat.has(who)) }
