@@ -12,6 +12,7 @@ const per_minute_of_missed_training = 60
 const per_minute_of_missed_practice = 40
 const per_unmet_goal = 600  // so that the last few minutes are worth a session or a relief
 const per_handover = 150
+const per_dropped_handover = 1200  // more than finishing it costs, even after a fleeting stint
 const per_training_session = 300
 const per_minute_of_workload = 4
 const per_fleeting_stint = 600
@@ -34,6 +35,10 @@ pub fn Meter.new(outlook: Outlook) -> Meter {
       Stint { who: shift.last_in_charge(position), start: shift.stint_start(position) }
     }),
   }
+}
+
+pub fn Meter.add_dropped_handovers(edit self, count: Int) {
+  @cost.discomfort += per_dropped_handover * count
 }
 
 pub fn Meter.add_minute(edit self, outlook: Outlook, tower: Tower) {

@@ -61,15 +61,10 @@ fn desks_taken(rotation: Rotation, minute: Int) -> Map<Pair, List<Int>> {
       not desk.is_empty() and every done in desk { change_of_hands(rotation, minute, done) == pair }
     }
 
-    prove change_of_hands(rotation, minute, position)
-      == if before.incoming is some(who) and rotation.rows[minute][position].responsible == who {
-        some(Pair { taker: who, giver: before.responsible })
-      } else {
-        none
-      }
-
-    taker = before.incoming else continue
-    if rotation.rows[minute][position].responsible == taker {
+    taker = rotation.rows[minute][position].responsible else continue
+    is_opening =
+      before.responsible is none and not rotation.shift.positions[position].is_open(minute - 1)
+    if before.responsible != taker and not is_opening {
       desks.get_or_insert(Pair { taker, giver: before.responsible }, []).push(position)
     }
   }

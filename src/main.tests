@@ -527,3 +527,41 @@ test "a session carries on, and logged time counts toward hours and rests" with 
     """
   expect_draft(shift, draft)
 }
+
+test "a handover under way carries on, and its relief has its whole times" with scenarios {
+  shift = """
+    shift 08:30-11:00
+    max-work 2h
+    min-break 30m
+    handover 5m
+    position LC
+    controller Ana LC
+    controller Ben LC
+    duty Ana 08:30-10:03
+    now 10:00
+    worked Ana LC 08:30-10:00
+    sat Ben LC 09:58-10:00
+    """
+  draft = """
+    Draft rotation for 10:00-11:00
+
+    Every open position is covered.
+
+    BOARD ("A > B" is a handover from A to B, and "A + T" is A instructing T)
+      From   LC
+      10:00  Ana > Ben
+      10:03  Ben
+
+    RELIEFS
+      09:58-10:03  Ben takes LC from Ana, who goes off duty
+
+    CONTROLLERS
+      Ana  works 1h33m
+           10:00-10:03  LC
+      Ben  works 1h02m
+           10:00-10:03  taking over LC
+           10:03-11:00  LC
+
+    """
+  expect_draft(shift, draft)
+}

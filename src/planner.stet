@@ -91,7 +91,14 @@ fn Playout.new(outlook: Outlook) -> Playout {
   Playout { tower: Tower(outlook), meter: Meter(outlook) }
 }
 
+fn Playout.carry_on(edit self, outlook: Outlook, tactic: Tactic) {
+  under_way = outlook.shift.handovers_under_way()
+  carried = @tower.carry_on(outlook, under_way.filter(handover => not tactic.dropped.has(handover)))
+  @meter.add_dropped_handovers(under_way.size - carried)
+}
+
 fn Playout.play_block(edit self, outlook: Outlook, tactic: Tactic, each_minute: fn(Tower)) {
+  if @tower.now == outlook.shift.now() { @carry_on(outlook, tactic) }
   for _ in 0..min(block_minutes, outlook.shift.length - @tower.now) {
     reliefs.start_reliefs(edit @tower, outlook, tactic)
     training.seat_trainees(edit @tower, outlook, tactic)

@@ -385,6 +385,77 @@ test "of two trainees who were logged together, one who is able to carries on" {
   expect minutes_trained(rotation, 0) == 0 and minutes_trained(rotation, 2) == 15
 }
 
+// The draft of 10:00-10:30 for Ana and Ben, after these lines.
+fn from_ten(log: Str) -> Rotation { plan_for("08:00-10:30", "{ana_and_ben}now 10:00\n{log}") }
+
+const ana_since_nine = "worked Ana LC 09:00-10:00\n"
+
+test "a handover carries on, and a whole one ends at now" {
+  expect stints(from_ten(ana_since_nine + "sat Ben LC 09:58-10:00"), 0) == "Ana 3, Ben 27"
+  whole = each("sat Ben LC 09:55-10:00", "sat Ben LC 09:30-10:00\nduty Ana 08:00-10:00")
+  expect stints(from_ten(ana_since_nine + whole), 0) == "Ben 30"
+}
+
+test "only unbroken minutes up to now count, with the same giver" {
+  broken = "sat Ben LC 09:50-09:58 09:59-10:00"
+  expect stints(from_ten(ana_since_nine + broken), 0) == "Ana 4, Ben 26"
+  expect stints(from_ten("sat Ben LC 09:50-09:59\nduty Ana 08:00-10:00"), 0) == "GAP 5, Ben 25"
+  expect stints(from_ten("worked Ana LC 09:00-09:58\nsat Ben LC 09:50-10:00"), 0) == "GAP 3, Ben 27"
+}
+
+test "a handover starts afresh in the gap if its giver can't stay to its end" {
+  log = ana_since_nine + "sat Ben LC 09:58-10:00\nduty Ana 08:00-"
+  expect stints(from_ten(log + "10:00"), 0) == "GAP 5, Ben 25"
+  expect stints(from_ten(log + "10:02"), 0) == "Ana 2, GAP 5, Ben 23"
+}
+
+test "a handover is dropped if its taker can't stay" {
+  log = each("sat Ben LC 08:00-10:00", "sat Ben LC 09:58-10:00\nduty Ben 08:00-10:03")
+  expect stints(from_ten(ana_since_nine + log), 0) == "Ana 30"
+}
+
+test "a handover is dropped if its taker is needed elsewhere" {
+  log = "position GC 10:00-10:30\ncontroller Cy LC GC\nsat Cy LC {each("09:55", "09:58")}-10:00\n"
+  rotation = from_ten(ana_since_nine + log)
+  expect rotation.is_fully_covered() and stints(rotation, 1) == "Cy 30"
+}
+
+test "of two people who sat at a position, the one who can cover it carries on" {
+  log = "controller Cy LC\nsat Ben LC 09:56-10:00\nsat Cy LC 09:58-10:00\nduty Ana 08:00-10:03\n"
+  expect stints(from_ten(ana_since_nine + log + "duty Ben 08:00-10:02"), 0) == "Ana 3, Cy 27"
+}
+
+test "a merged desk's handovers carry on, even if they end at different times" {
+  facts = """
+    controller Ben LC GC
+    traffic 06:00-07:00 LC 1 GC 1
+    duty Ana 06:00-06:33
+    now 06:30
+    worked Ana LC 06:00-06:30
+    worked Ana GC 06:00-06:30
+    sat Ben LC 06:28-06:30
+    sat Ben GC 06:27-06:30
+    """
+  rotation = plan_for("06:00-07:00", two_positions + facts)
+  expect stints(rotation, 0) == "Ana 3, Ben 27" and stints(rotation, 1) == "Ana 2, Ben 28"
+}
+
+test "a whole handover frees its giver for another, but never makes a busy merge" {
+  facts = """
+    duty Ana 06:00-07:00
+    now 07:00
+    worked Ana LC 06:00-07:00
+    worked Ben GC 06:00-07:00
+    worked Dee CD 06:00-07:00
+    sat Ben LC 06:55-07:00
+
+    """
+  freed = plan_for("06:00-07:30", ladder + facts + "sat Cy GC 06:55-07:00")
+  expect stints(freed, 0) == "Ben 30" and stints(freed, 1) == "Cy 30"
+  kept = plan_for("06:00-07:30", ladder + facts + "duty Cy 06:00-07:00")
+  expect stints(kept, 0) == "GAP 30" and stints(kept, 1) == "Ben 30"
+}
+
 // The check allows a handover that leads nowhere, but it would waste someone's time.
 fn expect_handovers_to_finish(rotation: Rotation) {
   for minute, row in rotation.rows {

@@ -19,6 +19,11 @@ pub fn Seat.has(self, who: Int) -> Bool {
   @responsible == who or @incoming == who or @trainee == who or @sat.has(who)
 }
 
+// Whether this person is here beside whoever is in charge, and isn't drafted as a trainee.
+fn Seat.is_beside(self, occupant: Int?) -> Bool {
+  occupant is some(who) and (@incoming == who or @sat.has(who))
+}
+
 pub fn positions_where(seats: [Seat], is_wanted: fn(Seat) -> Bool) -> List<Int> {
   claim result.is_empty() == not seats.any(is_wanted)
   claim every position: Int {
@@ -174,7 +179,7 @@ fn every_handover_is_whole(shift: Shift, rows: Rows) -> Bool {
           or rows[minute - 1][position].responsible is not none)
         or (minute >= shift.limits.handover
           and every earlier in minute - shift.limits.handover..minute {
-            rows[earlier][position].incoming == seat.responsible
+            rows[earlier][position].is_beside(seat.responsible)
               and rows[earlier][position].responsible == rows[minute - 1][position].responsible
           })
     }
@@ -510,7 +515,9 @@ pub proof fn both_sit_through_a_handover(rotation: Rotation, minute: Int, positi
     ago <= minute
       and rotation.rows[minute - ago][position].responsible
         == rotation.rows[minute - 1][position].responsible
-      and rotation.rows[minute - ago][position].incoming == taker
+      and (rotation.rows[minute - ago][position].incoming == taker
+        or (minute - ago < rotation.shift.now()
+          and rotation.rows[minute - ago][position].sat.has(taker)))
   }
 
   if ago > 1 {

@@ -115,3 +115,10 @@ test "minutes sat count toward a limit, and only the log can have them" {
   expect approve(shift, shift.log + draw(["...... AA....", "......"])) fails :overstayed
   expect approve(shift, shift.log + shift.log + draw(["....", "...."])) fails :unfit
 }
+
+test "minutes sat count toward a handover, if they're with the same giver" {
+  shift = shift_file.parse(tower + "now 00:02\nworked A LC 00:00-00:02\nsat B LC 00:01-00:02")
+  _ = approve(shift, shift.log + draw(["ABB... B.....", "......"]))
+  hasty = each("BBB...", ".BB... B.....", "ABB...")
+  expect approve(shift, shift.log + draw([hasty, "......"])) fails :short_handover
+}

@@ -17,6 +17,9 @@ pub data Shift {
   log: Rows,  // who was where in each minute before the draft starts
 }
 
+// Someone who could be in charge of a position from the minute `takeover`.
+pub data Handover { who: Int, position: Int, takeover: Int }
+
 // The first minute to draft.
 pub fn Shift.now(self) -> Int { @log.size }
 
@@ -67,6 +70,23 @@ pub data Controller {
 
 // Time that someone should get at a position, if cover allows.
 pub data Goal { position: Int, minutes: Length }
+
+// The handovers that the log has under way, with those that would end soonest first. Only minutes
+// with the same person in charge count, or with nobody.
+pub fn Shift.handovers_under_way(self) -> List<Handover> {
+  var handovers = List<Handover>()
+  seats = @log.last() else return handovers
+  for position, seat in seats {
+    for who in seat.sat.sorted() {
+      if not @was_open(position) or not @controllers[who].qualified.has(position) { continue }
+      last_away = @log.find_last_where(row => not row[position].sat.has(who)) else -1
+      start = max(last_away + 1, @stint_start(position))
+      handovers.push(Handover { who, position, takeover: max(start + @limits.handover, @now()) })
+    }
+  }
+
+  handovers.sorted_by(handover => handover.takeover)
+}
 
 pub fn Position.is_open(self, minute: Int) -> Bool { @open.any(span => span.has(minute)) }
 pub fn Controller.is_on_duty(self, minute: Int) -> Bool { @duty.any(span => span.has(minute)) }

@@ -1,11 +1,12 @@
 // The choices that a supervisor makes by judgment. The planner tries many of them.
 import random
-import ./shift { Shift }
+import ./shift { Handover, Shift }
 
 // How to choose reliefs for a while. No tactic can break a rule: a bad one only leaves more gaps.
 pub data Tactic {
   leads: List<Int>,  // for each position, how many minutes before it's due a relief may start
   favor: List<Int>,  // for each person, minutes to add when comparing how long people can stay
+  dropped: List<Handover> = [],  // handovers under way in the log that don't carry on
   shortest_stint: Int = 1,  // nobody takes a position for less, unless it's about to close
   keeps_round_times: Bool = true,  // whether a relief that isn't urgent waits for a round time
   prefers_merges: Bool = false,  // otherwise a merge is the last resort
@@ -47,6 +48,7 @@ pub type Tweak =
   | uses_stand_ins(Bool)
   | moves_on(Bool)
   | cuts_breaks(Bool)
+  | carries_on(Handover, Bool)
 
 pub fn Tweak.random(edit rng: random.Rng, shift: Shift) -> Tweak {
   longest = min(shift.limits.max_work, shift.own_length())
@@ -66,6 +68,8 @@ pub fn Tweak.random(edit rng: random.Rng, shift: Shift) -> Tweak {
     12 => :uses_stand_ins(rng.chance(0.5))
     13 if shift.combinations.size > 0 => :splits_desks(rng.chance(0.6))
     14 if has_several_learners(shift) => :takes_turns(rng.chance(0.6))
+    15 if rng.choice(shift.handovers_under_way()) is some(handover) =>
+      :carries_on(handover, rng.chance(0.3))
     else => :lead(rng.below(shift.positions.size), lead)
   }
 }
@@ -89,5 +93,7 @@ pub fn Tactic.apply(edit self, tweak: Tweak) {
     :uses_stand_ins(is_on) => @uses_stand_ins = is_on
     :moves_on(is_on) => @moves_on = is_on
     :cuts_breaks(is_on) => @cuts_breaks = is_on
+    :carries_on(handover, true) => @dropped.retain(other => other != handover)
+    :carries_on(handover, false) => @dropped.push_unique(handover)
   }
 }

@@ -3,7 +3,7 @@
 // one.
 import ./outlook { Outlook }
 import ./rotation { Seat }
-import ./shift { Shift }
+import ./shift { Handover, Shift }
 
 // The positions that one person works together. Usually there's just one.
 pub type Desk = List<Int>
@@ -54,6 +54,7 @@ pub type Tower {
 }
 
 // The tower as the log leaves it. Whoever was in charge stays, unless they have to leave at once.
+// Call `carry_on` before the first minute is played.
 pub fn Tower.new(outlook: Outlook) -> Tower {
   shift = outlook.shift
   positions = shift.positions.size
@@ -68,12 +69,63 @@ pub fn Tower.new(outlook: Outlook) -> Tower {
   }
 
   for position in 0..positions { tower.update_seat(outlook, position) }
-  tower.split_busy_desks(outlook)
-  for position in 0..positions {
-    tower.last_trainees[position] = tower.logged_trainee(outlook, position)
+  tower
+}
+
+// Settles the first minute of the draft. Carries on those of these handovers that can finish, and
+// returns how many that is. Those that end soonest have to come first.
+pub fn Tower.carry_on(edit self, outlook: Outlook, handovers: [Handover]) -> Int {
+  useful = handovers.filter(handover => @can_see_through(outlook, handover))
+  var carried = @change_hands(outlook, useful.filter(handover => handover.takeover == @now))
+  @split_busy_desks(outlook)
+  for handover in useful {
+    if handover.takeover > @now and @can_sit_on(outlook, handover) {
+      @seats[handover.position].incoming = handover.who
+      @taken_at[handover.position] = handover.takeover
+      carried += 1
+    }
   }
 
-  tower
+  for position in 0..@seats.size {
+    @last_trainees[position] = @logged_trainee(outlook, position)
+  }
+
+  carried
+}
+
+// Whether the taker could stay, and the position be open, for a minute after this handover.
+fn Tower.can_see_through(self, outlook: Outlook, handover: Handover) -> Bool {
+  Handover { who, position, takeover } = handover
+  takeover < min(@stay_until(outlook, who, position), outlook.open_until(position, @now))
+}
+
+// Ends these whole handovers together, since one may free the taker of another. Leaves out any that
+// would give someone a desk that's too busy, and returns how many positions changed hands.
+fn Tower.change_hands(edit self, outlook: Outlook, take whole: List<Handover>) -> Int {
+  before = @seats
+  loop {
+    for handover in reverse whole { @seats[handover.position].responsible = handover.who }
+    refused = whole.find_last_where(handover => {
+      @seats[handover.position].responsible == handover.who
+        and @is_overloaded(outlook, handover.who)
+    }) else break
+
+    _ = whole.remove(refused)
+    @seats = before
+  }
+
+  whole.retain(handover => @seats[handover.position].responsible == handover.who)
+  for handover in whole { @taken_at[handover.position] = @now }
+  whole.size
+}
+
+// Whether the rest of this handover can be sat, with the same giver and no busy merge. The taker's
+// other handovers end no later than this one, so it can't cut them short.
+fn Tower.can_sit_on(self, outlook: Outlook, handover: Handover) -> Bool {
+  Handover { who, position, takeover } = handover
+  @seats[position] == Seat { responsible: outlook.shift.last_in_charge(position) }
+    and @holder_stays_until(outlook, position, takeover)
+    and outlook.together_until(@desk_of(who) + [position], @now) > takeover
 }
 
 // Of those who trained here up to now and could carry on, whoever is furthest from their hours.
@@ -150,8 +202,11 @@ pub fn Tower.takeover_minute(self, outlook: Outlook, position: Int) -> Int {
 // Whether whoever is in charge of this position would stay to the end of a handover that starts
 // now.
 pub fn Tower.can_hand_over(self, outlook: Outlook, position: Int) -> Bool {
+  @holder_stays_until(outlook, position, @takeover_minute(outlook, position))
+}
+
+fn Tower.holder_stays_until(self, outlook: Outlook, position: Int, takeover: Int) -> Bool {
   holder = @seats[position].responsible else return true
-  takeover = @takeover_minute(outlook, position)
   if @stay_until(outlook, holder, position) < takeover { return false }
   if not @is_merged(holder) { return true }
 
@@ -230,6 +285,11 @@ fn Tower.update_seat(edit self, outlook: Outlook, position: Int) {
   }
 }
 
+// Whether this person is at positions that mayn't be worked together now.
+fn Tower.is_overloaded(self, outlook: Outlook, who: Int) -> Bool {
+  @is_merged(who) and outlook.together_until(@desk_of(who), @now) <= @now
+}
+
 // Where a merge is no longer quiet, its controller lets go of positions until it is. Those that
 // already have a relief go first, and then those that are listed last.
 fn Tower.split_busy_desks(edit self, outlook: Outlook) {
@@ -237,9 +297,7 @@ fn Tower.split_busy_desks(edit self, outlook: Outlook) {
     for position in reverse 0..@seats.size {
       who = @seats[position].responsible else continue
       if only_if_relieved and @seats[position].incoming is none { continue }
-      if @is_merged(who) and outlook.together_until(@desk_of(who), @now) <= @now {
-        @seats[position].responsible = none
-      }
+      if @is_overloaded(outlook, who) { @seats[position].responsible = none }
     }
   }
 }
