@@ -1,11 +1,12 @@
-// rotation [FILE] [--searches N]
+// rotation [FILE] [--searches N] [--log TIME]
 //
 // Reads a shift from the named file, or from standard input if there's none, and prints a draft
-// rotation.
+// rotation, or the log that it would leave by some time.
 import cli
 import io
 import system
 import ./planner
+import ./position_log
 import ./report
 import ./shift_file
 
@@ -14,9 +15,12 @@ data Options {
   file: cli.File?,  // the shift; standard input if it's left out
   // more take longer, and may find a better rotation
   searches: planner.Searches = planner.default_searches,
+  log: Text?,  // print the log up to this time, in place of the draft
 }
 
-Options is cli.Cli { file as "FILE", searches as "--searches N" }
+Options is cli.Cli {
+  file as "FILE", searches as "--searches N", log as "--log TIME"
+}
 
 const exit_gaps: u8 = 1
 const exit_bad_input: u8 = 2
@@ -49,8 +53,22 @@ fn main() -> u8 {
     return report_error(exit_bad_input, place + e.message)
   }
 
+  var log_end: Int? = none
+  if options.log is some(time) {
+    log_end = position_log.end_minute(shift, time) else {
+      limits = "after {shift.format_time(shift.now())} and by {shift.format_time(shift.length)}"
+      return report_error(exit_bad_input, "--log needs a time {limits}, not '{time}'")
+    }
+  }
+
   rotation = planner.plan(shift, options.searches)
-  io.with_stdout(add => add(report.render(rotation))) catch e {
+  output = if log_end is some(end) {
+    position_log.render(rotation, end)
+  } else {
+    report.render(rotation)
+  }
+
+  io.with_stdout(add => add(output)) catch e {
     return report_error(exit_output_lost, "the output is incomplete: {e.text()}")
   }
 

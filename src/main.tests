@@ -565,3 +565,48 @@ test "a handover under way carries on, and its relief has its whole times" with 
     """
   expect_draft(shift, draft)
 }
+
+test "--log prints the logged and the drafted work, in place of the draft" with scenarios {
+  shift = """
+    shift 06:00-12:00
+    max-work 2h
+    min-break 30m
+    handover 5m
+    position LC
+    controller Ana LC
+    controller Ben LC
+    duty Ana 06:00-10:40
+    duty Ben 06:00-08:30 10:20-12:00
+    now 10:00
+    worked Ben LC 06:30-08:30
+    sat Ana LC 08:25-08:30
+    worked Ana LC 08:30-10:00
+    """
+  log = """
+    now 11:00
+    worked Ben LC 06:30-08:30
+    sat Ana LC 08:25-08:30
+    worked Ana LC 08:30-10:25
+    sat Ben LC 10:20-10:25
+    worked Ben LC 10:25-11:00
+
+    """
+  with_tool(() => {
+    expect run_command("--log 11:00", input: shift) == CommandResult { exit_code: 0, stdout: log }
+  })
+}
+
+test "--log has the draft's exit code, even for a gap after its time" with scenarios {
+  with_tool(() => {
+    expect run_command("shift.txt --log 07:00")
+      == CommandResult { exit_code: 1, stdout: "now 07:00\nworked Ana LC 06:00-07:00\n" }
+  })
+}
+
+test "--log refuses any other time" with scenarios {
+  time = each("06:00", "09:01", "soon")
+  with_tool(() => {
+    expect run_command("shift.txt --log {time}")
+      == refusal("--log needs a time after 06:00 and by 09:00, not '{time}'")
+  })
+}
