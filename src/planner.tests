@@ -494,3 +494,18 @@ test "no tactic breaks a rule on a shift of ordinary length" (seed: Int) {
   shift = shift_from(worlds.ordinary_world(edit rng).file())
   for _ in 0..3 { expect_handovers_to_finish(any_draft(shift, edit rng)) }
 }
+
+test "no tactic breaks a rule after any log" (small: SmallWorld, seed: Int) {
+  var rng = random.new(seed)
+  for _ in 0..20 {
+    var world = small.world()
+    world.add_any_log(edit rng)
+    expect_handovers_to_finish(any_draft(shift_from(world.file()), edit rng))
+  }
+}
+
+test "work that a full break has wiped out before the shift changes no draft" (small: SmallWorld) {
+  file = small.world().file() + "controller Old P0\n"
+  logged = plan(shift_from(file + "worked Old P0 21:03-23:20"), 1)
+  expect logged.rows[logged.shift.now()..] == plan(shift_from(file), 1).rows[..]
+}

@@ -3,10 +3,16 @@
 import random
 import ./examples { shift_from }
 import ./planner
-import ./worlds { SmallWorld, World, WorldCombination, indexes, is_during }
+import ./position_log
+import ./worlds { SmallWorld, World, WorldCombination, WorldEntry, indexes, is_during }
 
-data Cell { is_open: Bool, responsible: Int?, incoming: Int?, trainee: Int? }
-type Board = List<List<Cell>>
+data Cell { is_open: Bool, responsible: Int?, incoming: Int?, trainee: Int?, sat: List<Int> = [] }
+
+// The world's log and then the printed board, from the minute `first`, which is before the shift.
+data Board { first: Int, rows: List<List<Cell>> }
+
+fn Board.at(self, minute: Int) -> [Cell] { @rows[minute - @first] }
+fn Board.from(self, minute: Int) -> [List<Cell>] { @rows[minute - @first..] }
 
 fn section_lines(output: Str, title: Str) -> List<Str> {
   text = output.split_text("\n\n").first_where(text => text.starts_with(title)) else return []
@@ -55,11 +61,33 @@ fn read_cell(text: Str) -> Cell {
 
 fn read_board(world: World, output: Str) -> Board {
   changes = section_lines(output, "BOARD")[1..].map(line => columns(line))
-  List.filled_by(world.length, minute => {
+  expect read_minute(world, changes[0][0]) == world.now
+  first = min(world.log.map(entry => entry.start).min() else 0, 0) - 1
+  rows = List.filled_by(world.length - first, index => {
+    minute = first + index
+    if minute < world.now {
+      return indexes(world.positions.size).map(position => logged_cell(world, minute, position))
+    }
+
     latest =
       changes.last_where(row => read_minute(world, row[0]) <= minute) else panic("no first row")
     latest[1..].map(cell => read_cell(cell))
   })
+
+  Board { first, rows }
+}
+
+fn logged_cell(world: World, minute: Int, position: Int) -> Cell {
+  here = world.log.filter(entry => entry.position == position and entry.start <= minute < entry.end)
+  responsible = here.first_where(entry => entry.is_in_charge)?.who
+  Cell {
+    is_open: responsible is not none
+      or (minute >= 0 and is_during(world.positions[position].open, minute)),
+    responsible,
+    incoming: none,
+    trainee: none,
+    sat: here.filter(entry => not entry.is_in_charge).map(entry => entry.who),
+  }
 }
 
 // What a person's printed day says of each minute, if it has a line for it.
@@ -80,7 +108,7 @@ fn read_day(world: World, output: Str, who: Int) -> List<Str?> {
 }
 
 fn Cell.people(self) -> List<Int> {
-  [@responsible, @incoming, @trainee].filter_map(person => person)
+  [@responsible, @incoming, @trainee].filter_map(person => person) + @sat
 }
 
 fn desk_where(row: [Cell], is_there: fn(Cell) -> Bool) -> List<Int> {
@@ -89,12 +117,15 @@ fn desk_where(row: [Cell], is_there: fn(Cell) -> Bool) -> List<Int> {
 
 fn desk_of(row: [Cell], who: Int) -> List<Int> { desk_where(row, cell => cell.people().has(who)) }
 
-// The longest runs of minutes that pass the test.
+// The longest runs of minutes from `now` on that pass the test.
 fn spans_where(world: World, holds: fn(Int) -> Bool) -> List<Span> {
   var spans = List<Span>()
-  for minute in 0..world.length {
+  for minute in world.now..world.length {
     if not holds(minute) { continue }
-    if minute == 0 or not holds(minute - 1) { spans.push(Span { start: minute, end: minute }) }
+    if minute == world.now or not holds(minute - 1) {
+      spans.push(Span { start: minute, end: minute })
+    }
+
     spans[spans.size - 1].end += 1
   }
 
@@ -122,7 +153,8 @@ fn may_merge(world: World, desk: [Int], minute: Int) -> Bool {
 }
 
 fn expect_cover(world: World, output: Str, board: Board) {
-  for minute, row in board {
+  for minute in world.now..world.length {
+    row = board.at(minute)
     for position, cell in row {
       expect cell.is_open == is_during(world.positions[position].open, minute)
       for who in cell.people() {
@@ -142,7 +174,7 @@ fn expect_cover(world: World, output: Str, board: Board) {
 fn expect_gaps(world: World, output: Str, board: Board) {
   var expected = List<(Span, Text, Text)>()
   for position in 0..world.positions.size {
-    is_gap = board.map(row => row[position].is_open and row[position].responsible is none)
+    is_gap = board.from(0).map(row => row[position].is_open and row[position].responsible is none)
     for gap in spans_where(world, minute => is_gap[minute]) {
       expected.push((gap, "P{position}", length_text(gap.end - gap.start)))
     }
@@ -157,21 +189,25 @@ fn expect_gaps(world: World, output: Str, board: Board) {
 }
 
 fn expect_handovers(world: World, board: Board) {
-  for minute in 1..world.length {
-    for position, cell in board[minute] {
-      before = board[minute - 1][position]
+  for minute in world.now..world.length {
+    for position, cell in board.at(minute) {
+      before = board.at(minute - 1)[position]
       if cell.responsible is none or not before.is_open { continue }
       if cell.responsible == before.responsible { continue }
       for ago in 1..=world.handover {
-        expect board[minute - ago][position].responsible == before.responsible
-        expect board[minute - ago][position].incoming == cell.responsible
+        earlier = board.at(minute - ago)[position]
+        expect earlier.responsible == before.responsible
+        expect earlier.incoming == cell.responsible
+          or earlier.sat.any(who => cell.responsible == who)
       }
     }
   }
 }
 
 fn minutes_on_board(board: Board, who: Int) -> List<Int> {
-  indexes(board.size).filter(minute => board[minute].any(cell => cell.people().has(who)))
+  indexes(board.rows.size)
+    .map(index => board.first + index)
+    .filter(minute => board.at(minute).any(cell => cell.people().has(who)))
 }
 
 fn expect_breaks(world: World, board: Board) {
@@ -180,11 +216,41 @@ fn expect_breaks(world: World, board: Board) {
     for minute in minutes_on_board(board, who) {
       if stretch.last() is some(last) and minute - last > world.min_break { stretch.clear() }
       stretch.push(minute)
+      if minute < world.now { continue }
       expect minute - stretch[0] < world.max_work
       for position, details in world.positions {
         max_time = details.max_time else continue
-        expect stretch.count(earlier => board[earlier][position].people().has(who)) <= max_time
+        if not board.at(minute)[position].people().has(who) { continue }
+        expect stretch.count(earlier => board.at(earlier)[position].people().has(who)) <= max_time
       }
+    }
+  }
+}
+
+// Whoever is in charge leaves a gap only if they have to: for a limit, the end of their duty, or a
+// merge that's too busy.
+fn expect_people_to_stay(world: World, board: Board) {
+  for minute in world.now..world.length {
+    before = board.at(minute - 1)
+    row = board.at(minute)
+    for position, cell in row {
+      who = before[position].responsible else continue
+      if cell.responsible is not none or not cell.is_open { continue }
+      var stretch = List<Int>()
+      for worked in minutes_on_board(board, who).filter(other => other < minute) {
+        if stretch.last() is some(last) and worked - last > world.min_break { stretch.clear() }
+        stretch.push(worked)
+      }
+
+      time_here = stretch.count(earlier => board.at(earlier)[position].people().has(who))
+      desk = indexes(row.size).filter(other => {
+        row[other].is_open and (before[other].responsible == who or row[other].people().has(who))
+      })
+
+      expect minute - stretch[0] >= world.max_work
+        or (world.positions[position].max_time is some(max_time) and time_here >= max_time)
+        or not is_during(world.people[who].duty, minute)
+        or (desk.size > 1 and not may_merge(world, desk, minute))
     }
   }
 }
@@ -213,10 +279,10 @@ fn expect_days(world: World, output: Str, board: Board) {
   for who, person in world.people {
     worked = minutes_on_board(board, who)
     for minute, text in read_day(world, output, who) {
-      if not is_during(person.duty, minute) {
+      if minute < world.now or not is_during(person.duty, minute) {
         expect text is none
       } else if worked.has(minute) {
-        expect text is some(work) and work == work_text(board[minute], who)
+        expect text is some(work) and work == work_text(board.at(minute), who)
       } else {
         expect text == if is_short_rest(world, worked, minute) { "standing by" } else { "break" }
       }
@@ -227,14 +293,14 @@ fn expect_days(world: World, output: Str, board: Board) {
 fn expect_totals(world: World, output: Str, board: Board) {
   headings = section_lines(output, "CONTROLLERS").filter(line => line.contains(" works "))
   expect headings.map(line => columns(line).join(" ")) == List.filled_by(world.people.size, who => {
-    "C{who} works {length_text(minutes_on_board(board, who).size)}"
+    "C{who} works {length_text(minutes_on_board(board, who).count(minute => minute >= 0))}"
   })
 }
 
 // Where the board has this person at this minute, just after they've handed something over.
 fn next_step(world: World, board: Board, who: Int, minute: Int) -> Text {
-  desk = desk_of(board[minute], who)
-  if desk.any(position => not board[minute - 1][position].people().has(who)) {
+  desk = desk_of(board.at(minute), who)
+  if desk.any(position => not board.at(minute - 1)[position].people().has(who)) {
     "moves on to {desk_text(desk)}"
   } else if not desk.is_empty() {
     "keeps {desk_text(desk)}"
@@ -249,11 +315,11 @@ fn next_step(world: World, board: Board, who: Int, minute: Int) -> Text {
 
 // Every change of hands on the board has one line, in order of time, and there are no others.
 fn expect_reliefs(world: World, output: Str, board: Board) {
-  var expected = List<(Span, Text)>()
-  for minute in 1..world.length {
-    before = board[minute - 1]
+  var expected = List<(Text, Text)>()
+  for minute in world.now..world.length {
+    before = board.at(minute - 1)
     changes = List.filled_by(before.size, position => {
-      (before[position].responsible, board[minute][position].responsible)
+      (before[position].responsible, board.at(minute)[position].responsible)
     })
 
     for position, change in changes {
@@ -266,13 +332,13 @@ fn expect_reliefs(world: World, output: Str, board: Board) {
         none => "whoever fills the gap"
       }
 
-      span = Span { start: minute - world.handover, end: minute }
+      span = "{world.time_text(minute - world.handover)}-{world.time_text(minute)}"
       expected.push((span, "C{taker} takes {desk_text(desk)} from {source}"))
     }
   }
 
   rows = section_lines(output, "RELIEFS").map(line => columns(line))
-  expect rows.map(row => (read_span(world, row[0]), "{row[1]}")) == expected
+  expect rows.map(row => ("{row[0]}", "{row[1]}")) == expected
 }
 
 fn expect_quiet_periods(world: World, output: Str) {
@@ -303,7 +369,7 @@ fn expect_days_within_limit(world: World, output: Str) {
 }
 
 fn expect_instructors(world: World, board: Board) {
-  for row in board {
+  for row in board.from(world.now) {
     for position, cell in row {
       trainee = cell.trainee else continue
       expect world.people[trainee].wanted[position] is not none
@@ -321,7 +387,11 @@ fn expect_hours(world: World, output: Str, board: Board) {
     for position, wanted in person.wanted {
       minutes = wanted else continue
       kind = if person.is_qualified[position] { "practice" } else { "training" }
-      done = board.count(row => row[position].responsible == who or row[position].trainee == who)
+      done = board.from(0).count(row => {
+        cell = row[position]
+        cell.responsible == who or cell.trainee == who or (kind == "training" and cell.sat.has(who))
+      })
+
       outcome = if done < minutes { "{length_text(minutes - done)} short" } else { "met" }
       expected.push(
         "C{who}|{kind}|P{position}|{length_text(done)} of {length_text(minutes)}|{outcome}"
@@ -335,11 +405,15 @@ fn expect_hours(world: World, output: Str, board: Board) {
 
 fn expect_every_rule(world: World, output: Str) {
   board = read_board(world, output)
+  expect output.starts_with(
+    "Draft rotation for {world.time_text(world.now)}-{world.time_text(world.length)}\n"
+  )
   expect_cover(world, output, board)
   expect_gaps(world, output, board)
   expect_handovers(world, board)
   expect_reliefs(world, output, board)
   expect_breaks(world, board)
+  expect_people_to_stay(world, board)
   expect_days_within_limit(world, output)
   expect_days(world, output, board)
   expect_totals(world, output, board)
@@ -357,6 +431,66 @@ test "the printed rotation keeps every rule on a shift of ordinary length" (seed
   var rng = random.new(seed)
   world = worlds.ordinary_world(edit rng)
   expect_every_rule(world, render(planner.any_draft(shift_from(world.file()), edit rng)))
+}
+
+// Every unbroken period in the 24 hours before `end`, in the order that `--log` has them.
+fn entries_until(world: World, board: Board, end: Int) -> List<WorldEntry> {
+  first = max(board.first, end - 24 * 60)
+  var entries = List<WorldEntry>()
+  for start in first..end {
+    for who in 0..world.people.size {
+      for position in 0..world.positions.size {
+        role = role_of(board, who, position, start)
+        is_in_charge = role else continue
+        if start > first and role_of(board, who, position, start - 1) == role { continue }
+        var until = start
+        while until < end and role_of(board, who, position, until) == role { until += 1 }
+        entries.push(WorldEntry { who, position, is_in_charge, start, end: until })
+      }
+    }
+  }
+
+  entries
+}
+
+// Whether this person is in charge, if they're at the position at all.
+fn role_of(board: Board, who: Int, position: Int, minute: Int) -> Bool? {
+  cell = board.at(minute)[position]
+  if cell.people().has(who) { cell.responsible == who } else { none }
+}
+
+// Drafts from any log, prints the log up to a later time, and drafts again from that.
+fn expect_replans_to_keep_every_rule(take world: World, edit rng: random.Rng) {
+  world.add_any_log(edit rng)
+  for _ in 0..3 {
+    rotation = planner.any_draft(shift_from(world.file()), edit rng)
+    output = render(rotation)
+    expect_every_rule(world, output)
+
+    // It's often during a handover, or just as one ends.
+    board = read_board(world, output)
+    handovers = indexes(world.length)
+      .filter(minute => board.at(minute).any(cell => cell.incoming is not none))
+    last = if rng.chance(0.5) { rng.choice(handovers) } else { none }
+    world.now = (last else rng.between(world.now, world.length - 1)) + 1
+    world.log = entries_until(world, board, world.now)
+    time = world.time_text(world.now)
+    end = position_log.end_minute(rotation.shift, time) else panic("the time was refused")
+    expect position_log.render(rotation, end)
+      == "now {time}\n" + world.log.map(entry => world.entry_text(entry)).join("")
+    if world.now == world.length { return }
+  }
+}
+
+test "a replan keeps every rule, and so does one from its own log" (small: SmallWorld, seed: Int) {
+  var rng = random.new(seed)
+  expect_replans_to_keep_every_rule(small.world(), edit rng)
+}
+
+test "replans keep every rule on a shift of ordinary length" (seed: Int) {
+  set_time_limit(120s)
+  var rng = random.new(seed)
+  expect_replans_to_keep_every_rule(worlds.ordinary_world(edit rng), edit rng)
 }
 
 test "the quiet periods are listed" {

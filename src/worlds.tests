@@ -12,7 +12,12 @@ pub data World {
   positions: List<WorldPosition>,
   people: List<WorldPerson>,
   combinations: List<WorldCombination>,
+  now: Int = 0,
+  log: List<WorldEntry> = [],
 }
+
+// A line of the log. Minutes before the shift are negative, and `end` isn't included.
+pub data WorldEntry { who: Int, position: Int, is_in_charge: Bool, start: Int, end: Int }
 
 // `traffic` has a figure for each quarter of an hour.
 pub data WorldPosition { open: Periods, max_time: Int?, traffic: List<Int?> }
@@ -67,8 +72,17 @@ pub fn World.file(self) -> Text {
     }
   }
 
+  for entry in @log { text.add(@entry_text(entry)) }
+  if @now > 0 { text.add("now {@time_text(@now)}\n") }
   text
 }
+
+pub fn World.entry_text(self, entry: WorldEntry) -> Text {
+  keyword = if entry.is_in_charge { "worked" } else { "sat" }
+  "{keyword} C{entry.who} P{entry.position} {@time_text(entry.start)}-{@time_text(entry.end)}\n"
+}
+
+pub fn World.time_text(self, minute: Int) -> Text { times.format_time(@start + minute + 24 * 60) }
 
 fn World.periods_text(self, periods: Periods) -> Text {
   periods
@@ -197,5 +211,42 @@ fn ordinary_person(edit rng: Rng, length: Int, positions: Int) -> WorldPerson {
     wanted: List.filled_by(positions, _ => {
       if rng.chance(0.15) { about(edit rng, 30, 240) } else { none }
     }),
+  }
+}
+
+// Chooses `now`, and a log that may break any rule but those that get it refused. Most of its
+// periods run up to `now`, and many of those in which someone sat are about as long as a handover.
+pub fn World.add_any_log(edit self, edit rng: Rng) {
+  @now = if rng.chance(0.2) { 0 } else { about(edit rng, 0, @length - 1) }
+  earliest = max(-12 * 60, @now - 24 * 60)
+  for _ in 0..rng.between(0, 4 * @people.size) {
+    who = rng.below(@people.size)
+    position = rng.below(@positions.size)
+    is_qualified = @people[who].is_qualified[position]
+    if not is_qualified and @people[who].wanted[position] is none { continue }
+    is_in_charge = is_qualified and rng.chance(0.6)
+    longest = if not is_in_charge and rng.chance(0.7) { @handover + 1 } else { @max_work + 2 }
+    ago = if rng.chance(0.6) {
+      0
+    } else {
+      rng.between(1, if rng.chance(0.8) { 2 * @min_break } else { @now - earliest - 1 })
+    }
+
+    end = @now - ago
+    start = max(end - rng.between(1, longest), earliest)
+    entry = WorldEntry { who, position, is_in_charge, start, end }
+    if not @log.any(other => clash(entry, other)) { @log.push(entry) }
+  }
+}
+
+fn clash(one: WorldEntry, other: WorldEntry) -> Bool {
+  if one.position != other.position or one.end <= other.start or other.end <= one.start {
+    return false
+  }
+
+  if one.who == other.who {
+    one.is_in_charge != other.is_in_charge
+  } else {
+    one.is_in_charge and other.is_in_charge
   }
 }
