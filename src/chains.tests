@@ -2,7 +2,7 @@
 // known rotation in which desks are regrouped at random, and allows little else: people have just
 // the qualifications that it uses, and only its merges are quiet.
 import random { Rng }
-import ./examples { shift_from }
+import ./examples { logged_until, shift_from }
 import ./planner
 import ./rotation { Rotation, Rows, Seat, positions_where }
 import ./worlds { World, WorldCombination, WorldPerson, WorldPosition, indexes }
@@ -92,5 +92,14 @@ test "a shift that can be covered by regrouping desks is" {
   set_time_limit(120s)
   known = known_rotation(each(0..100))
   expect known.is_fully_covered()
+  expect planner.plan(known.shift, planner.default_searches).is_fully_covered()
+}
+
+// The log ends at some point of a move, from just before its handover to just after.
+test "a shift that's being regrouped at now is covered" {
+  set_time_limit(120s)
+  seed = each(0..70)
+  now = minutes_between_moves * (1 + seed % 5) + seed % (handover + 2)
+  known = logged_until(known_rotation(seed), now)
   expect planner.plan(known.shift, planner.default_searches).is_fully_covered()
 }

@@ -1,7 +1,7 @@
 // Whether the planner finds cover where cover is possible. Each shift here is made from a rotation
 // that passes the check, so a draft with more gaps than that would call someone in for nothing.
 import random { Rng }
-import ./examples { shift_from }
+import ./examples { logged_until, shift_from }
 import ./planner
 import ./rotation { Rotation, Rows, Seat }
 import ./worlds { World, WorldCombination, WorldPerson, WorldPosition, about, indexes }
@@ -163,6 +163,25 @@ test "an absence leaves no more to fill than that person's own stints" {
   known = known_rotation(each(0..25), :tight, absent: 1)
   expect not known.is_fully_covered()
   expect_no_worse_than(known)
+}
+
+// The log ends during a handover, or just as one is whole.
+test "a shift that can still be covered after its log is" {
+  set_time_limit(120s)
+  seed = each(0..25)
+  known = known_rotation(seed, each(Staff.all), absent: 0)
+  handovers = indexes(known.rows.size)
+    .filter(minute => known.rows[minute].any(seat => seat.incoming is not none))
+  var rng = random.new(seed)
+  last = rng.choice(handovers) else panic("nobody can work a whole shift")
+  rest = logged_until(known, last + 1)
+
+  // The default leaves a gap of two minutes on this seed, as it does on the rare shifts below.
+  if seed == 0 {
+    expect planner.plan(rest.shift, 48).is_fully_covered()
+  } else {
+    expect_no_worse_than(rest)
+  }
 }
 
 // As few as one search in ten covers these shifts, so the default of eight can miss them.

@@ -1,5 +1,5 @@
 // Shifts and rotations that the tests write out.
-import ./rotation { Rows, Seat }
+import ./rotation { Rotation, Rows, Seat }
 import ./shift { Shift }
 import ./shift_file
 
@@ -22,4 +22,16 @@ pub fn draw(positions: [Str]) -> Rows {
 fn occupant(roles: Str, role: Int, minute: Int) -> Int? {
   letter = (try roles.split(' ').get(role))[minute]
   if letter == '.' { none } else { Int(letter - 'A') }
+}
+
+// The same rotation, but with its minutes before `now` as the shift's log.
+pub fn logged_until(known: Rotation, now: Int) -> Rotation {
+  log: Rows = known.rows[..now].map(row => row.map(seat => Seat {
+    responsible: seat.responsible,
+    sat: [seat.incoming, seat.trainee].filter_map(occupant => occupant),
+  }))
+
+  rotation.approve(Shift { ..known.shift, log }, log + known.rows[now..]) catch broken {
+    panic("a log made the rest of its rotation break a rule: {broken}")
+  }
 }
