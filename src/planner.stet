@@ -35,7 +35,9 @@ pub fn plan(shift: Shift, searches: Searches) -> Rotation {
   starts =
     [Tactic.plain(shift), Tactic.eager(shift)].map(tactic => Strategy.uniform(outlook, tactic))
   var strategies = List.filled_by(searches, seed => starts[seed % starts.size])
-  strategies.parallel_each((seed, edit strategy) => strategy.improve(outlook, seed))
+
+  // Each search makes its own tables, since searches that share them slow each other down.
+  strategies.parallel_each((seed, edit strategy) => strategy.improve(Outlook(copy shift), seed))
   best = strategies.min_by(strategy => strategy.cost) else panic("there's at least one search")
   draft(outlook, best.tactics)
 }

@@ -15,8 +15,11 @@ pub data Seat {
 }
 
 // Whether this person is working here, in any role.
-pub fn Seat.has(self, who: Int) -> Bool {
-  @responsible == who or @incoming == who or @trainee == who or @sat.has(who)
+pub fn Seat.has(self, who: Int) -> Bool { @has_drafted(who) or @sat.has(who) }
+
+// The same, for a seat that isn't from the log. The planner spends much of its time asking this.
+pub fn Seat.has_drafted(self, who: Int) -> Bool {
+  @responsible == who or @incoming == who or @trainee == who
 }
 
 // Whether this person is here beside whoever is in charge, and isn't drafted as a trainee.

@@ -136,13 +136,13 @@ fn Tower.logged_trainee(self, outlook: Outlook, position: Int) -> Int? {
     .max_by(who => @people[who].wanted[position])
 }
 
-pub fn Tower.is_free(self, who: Int) -> Bool { not @seats.any(seat => seat.has(who)) }
+pub fn Tower.is_free(self, who: Int) -> Bool { not @seats.any(seat => seat.has_drafted(who)) }
 
-pub fn Tower.is_merged(self, who: Int) -> Bool { @seats.count(seat => seat.has(who)) > 1 }
+pub fn Tower.is_merged(self, who: Int) -> Bool { @seats.count(seat => seat.has_drafted(who)) > 1 }
 
 // The positions at which this person is working, in any role.
 pub fn Tower.desk_of(self, who: Int) -> Desk {
-  rotation.positions_where(@seats, seat => seat.has(who))
+  rotation.positions_where(@seats, seat => seat.has_drafted(who))
 }
 
 // The positions that this person has or is taking, and isn't already handing over.
@@ -157,7 +157,7 @@ pub fn Tower.kept_by(self, who: Int) -> Desk {
 // handovers that end at different times or go in different directions.
 pub fn Tower.can_add_position(self, who: Int, takeover: Int) -> Bool {
   every position, seat in @seats {
-    not seat.has(who)
+    not seat.has_drafted(who)
       or seat.incoming is none
       or (seat.incoming == who and @taken_at[position] == takeover)
   }
