@@ -27,18 +27,62 @@ pub fn render(rotation: Rotation, end: Int) -> Text {
 
 // Covers the 24 hours before `end`, since an earlier time would be read as a day later.
 fn lines(rotation: Rotation, end: Int) -> List<Line> {
+  require 0 <= end <= rotation.rows.size
+
+  // No line puts anyone where they weren't, or in the wrong role.
+  claim every line in result {
+    max(end - 24 * 60, 0) <= line.span.start < line.span.end <= end
+      and every minute in line.span.start..line.span.end {
+        rotation.rows[minute].get(line.position) is some(seat)
+          and has_role(seat, line.who, line.is_in_charge)
+      }
+  }
+
+  // No minute of anyone's work is left out.
+  claim every who in 0..rotation.shift.controllers.size {
+    every position in 0..rotation.shift.positions.size {
+      covers(result, rotation, end, who, position)
+    }
+  }
+
   var found = List<Line>()
   for who in 0..rotation.shift.controllers.size {
+    invariant every done in 0..who {
+      every position in 0..rotation.shift.positions.size {
+        covers(found, rotation, end, done, position)
+      }
+    }
+
     for position in 0..rotation.shift.positions.size {
-      for is_in_charge in [true, false] {
-        for span in periods(rotation, end, who, position, is_in_charge) {
-          found.push(Line { who, position, is_in_charge, span })
+      invariant every done in 0..who {
+        every other in 0..rotation.shift.positions.size {
+          covers(found, rotation, end, done, other)
         }
       }
+
+      invariant every done in 0..position { covers(found, rotation, end, who, done) }
+
+      worked = periods(rotation, end, who, position, true)
+      sat = periods(rotation, end, who, position, false)
+      found.append(worked.map(span => Line { who, position, is_in_charge: true, span }))
+      found.append(sat.map(span => Line { who, position, is_in_charge: false, span }))
     }
   }
 
   found
+}
+
+// Whether some line has each minute of those 24 hours that this person spent at this position.
+spec fn covers(found: [Line], rotation: Rotation, end: Int, who: Int, position: Int) -> Bool {
+  every minute in end - 24 * 60..end {
+    if rotation.rows.get(minute) is some(row)
+        and row.get(position) is some(seat)
+        and (has_role(seat, who, true) or has_role(seat, who, false)) {
+      any line in found {
+        line.who == who and line.position == position and line.span.has(minute)
+      }
+    }
+  }
 }
 
 fn periods(
