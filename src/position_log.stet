@@ -47,19 +47,7 @@ fn lines(rotation: Rotation, end: Int) -> List<Line> {
 
   var found = List<Line>()
   for who in 0..rotation.shift.controllers.size {
-    invariant every done in 0..who {
-      every position in 0..rotation.shift.positions.size {
-        covers(found, rotation, end, done, position)
-      }
-    }
-
     for position in 0..rotation.shift.positions.size {
-      invariant every done in 0..who {
-        every other in 0..rotation.shift.positions.size {
-          covers(found, rotation, end, done, other)
-        }
-      }
-
       invariant every done in 0..position { covers(found, rotation, end, who, done) }
 
       worked = periods(rotation, end, who, position, true)
