@@ -34,3 +34,18 @@ grep -q 'Every open position is covered' first
 # The searches run side by side, but that mustn't change the draft.
 "$PROGRAM" shift.txt --searches 4 > second
 cmp first second
+
+# C4 goes home sick after midnight. The log up to then is accepted, and stays as it is.
+"$PROGRAM" shift.txt --searches 4 --log 01:02 > log
+{ cat shift.txt log; echo 'duty C4 18:00-01:02'; } > sick.txt
+log_code=0
+"$PROGRAM" sick.txt --searches 4 --log 01:03 > later || log_code=$?
+grep -v '01:0[23]$' log > before
+grep -v '01:0[23]$' later | cmp before -
+
+code=0
+"$PROGRAM" sick.txt --searches 4 > replan || code=$?
+[ "$code" = "$log_code" ]
+[ "$code" = "$(grep -c '^NEEDS ANOTHER PERSON$' replan)" ]
+grep -q '^Draft rotation for 01:02-06:00$' replan
+if sed -n '/^BOARD/,/^$/p' replan | grep -qw C4; then exit 1; fi
