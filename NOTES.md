@@ -3,11 +3,11 @@
 ## Open questions
 Neither SPEC.md nor a ticket settles these, so the program does what each says.
 
-1. Should `--log` at the shift's end stop 12 hours back? It goes back 24, like any other, but the
-   next shift's file refuses a period that starts more than 12 hours before it. So after a long
-   shift, or one with an old log, the oldest lines have to be cut by hand.
-2. Should minutes sat with nobody logged in charge count as a handover? Today they count as one with
-   whoever fills the gap, even if some of them came before the position opened or the shift began.
+1. What should happen when whoever is in charge can't last a `no-relief` period? The ticket says that
+   they stay, but rules 1, 3 and 4 outrank it. Today they stay as long as those allow and then leave,
+   and the gap lasts until a handover after the period.
+2. Is seeing a rush through worth a longer gap elsewhere? Today it isn't, since cover comes first. Of
+   drafts with equal cover, the planner prefers one in which nobody leaves during a rush.
 
 ## Rules that must always hold
 These are about what's drafted, from `now` on. The log is fact, even where it broke one of them.
@@ -26,6 +26,7 @@ These are about what's drafted, from `now` on. The log is fact, even where it br
 7. No unbroken run of work and standing by in a printed day is longer than `max-work`.
 8. What `--log` prints before the shift's end is accepted in place of that file's own `now`, `worked`
    and `sat` lines, and says exactly who was where.
+9. No drafted minute of a position's handover falls in one of its `no-relief` periods.
 
 ## Other rules
 - Everyone is rested unless the log says otherwise, and time that isn't logged is rest.
@@ -38,9 +39,17 @@ These are about what's drafted, from `now` on. The log is fact, even where it br
 - A handover is under way if someone qualified sat there up to `now`. The minutes that count are the
   unbroken ones with the same person in charge, or with nobody. If that person has to leave before
   it ends, it starts afresh in the gap.
+- Minutes sat with nobody logged in charge count as a handover with whoever fills the gap, even if
+  some of them came before the position opened or the shift began.
 - A handover under way carries on if it can finish, unless dropping it gives more cover or a clearly
   better draft. If it's already whole, the position changes hands at `now`, and the relief shows
   its last `handover` minutes.
+- A handover under way is dropped if it would need a drafted minute in a `no-relief` period. One
+  that's already whole needs none, so it may end at `now` even in such a period.
+- Whoever is in charge when a `no-relief` period starts, or opens the position during it, stays until
+  it ends or the position closes. They leave sooner only for a time limit, the end of their duty, or
+  the end of a merge with another position that's in such a period too.
+- `--log` goes back 24 hours even at the shift's end, though the next shift's file takes only 12.
 - Logged time within the shift counts toward hours wanted, each "works" total and the even share of
   work, even where it broke a rule. Time before the shift counts only toward limits and rests.
 - A rest is all the time from the end of someone's work to the start of their next work. Time off
@@ -65,7 +74,8 @@ These are about what's drafted, from `now` on. The log is fact, even where it br
   enough work to be worth the handovers. Leave out the `combine` line to prevent it.
 - A merge has to be quiet during its handovers too, and is split by the minute that it stops being so.
 - When a merge ends with no relief, the controller keeps the position that's listed first. That goes
-  for positions that the log has together at `now` too.
+  for positions that the log has together at `now` too. But a position that's in a `no-relief` period,
+  even its first minute, comes before any that isn't, and they keep what may still be worked with it.
 - A closed position with no traffic figure counts as having no traffic.
 - Cover comes first. After it, the planner weighs training, practice, few handovers, an even share
   of work, and reliefs that start on a multiple of five minutes.
