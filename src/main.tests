@@ -610,3 +610,13 @@ test "--log refuses any other time" with scenarios {
       == refusal("--log needs a time after 06:00 and by 09:00, not '{time}'")
   })
 }
+
+test "a wrong no-relief line is refused by its number" with scenarios {
+  shift = small_shift.replace("09:00", "08:00").replace("20m", "30m")
+  with_tool(() => {
+    expect run_command("", input: shift + "no-relief GC 07:00-07:30\n")
+      == refusal("line 7: no earlier line declares the position 'GC'")
+    expect run_command("", input: shift + "no-relief LC 07:30-08:01\n")
+      == refusal("line 7: 07:30-08:01 isn't within the shift")
+  })
+}

@@ -51,6 +51,7 @@ pub data Position {
   open: List<Span>,
   max_time: Length? = none,  // the most minutes that one person may spend here between full breaks
   traffic: List<Traffic> = [],
+  rushes: List<Span> = [],  // its `no-relief` periods, which may touch or overlap
 }
 
 pub data Traffic { span: Span, movements: u32 }  // movements an hour
@@ -89,6 +90,7 @@ pub fn Shift.handovers_under_way(self) -> List<Handover> {
 }
 
 pub fn Position.is_open(self, minute: Int) -> Bool { @open.any(span => span.has(minute)) }
+pub fn Position.is_in_rush(self, minute: Int) -> Bool { @rushes.any(span => span.has(minute)) }
 pub fn Controller.is_on_duty(self, minute: Int) -> Bool { @duty.any(span => span.has(minute)) }
 
 // An open position with no forecast has unknown traffic, which isn't the same as no traffic.

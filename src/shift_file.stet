@@ -29,6 +29,7 @@ table Keyword | word: Str    | operands: Str {
   now         | "now"        | "TIME"
   worked      | "worked"     | "CONTROLLER POSITION PERIOD..."
   sat         | "sat"        | "CONTROLLER POSITION PERIOD..."
+  no_relief   | "no-relief"  | "POSITION PERIOD..."
 }
 
 // The `now` line, which may stand anywhere. Its time is in minutes after midnight.
@@ -94,6 +95,7 @@ fn Reader.read_line(edit self, line: Int, word: Str, operands: [Str]) {
     (:worked | :sat, [name, position, _, ..]) => {
       @add_logged(line, keyword is :worked, name, position, operands[2..])
     }
+    (:no_relief, [name, _, ..]) => @add_rushes(name, operands[1..])
     else => fail BadLine { message: "expected '{keyword.word} {keyword.operands}'" }
   }
 }
@@ -102,6 +104,12 @@ fn Reader.add_position(edit self, name: Str, periods: [Str]) {
   check_new_name(name, @positions.map(position => position.name))
   open = periods.map(period => @period_in_shift(period))
   @positions.push(Position { name, open })
+}
+
+fn Reader.add_rushes(edit self, name: Str, periods: [Str]) {
+  position = @find_position(name)
+  spans = periods.map(period => @period_in_shift(period))
+  @positions[position].rushes.extend(spans)
 }
 
 fn Reader.add_controller(edit self, name: Str, positions: [Str]) {
@@ -196,6 +204,7 @@ fn Reader.finish(take self) -> Shift {
   for edit position in positions {
     if position.open.is_empty() { position.open.push(whole_shift) }
     for edit span in position.open { span.delay(lead_in) }
+    for edit span in position.rushes { span.delay(lead_in) }
     for edit entry in position.traffic { entry.span.delay(lead_in) }
   }
 

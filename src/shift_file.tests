@@ -201,3 +201,20 @@ test "nobody both worked and sat at one position at once" {
   expect mistake_in("{first} Ana LC 20:00-21:00\n{second} Ana LC 21:00-22:00") == "accepted"
   expect mistake_in("{first} Ana LC 21:00-22:00\n{second} Ana GC 21:00-22:00") == "accepted"
 }
+
+test "a position's no-relief periods add up, and move along with a log" {
+  lines = "no-relief gc 23:45-00:10 22:00-22:05\nno-relief GC 00:00-06:00\n"
+  shift = parse(night + lines + each("", "worked Ana LC 21:30-21:40"))
+  expect shift.positions[0].rushes.is_empty()
+  is_marked = List.filled_by(shift.length, minute => shift.positions[1].is_in_rush(minute))
+  expect times.marked_spans(is_marked).map(span => shift.format_span(span))
+    == ["22:00-22:05", "23:45-06:00"]
+}
+
+test "no-relief needs a declared position, and periods within the shift" {
+  expect mistake_in("no-relief CD 23:00-23:30") == "8: no earlier line declares the position 'CD'"
+  expect mistake_in(each("no-relief", "no-relief LC", "no-relief 23:00-23:30"))
+    == "8: expected 'no-relief POSITION PERIOD...'"
+  period = each("21:59-23:00", "05:30-06:01", "12:00-13:00")
+  expect mistake_in("no-relief LC 23:00-23:30 {period}") == "8: {period} isn't within the shift"
+}
