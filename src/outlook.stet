@@ -1,5 +1,6 @@
 // The shift, with tables of when things next change. The planner asks these questions all the time.
 import ./shift { Controller, Shift }
+import ./times { Span }
 
 // For each minute, the first minute from then on at which some condition is false.
 type Deadlines = List<Int>
@@ -8,6 +9,7 @@ pub type Outlook {
   pub readonly shift: Shift,
   open: List<Deadlines>,
   closed: List<Deadlines>,
+  held_up: List<Deadlines>,          // while a handover that started would run into a rush
   qualified: List<List<List<Int>>>,  // by minute and position, with only those who are on duty
   trainees: List<List<Int>>,
   on_duty: List<Deadlines>,
@@ -21,6 +23,12 @@ pub fn Outlook.new(take shift: Shift) -> Outlook {
     open: shift.positions.map(position => deadlines(length, minute => position.is_open(minute))),
     closed: shift.positions.map(position => {
       deadlines(length, minute => not position.is_open(minute))
+    }),
+    held_up: shift.positions.map(position => {
+      deadlines(length, start => {
+        position.is_open(start)
+          and position.has_rush_in(Span { start, end: start + shift.limits.handover })
+      })
     }),
     qualified: List.filled_by(length, minute => {
       people_by_position(
@@ -76,6 +84,13 @@ pub fn Outlook.is_open(self, position: Int, now: Int) -> Bool { @open_until(posi
 pub fn Outlook.is_opening(self, position: Int, now: Int) -> Bool {
   if not @is_open(position, now) { return false }
   if now == @shift.now() { not @shift.was_open(position) } else { not @is_open(position, now - 1) }
+}
+
+// The first minute from `now` on at which no rush keeps a relief from starting. Whoever opens a
+// position needs no handover, and so needn't wait.
+pub fn Outlook.next_relief(self, position: Int, now: Int) -> Int {
+  clear = @held_up[position][now]
+  if clear > now and not @is_opening(position, now) { clear } else { now }
 }
 
 // The minute at which one person could no longer have all these positions.

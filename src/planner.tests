@@ -456,6 +456,33 @@ test "a whole handover frees its giver for another, but never makes a busy merge
   expect stints(kept, 0) == "GAP 30" and stints(kept, 1) == "Ben 30"
 }
 
+test "a handover under way is dropped only if it needs a drafted minute in a rush" {
+  log = ana_since_nine + "sat Ben LC 09:58-10:00\nno-relief LC "
+  expect stints(from_ten(log + "09:00-10:00 10:03-10:30"), 0) == "Ana 3, Ben 27"
+  expect stints(from_ten(log + each("09:00-10:30", "10:02-10:30")), 0) == "Ana 30"
+  whole = ana_since_nine + "sat Ben LC 09:55-10:00\nno-relief LC 09:30-10:30"
+  expect stints(from_ten(whole), 0) == "Ben 30"
+}
+
+test "a rush keeps nobody past a limit or their duty, and the gap outlasts it" {
+  (limit, expected) = each(
+    ("", "Ana 120, GAP 20, Ben 40"),
+    ("max-time LC 100m", "Ana 100, GAP 40, Ben 40"),
+    ("duty Ana 06:00-07:45", "Ana 105, GAP 35, Ben 40"),
+  )
+  facts = ana_and_ben + "duty Ben 07:26-09:00\nno-relief LC 07:30-08:15\n{limit}"
+  expect stints(plan_for("06:00-09:00", facts), 0) == expected
+}
+
+test "someone else may reopen a position that closes during a rush" {
+  facts = ana_and_ben.replace("position LC", "position LC 06:00-06:30 06:31-07:00")
+  rotation = plan_for(
+    "06:00-07:00",
+    facts + "duty Ana 06:00-06:30\nduty Ben 06:31-07:00\nno-relief LC 06:00-07:00",
+  )
+  expect rotation.is_fully_covered()
+}
+
 // The check allows a handover that leads nowhere, but it would waste someone's time.
 fn expect_handovers_to_finish(rotation: Rotation) {
   for minute, row in rotation.rows {

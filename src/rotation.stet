@@ -50,6 +50,7 @@ pub type Rotation { pub readonly shift: Shift, pub readonly rows: Rows }
   claim starts_with_the_log(@shift, @rows)
   claim everyone_is_fit(@shift, @rows)
   claim every_handover_is_whole(@shift, @rows)
+  claim no_handover_is_in_a_rush(@shift, @rows)
   claim merges_only_when_quiet(@shift, @rows)
   claim every_trainee_has_an_instructor(@shift, @rows)
   claim everyone_rests_in_time(@shift, @rows)
@@ -60,6 +61,7 @@ pub type Violation =
   | changed_log
   | unfit
   | short_handover
+  | handover_in_rush
   | bad_merge
   | bad_training
   | overworked
@@ -75,6 +77,7 @@ pub fn approve(take shift: Shift, take rows: Rows) -> Rotation {
   if not starts_with_the_log(shift, rows) { fail Violation.changed_log }
   if not everyone_is_fit(shift, rows) { fail Violation.unfit }
   if not every_handover_is_whole(shift, rows) { fail Violation.short_handover }
+  if not no_handover_is_in_a_rush(shift, rows) { fail Violation.handover_in_rush }
   if not keeps_traffic_limits(shift, rows) { fail Violation.bad_merge }
   if not every_trainee_has_an_instructor(shift, rows) { fail Violation.bad_training }
   if not keeps_max_work(shift, rows) { fail Violation.overworked }
@@ -87,6 +90,7 @@ spec fn keeps_every_rule(shift: Shift, rows: Rows) -> Bool {
     and starts_with_the_log(shift, rows)
     and everyone_is_fit(shift, rows)
     and every_handover_is_whole(shift, rows)
+    and no_handover_is_in_a_rush(shift, rows)
     and merges_only_when_quiet(shift, rows)
     and every_trainee_has_an_instructor(shift, rows)
     and everyone_rests_in_time(shift, rows)
@@ -185,6 +189,17 @@ fn every_handover_is_whole(shift: Shift, rows: Rows) -> Bool {
             rows[earlier][position].is_beside(seat.responsible)
               and rows[earlier][position].responsible == rows[minute - 1][position].responsible
           })
+    }
+  }
+}
+
+// Nobody is drafted to sit through a handover in one of that position's `no-relief` periods.
+fn no_handover_is_in_a_rush(shift: Shift, rows: Rows) -> Bool {
+  require has_shape(shift, rows)
+
+  every minute, row in rows {
+    minute < shift.now() or every position, seat in row {
+      seat.incoming is none or not shift.positions[position].is_in_rush(minute)
     }
   }
 }

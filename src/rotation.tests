@@ -122,3 +122,19 @@ test "minutes sat count toward a handover, if they're with the same giver" {
   hasty = each("BBB...", ".BB... B.....", "ABB...")
   expect approve(shift, shift.log + draw([hasty, "......"])) fails :short_handover
 }
+
+test "a handover may touch a rush of its position, but have no minute in it" {
+  lc = each("AAAABBBB ..BB....", "AA..BBBB ..BB....")
+  expect violation(lc, facts: "no-relief LC 00:00-00:02 00:04-00:08") is none
+  expect violation(lc, facts: "no-relief GC 00:00-00:08") is none
+  period = each("00:00-00:03", "00:03-00:04", "00:00-00:08")
+  expect violation(lc, facts: "no-relief LC {period}") == :handover_in_rush
+}
+
+test "a rush may have logged handovers, and trainees who come and go" {
+  facts = "no-relief LC 00:00-00:08\n"
+  expect violation("AAAAAA.. ........ ..CC....", facts: facts + lessons) is none
+  log = "now 00:02\nworked A LC 00:00-00:02\nsat B LC 00:00-00:02"
+  shift = shift_file.parse(tower + facts + log)
+  _ = approve(shift, shift.log + draw(["BBB...", "......"]))
+}

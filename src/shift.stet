@@ -73,7 +73,8 @@ pub data Controller {
 pub data Goal { position: Int, minutes: Length }
 
 // The handovers that the log has under way, with those that would end soonest first. Only minutes
-// with the same person in charge count, or with nobody.
+// with the same person in charge count, or with nobody. Any that would need a drafted minute in a
+// rush is left out.
 pub fn Shift.handovers_under_way(self) -> List<Handover> {
   var handovers = List<Handover>()
   seats = @log.last() else return handovers
@@ -82,7 +83,9 @@ pub fn Shift.handovers_under_way(self) -> List<Handover> {
       if not @was_open(position) or not @controllers[who].qualified.has(position) { continue }
       last_away = @log.find_last_where(row => not row[position].sat.has(who)) else -1
       start = max(last_away + 1, @stint_start(position))
-      handovers.push(Handover { who, position, takeover: max(start + @limits.handover, @now()) })
+      takeover = max(start + @limits.handover, @now())
+      if @positions[position].has_rush_in(Span { start: @now(), end: takeover }) { continue }
+      handovers.push(Handover { who, position, takeover })
     }
   }
 
@@ -92,6 +95,10 @@ pub fn Shift.handovers_under_way(self) -> List<Handover> {
 pub fn Position.is_open(self, minute: Int) -> Bool { @open.any(span => span.has(minute)) }
 pub fn Position.is_in_rush(self, minute: Int) -> Bool { @rushes.any(span => span.has(minute)) }
 pub fn Controller.is_on_duty(self, minute: Int) -> Bool { @duty.any(span => span.has(minute)) }
+
+pub fn Position.has_rush_in(self, minutes: Span) -> Bool {
+  minutes.length() > 0 and @rushes.any(rush => rush.overlaps(minutes))
+}
 
 // An open position with no forecast has unknown traffic, which isn't the same as no traffic.
 pub fn Position.traffic_at(self, minute: Int) -> u32? {

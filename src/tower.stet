@@ -192,17 +192,19 @@ pub fn Tower.stay_until(self, outlook: Outlook, who: Int, position: Int) -> Int 
   min(end, @now + max_time - person.time_at[position])
 }
 
-// The minute from which a relief that starts now would be responsible. Whoever opens a position
-// needs no handover.
+// The minute from which a relief that starts as soon as it may would be responsible. Whoever opens
+// a position needs no handover.
 pub fn Tower.takeover_minute(self, outlook: Outlook, position: Int) -> Int {
   if not outlook.is_open(position, @now) { return outlook.closed_until(position, @now) }
-  if outlook.is_opening(position, @now) { @now } else { @now + outlook.shift.limits.handover }
+  if outlook.is_opening(position, @now) { return @now }
+  outlook.next_relief(position, @now) + outlook.shift.limits.handover
 }
 
-// Whether whoever is in charge of this position would stay to the end of a handover that starts
-// now.
+// Whether a handover that starts now would be clear of this position's rushes, and whoever is in
+// charge would stay to its end.
 pub fn Tower.can_hand_over(self, outlook: Outlook, position: Int) -> Bool {
-  @holder_stays_until(outlook, position, @takeover_minute(outlook, position))
+  outlook.next_relief(position, @now) == @now
+    and @holder_stays_until(outlook, position, @takeover_minute(outlook, position))
 }
 
 fn Tower.holder_stays_until(self, outlook: Outlook, position: Int, takeover: Int) -> Bool {
