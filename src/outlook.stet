@@ -81,6 +81,10 @@ pub fn Outlook.on_duty_until(self, who: Int, now: Int) -> Int { @on_duty[who][no
 
 pub fn Outlook.is_open(self, position: Int, now: Int) -> Bool { @open_until(position, now) > now }
 
+pub fn Outlook.is_in_rush(self, position: Int, now: Int) -> Bool {
+  @shift.positions[position].is_in_rush(now)
+}
+
 pub fn Outlook.is_opening(self, position: Int, now: Int) -> Bool {
   if not @is_open(position, now) { return false }
   if now == @shift.now() { not @shift.was_open(position) } else { not @is_open(position, now - 1) }

@@ -483,6 +483,36 @@ test "someone else may reopen a position that closes during a rush" {
   expect rotation.is_fully_covered()
 }
 
+test "when a merge ends, its controller keeps the position that's in a rush" {
+  facts = two_positions + "traffic 06:00-06:40 LC 5 GC 4\nno-relief GC "
+  rotation = plan_for("06:00-07:00", facts + each("06:30-06:41", "06:40-06:50"))
+  expect stints(rotation, 0) == "Ana 40, GAP 20" and stints(rotation, 1) == "Ana 60"
+}
+
+test "with both positions in a rush or neither, the merge ends with the first kept" {
+  rushes = each("06:30-06:50\nno-relief LC 06:30-06:50", "06:30-06:40 06:41-06:50")
+  facts = two_positions + "traffic 06:00-06:40 LC 5 GC 4\nno-relief GC {rushes}"
+  rotation = plan_for("06:00-07:00", facts)
+  expect stints(rotation, 0) == "Ana 60" and stints(rotation, 1) == "Ana 40, GAP 20"
+}
+
+test "of a logged desk that's too busy, a rush is kept with whatever may be worked beside it" {
+  facts = """
+    position LC
+    position GC
+    position CD
+    traffic 06:00-07:00 GC 1 CD 1
+    combine GC CD below 5
+    no-relief CD 06:00-06:30
+    controller Ana LC GC CD
+    worked Ana LC 05:50-06:00
+    worked Ana GC 05:50-06:00
+    worked Ana CD 05:50-06:00
+    """
+  rotation = plan_for("06:00-07:00", facts)
+  expect [0, 1, 2].map(position => stints(rotation, position)) == ["GAP 60", "Ana 60", "Ana 60"]
+}
+
 // The check allows a handover that leads nowhere, but it would waste someone's time.
 fn expect_handovers_to_finish(rotation: Rotation) {
   for minute, row in rotation.rows {
@@ -527,6 +557,16 @@ test "no tactic breaks a rule after any log" (small: SmallWorld, seed: Int) {
   for _ in 0..20 {
     var world = small.world()
     world.add_any_log(edit rng)
+    expect_handovers_to_finish(any_draft(shift_from(world.file()), edit rng))
+  }
+}
+
+test "no tactic breaks a rule around any rushes" (small: SmallWorld, seed: Int) {
+  var rng = random.new(seed)
+  for _ in 0..20 {
+    var world = small.world()
+    world.add_any_rushes(edit rng)
+    if rng.chance(0.5) { world.add_any_log(edit rng) }
     expect_handovers_to_finish(any_draft(shift_from(world.file()), edit rng))
   }
 }

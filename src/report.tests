@@ -191,6 +191,7 @@ fn expect_gaps(world: World, output: Str, board: Board) {
 fn expect_handovers(world: World, board: Board) {
   for minute in world.now..world.length {
     for position, cell in board.at(minute) {
+      expect cell.incoming is none or not world.is_in_rush(position, minute)
       before = board.at(minute - 1)[position]
       if cell.responsible is none or not before.is_open { continue }
       if cell.responsible == before.responsible { continue }
@@ -228,7 +229,7 @@ fn expect_breaks(world: World, board: Board) {
 }
 
 // Whoever is in charge leaves a gap only if they have to: for a limit, the end of their duty, or a
-// merge that's too busy.
+// merge that's too busy. In a rush, only a merge with rushes that are listed earlier counts.
 fn expect_people_to_stay(world: World, board: Board) {
   for minute in world.now..world.length {
     before = board.at(minute - 1)
@@ -244,6 +245,12 @@ fn expect_people_to_stay(world: World, board: Board) {
 
       time_here = stretch.count(earlier => board.at(earlier)[position].people().has(who))
       desk = indexes(row.size).filter(other => {
+        if world.is_in_rush(position, minute) and other != position {
+          return other < position
+            and world.is_in_rush(other, minute)
+            and row[other].responsible == who
+        }
+
         row[other].is_open and (before[other].responsible == who or row[other].people().has(who))
       })
 
@@ -491,6 +498,24 @@ test "replans keep every rule on a shift of ordinary length" (seed: Int) {
   set_time_limit(120s)
   var rng = random.new(seed)
   expect_replans_to_keep_every_rule(worlds.ordinary_world(edit rng), edit rng)
+}
+
+// Drafts the whole shift with any rushes, and then replans it.
+fn expect_rushes_to_keep_every_rule(take world: World, edit rng: random.Rng) {
+  world.add_any_rushes(edit rng)
+  expect_every_rule(world, render(planner.any_draft(shift_from(world.file()), edit rng)))
+  expect_replans_to_keep_every_rule(world, edit rng)
+}
+
+test "drafts with rushes keep every rule" (small: SmallWorld, seed: Int) {
+  var rng = random.new(seed)
+  expect_rushes_to_keep_every_rule(small.world(), edit rng)
+}
+
+test "drafts with rushes keep every rule on a shift of ordinary length" (seed: Int) {
+  set_time_limit(120s)
+  var rng = random.new(seed)
+  expect_rushes_to_keep_every_rule(worlds.ordinary_world(edit rng), edit rng)
 }
 
 test "the quiet periods are listed" {

@@ -14,7 +14,11 @@ pub data World {
   combinations: List<WorldCombination>,
   now: Int = 0,
   log: List<WorldEntry> = [],
+  rushes: List<WorldRush> = [],
 }
+
+// A `no-relief` line. `end` isn't included.
+pub data WorldRush { position: Int, start: Int, end: Int }
 
 // A line of the log. Minutes before the shift are negative, and `end` isn't included.
 pub data WorldEntry { who: Int, position: Int, is_in_charge: Bool, start: Int, end: Int }
@@ -51,6 +55,10 @@ pub fn World.file(self) -> Text {
       period = @periods_text([(15 * quarter, min(15 * quarter + 15, @length) - 1)])
       text.add("traffic {period} P{index} {movements}\n")
     }
+  }
+
+  for rush in @rushes {
+    text.add("no-relief P{rush.position} {@time_text(rush.start)}-{@time_text(rush.end)}\n")
   }
 
   for combination in @combinations {
@@ -211,6 +219,20 @@ fn ordinary_person(edit rng: Rng, length: Int, positions: Int) -> WorldPerson {
     wanted: List.filled_by(positions, _ => {
       if rng.chance(0.15) { about(edit rng, 30, 240) } else { none }
     }),
+  }
+}
+
+pub fn World.is_in_rush(self, position: Int, minute: Int) -> Bool {
+  @rushes.any(rush => rush.position == position and rush.start <= minute < rush.end)
+}
+
+// They may touch, overlap, or be too long for anyone to see through. Many start as traffic changes.
+pub fn World.add_any_rushes(edit self, edit rng: Rng) {
+  for _ in 0..rng.between(1, 3 * @positions.size) {
+    minute = about(edit rng, 0, @length - 1)
+    start = if rng.chance(0.3) { minute / 15 * 15 } else { minute }
+    end = min(start + about(edit rng, 1, @max_work + 5), @length)
+    @rushes.push(WorldRush { position: rng.below(@positions.size), start, end })
   }
 }
 
