@@ -2,7 +2,7 @@
 // known rotation in which desks are regrouped at random, and allows little else: people have just
 // the qualifications that it uses, and only its merges are quiet.
 import random { Rng }
-import ./examples { logged_until, shift_from }
+import ./examples { logged_until, shift_from, with_rushes }
 import ./planner
 import ./rotation { Rotation, Rows, Seat, positions_where }
 import ./worlds { World, WorldCombination, WorldPerson, WorldPosition, indexes }
@@ -101,5 +101,12 @@ test "a shift that's being regrouped at now is covered" {
   seed = each(0..70)
   now = minutes_between_moves * (1 + seed % 5) + seed % (handover + 2)
   known = logged_until(known_rotation(seed), now)
+  expect planner.plan(known.shift, planner.default_searches).is_fully_covered()
+}
+
+test "a shift that can be covered by regrouping desks between their rushes is" {
+  set_time_limit(120s)
+  seed = each(0..70)
+  known = with_rushes(known_rotation(seed), seed)
   expect planner.plan(known.shift, planner.default_searches).is_fully_covered()
 }

@@ -1,7 +1,7 @@
 // Whether the planner finds cover where cover is possible. Each shift here is made from a rotation
 // that passes the check, so a draft with more gaps than that would call someone in for nothing.
 import random { Rng }
-import ./examples { logged_until, shift_from }
+import ./examples { logged_until, shift_from, with_rushes }
 import ./planner
 import ./rotation { Rotation, Rows, Seat }
 import ./worlds { World, WorldCombination, WorldPerson, WorldPosition, about, indexes }
@@ -181,6 +181,20 @@ test "a shift that can still be covered after its log is" {
     expect planner.plan(rest.shift, 48).is_fully_covered()
   } else {
     expect_no_worse_than(rest)
+  }
+}
+
+test "a shift that can be covered around its rushes is" {
+  set_time_limit(120s)
+  seed = each(0..25)
+  staff = each(Staff.narrow, Staff.tight)
+  known = with_rushes(known_rotation(seed, staff, absent: 0), seed)
+
+  // The default leaves a gap of 13 minutes on this shift, and so do 48 searches.
+  if seed == 6 and staff is :tight {
+    expect planner.plan(known.shift, 100).is_fully_covered()
+  } else {
+    expect_no_worse_than(known)
   }
 }
 

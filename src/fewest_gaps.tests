@@ -40,6 +40,7 @@ fn next_states(world: World, state: State, minute: Int) -> List<State> {
     if not is_known and not is_opening { continue }
     for incoming in choices {
       if incoming is not none and incoming == responsible { continue }
+      if incoming is not none and world.is_in_rush(0, minute) { continue }
       people = List.filled_by(world.people.size, who => {
         state.people[who].after_step(world, responsible == who or incoming == who)
       })
@@ -56,7 +57,23 @@ data Shortfall { minutes: Int = 0, gaps: Int = 0 }
 
 Shortfall is Ordered
 
-fn least_shortfall(world: World) -> Shortfall {
+// Whether this step keeps to two rules of NOTES.md: nobody leaves a gap before they must, and a gap
+// is filled as soon as it can be.
+fn holds_nobody_back(world: World, state: State, next: State, minute: Int) -> Bool {
+  if not next.is_gap { return true }
+  if [state.responsible, state.incoming].any(seated => {
+    seated is some(who) and can_work(world, state, who, minute)
+  }) {
+    return false
+  }
+
+  next.incoming is not none or world.is_in_rush(0, minute) or every who, person in world.people {
+    state.people[who] != Tiredness {}
+      or not (is_during(person.duty, minute) and is_during(person.duty, minute + step))
+  }
+}
+
+fn least_shortfall(world: World, may_hold_back: Bool = true) -> Shortfall {
   rested = world.people.map(_ => Tiredness {})
   var best = Map<State, Shortfall>()
   best[State { responsible: none, incoming: none, is_gap: false, people: rested }] = Shortfall {}
@@ -64,6 +81,7 @@ fn least_shortfall(world: World) -> Shortfall {
     var reached = Map<State, Shortfall>()
     for state, so_far in best {
       for next in next_states(world, state, minute) {
+        if not may_hold_back and not holds_nobody_back(world, state, next, minute) { continue }
         shortfall = Shortfall {
           minutes: so_far.minutes + step * Int(next.is_gap),
           gaps: so_far.gaps + Int(next.is_gap and not state.is_gap),
@@ -136,4 +154,31 @@ test "a draft has the fewest minutes of gap and the fewest gaps, but for the kno
   least = least_shortfall(world)
   expect gaps.sum(gap => gap.length()) - least.minutes == known_excess(seed).minutes
   expect gaps.size - least.gaps == known_excess(seed).gaps
+}
+
+fn rushed_world(seed: Int) -> World {
+  var world = short_staffed_world(seed), rng = random.new(-seed)
+  for _ in 0..rng.between(1, 3) {
+    start = step * rng.below(world.length / step)
+    end = min(start + step * rng.between(1, 15), world.length)
+    world.rushes.push(worlds.WorldRush { position: 0, start, end })
+  }
+
+  world
+}
+
+// Each gap counts for a handover too, as it does for the planner. On two seeds the model uses a
+// stand-in who has to go before the person relieved can be back, which the planner never does.
+test "around rushes, only a rotation that holds someone back leaves less to fill" {
+  set_time_limit(120s)
+  seed = each(0..250)
+  world = rushed_world(seed)
+  gaps = planner.plan(shift_from(world.file()), 2).gaps(0)
+  least = least_shortfall(world, may_hold_back: false)
+  excess = gaps.sum(gap => gap.length() + step) - (least.minutes + step * least.gaps)
+  match seed {
+    54 => expect excess == 10
+    226 => expect excess == 20
+    else => expect excess <= 0
+  }
 }

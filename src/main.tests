@@ -826,3 +826,42 @@ test "a handover under way in a rush starts afresh after it" with scenarios {
     """
   expect_draft(shift, draft)
 }
+
+test "a relief comes early, to end just as a rush starts" with scenarios {
+  shift = """
+    shift 06:00-09:00
+    max-work 2h
+    min-break 30m
+    handover 5m
+    position LC
+    no-relief LC 07:12-08:30
+    controller Ana LC
+    controller Ben LC
+    duty Ana 06:00-08:00
+    duty Ben 07:07-09:00
+    """
+  draft = """
+    Draft rotation for 06:00-09:00
+
+    Every open position is covered.
+
+    BOARD ("A > B" is a handover from A to B, and "A + T" is A instructing T)
+      From   LC
+      06:00  Ana
+      07:07  Ana > Ben
+      07:12  Ben
+
+    RELIEFS
+      07:07-07:12  Ben takes LC from Ana, who takes a break
+
+    CONTROLLERS
+      Ana  works 1h12m
+           06:00-07:12  LC
+           07:12-08:00  break
+      Ben  works 1h53m
+           07:07-07:12  taking over LC
+           07:12-09:00  LC
+
+    """
+  expect_draft(shift, draft)
+}

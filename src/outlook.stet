@@ -9,7 +9,8 @@ pub type Outlook {
   pub readonly shift: Shift,
   open: List<Deadlines>,
   closed: List<Deadlines>,
-  held_up: List<Deadlines>,          // while a handover that started would run into a rush
+  held_up: List<Deadlines>,  // while a handover that started would run into a rush
+  no_new_rush: Deadlines,
   qualified: List<List<List<Int>>>,  // by minute and position, with only those who are on duty
   trainees: List<List<Int>>,
   on_duty: List<Deadlines>,
@@ -24,11 +25,11 @@ pub fn Outlook.new(take shift: Shift) -> Outlook {
     closed: shift.positions.map(position => {
       deadlines(length, minute => not position.is_open(minute))
     }),
-    held_up: shift.positions.map(position => {
-      deadlines(length, start => {
-        position.is_open(start)
-          and position.has_rush_in(Span { start, end: start + shift.limits.handover })
-      })
+    held_up: List.filled_by(shift.positions.size, position => {
+      deadlines(length, minute => is_held_up(shift, position, minute))
+    }),
+    no_new_rush: deadlines(length, minute => {
+      shift.positions.all(position => position.rushes.all(rush => rush.start != minute))
     }),
     qualified: List.filled_by(length, minute => {
       people_by_position(
@@ -50,6 +51,20 @@ pub fn Outlook.new(take shift: Shift) -> Outlook {
     }),
     shift,
   }
+}
+
+// Whoever opens a position needs no handover, so no rush holds them up.
+fn is_held_up(shift: Shift, position: Int, start: Int) -> Bool {
+  details = shift.positions[position]
+  was_open = if start == shift.now() {
+    shift.was_open(position)
+  } else {
+    details.is_open(start - 1)
+  }
+
+  was_open
+    and details.is_open(start)
+    and details.has_rush_in(Span { start, end: start + shift.limits.handover })
 }
 
 fn people_by_position(shift: Shift, belongs: fn(Controller, Int) -> Bool) -> List<List<Int>> {
@@ -90,11 +105,23 @@ pub fn Outlook.is_opening(self, position: Int, now: Int) -> Bool {
   if now == @shift.now() { not @shift.was_open(position) } else { not @is_open(position, now - 1) }
 }
 
-// The first minute from `now` on at which no rush keeps a relief from starting. Whoever opens a
-// position needs no handover, and so needn't wait.
-pub fn Outlook.next_relief(self, position: Int, now: Int) -> Int {
-  clear = @held_up[position][now]
-  if clear > now and not @is_opening(position, now) { clear } else { now }
+// The first minute from `now` on at which a rush starts, at any position.
+pub fn Outlook.next_rush(self, now: Int) -> Int { @no_new_rush[now] }
+
+// The first minute from `now` on at which no rush keeps a relief from starting.
+pub fn Outlook.next_relief(self, position: Int, now: Int) -> Int { @held_up[position][now] }
+
+// The last minute in `now..=wanted` at which no rush keeps a relief of this desk from starting.
+pub fn Outlook.last_relief(self, desk: [Int], now: Int, wanted: Int) -> Int? {
+  var start = wanted
+  while start >= now {
+    held = desk.first_where(position => @next_relief(position, start) > start) else return start
+
+    // Go back past all the minutes that the same rush holds up.
+    start = @held_up[held].partition_point(clear => clear <= start) - 1
+  }
+
+  none
 }
 
 // The minute at which one person could no longer have all these positions.

@@ -513,6 +513,44 @@ test "of a logged desk that's too busy, a rush is kept with whatever may be work
   expect [0, 1, 2].map(position => stints(rotation, position)) == ["GAP 60", "Ana 60", "Ana 60"]
 }
 
+fn draft_without_search(hours: Str, facts: Str) -> Rotation {
+  shift = shift_from("shift {hours}\n{usual_limits}{facts}")
+  draft(Outlook(shift), List.filled(block_count(shift), Tactic.plain(shift)))
+}
+
+test "a relief comes before rushes with no room for a handover between them, without a search" {
+  rushes = each("07:12-08:30", "07:40-07:56 07:12-07:40", "07:12-07:30 07:34-07:52 07:56-08:30")
+  rotation = draft_without_search("06:00-09:00", ana_and_ben + "no-relief LC {rushes}")
+  expect stints(rotation, 0) == "Ana 72, Ben 108"
+}
+
+test "a chain starts early for a rush at one of its links, without a search" {
+  facts = "duty Ana 06:00-07:00\nduty Dee 06:10-08:00\nno-relief GC 06:31-07:30"
+  rotation = draft_without_search("06:00-08:00", ladder + facts)
+  expect stints(rotation, 2) == "Cy 26, Dee 94"
+  expect stints(rotation, 1) == "Ben 31, Cy 89"
+  expect stints(rotation, 0) == "Ana 60, Ben 60"
+}
+
+// If Ben took over before the rush, his own break would leave a gap of 25 minutes.
+test "a relief waits until after a rush if that leaves less to fill" {
+  facts = ana_and_ben + "no-relief LC 07:00-08:01\nduty Ana 06:00-08:00"
+  expect stints(plan_for("06:00-10:00", facts), 0) == "Ana 120, GAP 6, Ben 114"
+}
+
+// If Ben had LC during its rush, nobody could open CD.
+test "a merge that ends during a rush needn't be split before it" {
+  facts = """
+    traffic 06:00-07:00 LC 5 GC 4
+    position CD 06:30-06:55
+    controller Ben LC GC CD
+    duty Ben 06:05-08:00
+    no-relief LC 06:15-08:00
+    """
+  rotation = plan_for("06:00-08:00", two_positions + facts)
+  expect rotation.is_fully_covered() and stints(rotation, 0) == "Ana 120"
+}
+
 // The check allows a handover that leads nowhere, but it would waste someone's time.
 fn expect_handovers_to_finish(rotation: Rotation) {
   for minute, row in rotation.rows {

@@ -5,6 +5,9 @@
 // link is started. When it has freed its person, the next search finds the rest of the chain. A
 // chain can also begin with someone who merges a quiet position with their own, and a merged desk
 // can be handed on whole or a position at a time.
+//
+// Each link has to end before the next one starts. One that would run into a rush of its desk comes
+// before that rush instead, and so do the links that lead up to it.
 import ./outlook { Outlook }
 import ./tactic { Tactic }
 import ./tower { Desk, Tower }
@@ -17,11 +20,15 @@ type Reason =
   | hours     // someone else could use the time there
   | teaching  // it's merged with one on which its holder could be instructing
 
+// A desk whose relief would begin a chain of this many links, and when that has to start.
+data Vacancy { desk: Desk, links: Int, start_by: Int }
+
 // The first link of a chain: `who` takes `desk`. A direct relief is a chain of one link.
 data Chain {
   who: Int,
   desk: Desk,
   links: Int,
+  start_by: Int,
   is_ready: Bool,  // false if `who` is still handing over, or the desk hasn't opened
   rank: Rank,
 }
@@ -97,12 +104,15 @@ fn Dispatcher.keeps_from_teaching(self, tower: Tower, holder: Int, position: Int
 fn Dispatcher.meet(edit self, edit tower: Tower, need: Need) {
   lead = @lead(tower, need.position)
   most_links = tower.seats.size
-  if @slack(tower, need, most_links) > lead { return }
+
+  // Don't search if even the longest chain could wait, and still end before the next rush.
+  soonest_end = min(need.due, @outlook.next_rush(tower.now))
+  if soonest_end - most_links * @outlook.shift.limits.handover - tower.now > lead { return }
 
   // A link to a position that's just opening takes no time, so the next link follows at once.
   for _ in 0..most_links {
     chain = @shortest_chain(tower, need) else return
-    if @slack(tower, need, chain.links) > lead { return }
+    if chain.start_by - tower.now > lead { return }
     if not chain.is_ready or not chain.desk.all(taken => tower.can_hand_over(@outlook, taken)) {
       @reserved.push(chain.who)
       return
@@ -127,24 +137,40 @@ fn Dispatcher.is_waiting_for_round_time(self, tower: Tower) -> Bool {
   @tactic.keeps_round_times and not @outlook.shift.is_round_time(tower.now)
 }
 
-fn Dispatcher.is_urgent(self, tower: Tower, need: Need, links: Int) -> Bool {
-  need.reason is :cover and @slack(tower, need, links) <= 0
+fn Vacancy.is_urgent(self, tower: Tower, need: Need) -> Bool {
+  need.reason is :cover and @start_by <= tower.now
 }
 
-// How many minutes a chain of this length can wait before it has to start.
-fn Dispatcher.slack(self, tower: Tower, need: Need, links: Int) -> Int {
+// When a direct relief has to start. If it's too late for that, this is as soon as one can.
+fn Dispatcher.start_by(self, tower: Tower, need: Need) -> Int {
+  @start_before(tower, [need.position], need.due)
+    else @outlook.next_relief(need.position, tower.now)
+}
+
+// The last start for a handover of this desk that should end by `end`, or that's late already.
+// It's none if a rush is in the way from now until then.
+fn Dispatcher.start_before(self, tower: Tower, desk: [Int], end: Int) -> Int? {
+  wanted = max(end - @outlook.shift.limits.handover, tower.now)
+  if @tactic.foresees_rushes { @outlook.last_relief(desk, tower.now, wanted) } else { wanted }
+}
+
+// The relief of this desk that would free its holder for the next link, unless a rush prevents it.
+fn Dispatcher.vacancy_before(self, tower: Tower, next: Vacancy, take desk: Desk) -> Vacancy? {
   // Opening a position takes no handover, but whoever does it mustn't be in another one by then.
-  handovers = if @outlook.is_open(need.position, tower.now) { links } else { max(links - 1, 1) }
-  need.due - tower.now - handovers * @outlook.shift.limits.handover
+  end = max(next.start_by, @outlook.closed_until(next.desk[0], tower.now))
+  start_by = try @start_before(tower, desk, end)
+  Vacancy { desk, links: next.links + 1, start_by }
 }
 
 // Searches outward from the position in need, through the desks of those who could take it.
 fn Dispatcher.shortest_chain(self, tower: Tower, need: Need) -> Chain? {
-  var frontier: List<Desk> = [[need.position]], visited = List<Int>(), links = 1
+  direct = Vacancy { desk: [need.position], links: 1, start_by: @start_by(tower, need) }
+  var frontier: List<Vacancy> = [direct], visited = List<Int>()
   if tower.seats[need.position].responsible is some(holder) { visited.push(holder) }
   while not frontier.is_empty() {
-    var best: Chain? = none, further = List<Desk>()
-    for desk in frontier {
+    var best: Chain? = none, further = List<Vacancy>()
+    for vacancy in frontier {
+      Vacancy { desk, links, .. } = vacancy
       for who in @outlook.available_for(desk[0], tower.now) {
         if @reserved.has(who) or visited.has(who) { continue }
         if need.reason is :hours
@@ -155,18 +181,20 @@ fn Dispatcher.shortest_chain(self, tower: Tower, need: Need) -> Chain? {
 
         until = @useful_stay(tower, who, desk, desk) else continue
         if not tower.is_free(who) {
-          keep_better(edit best, @merging_link(tower, need, who, desk, links))
+          keep_better(edit best, @merging_link(tower, need, who, vacancy))
         }
 
         if not @stays_long_enough(tower, need, until) { continue }
         kept = tower.kept_by(who)
         if kept.is_empty() {
-          keep_better(edit best, @relieving_link(tower, need, who, desk, links, until))
+          keep_better(edit best, @relieving_link(tower, need, who, vacancy, until))
         } else if kept.all(position => tower.seats[position].responsible == who) {
           visited.push(who)
-          further.push(kept)
+          if @vacancy_before(tower, vacancy, kept) is some(whole) { further.push(whole) }
           if @tactic.splits_desks and kept.size > 1 {
-            for position in kept { further.push([position]) }
+            for position in kept {
+              if @vacancy_before(tower, vacancy, [position]) is some(one) { further.push(one) }
+            }
           }
         }
       }
@@ -175,7 +203,6 @@ fn Dispatcher.shortest_chain(self, tower: Tower, need: Need) -> Chain? {
     // Only someone who moves on without a break can complete a chain that isn't urgent.
     if best is not none or (need.reason is not :cover and not @tactic.moves_on) { return best }
     frontier = further
-    links += 1
   }
 
   none
@@ -199,14 +226,14 @@ fn Dispatcher.relieving_link(
   tower: Tower,
   need: Need,
   who: Int,
-  desk: Desk,
-  links: Int,
+  vacancy: Vacancy,
   until: Int,
 ) -> Chain? {
+  Vacancy { desk, links, start_by } = vacancy
   person = tower.people[who]
   is_open = @outlook.is_open(desk[0], tower.now)
   if not person.is_rested() {
-    is_urgent = @is_urgent(tower, need, links)
+    is_urgent = vacancy.is_urgent(tower, need)
     is_on_break = is_open and person.last_worked < tower.now - 1
     is_allowed = if is_on_break {
       is_urgent and @tactic.cuts_breaks
@@ -221,26 +248,21 @@ fn Dispatcher.relieving_link(
     who,
     desk,
     links,
+    start_by,
     is_ready: is_open and tower.is_free(who),
     rank: @rank(tower, who, desk, until, 0),
   }
 }
 
 // Offers someone who could work the desk together with their own.
-fn Dispatcher.merging_link(
-  self,
-  tower: Tower,
-  need: Need,
-  who: Int,
-  desk: Desk,
-  links: Int,
-) -> Chain? {
+fn Dispatcher.merging_link(self, tower: Tower, need: Need, who: Int, vacancy: Vacancy) -> Chain? {
+  Vacancy { desk, links, start_by } = vacancy
   if @outlook.shift.combinations.is_empty() { return none }
-  if not @tactic.prefers_merges and not @is_urgent(tower, need, links) { return none }
+  if not @tactic.prefers_merges and not vacancy.is_urgent(tower, need) { return none }
   if not tower.can_add_position(who, tower.takeover_minute(@outlook, desk[0])) { return none }
   until = try @useful_stay(tower, who, desk, tower.desk_of(who) + desk)
   rank = @rank(tower, who, desk, until, if @tactic.prefers_merges { 1 } else { -1 })
-  Chain { who, desk, links, is_ready: @outlook.is_open(desk[0], tower.now), rank }
+  Chain { who, desk, links, start_by, is_ready: @outlook.is_open(desk[0], tower.now), rank }
 }
 
 // Prefers whoever needs the hours, then whoever can stay longest, and then whoever has worked

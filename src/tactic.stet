@@ -18,6 +18,7 @@ pub data Tactic {
   uses_stand_ins: Bool = false,
   moves_on: Bool = false,  // whether someone just relieved may go on to a relief that isn't urgent
   cuts_breaks: Bool = true,  // whether an urgent relief may call someone back before they're rested
+  foresees_rushes: Bool = true,  // whether a relief that's due in a rush is urgent just before it
 }
 
 // Relieves people at the last moment.
@@ -49,11 +50,13 @@ pub type Tweak =
   | moves_on(Bool)
   | cuts_breaks(Bool)
   | carries_on(Handover, Bool)
+  | foresees_rushes(Bool)
 
 pub fn Tweak.random(edit rng: random.Rng, shift: Shift) -> Tweak {
   longest = min(shift.limits.max_work, shift.own_length())
   lead = if rng.chance(0.25) { 0 } else { rng.between(0, longest) }
-  match rng.below(16) {
+  has_rushes = shift.positions.any(position => not position.rushes.is_empty())
+  match rng.below(if has_rushes { 17 } else { 16 }) {
     0..=1 => :all_leads(lead)
     2..=3 if shift.controllers.size > 0 => {
       :favor(rng.below(shift.controllers.size), rng.between(-longest, longest))
@@ -70,6 +73,7 @@ pub fn Tweak.random(edit rng: random.Rng, shift: Shift) -> Tweak {
     14 if has_several_learners(shift) => :takes_turns(rng.chance(0.6))
     15 if rng.choice(shift.handovers_under_way()) is some(handover) =>
       :carries_on(handover, rng.chance(0.3))
+    16 => :foresees_rushes(rng.chance(0.5))
     else => :lead(rng.below(shift.positions.size), lead)
   }
 }
@@ -95,5 +99,6 @@ pub fn Tactic.apply(edit self, tweak: Tweak) {
     :cuts_breaks(is_on) => @cuts_breaks = is_on
     :carries_on(handover, true) => @dropped.retain(other => other != handover)
     :carries_on(handover, false) => @dropped.push_unique(handover)
+    :foresees_rushes(is_on) => @foresees_rushes = is_on
   }
 }
