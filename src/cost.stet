@@ -2,8 +2,9 @@
 import ./outlook { Outlook }
 import ./tower { Tower }
 
-// Lower is better. Cover comes first, so no comfort is worth a minute of gap.
-pub data Cost { gaps: Int = 0, discomfort: Int = 0 }
+// Lower is better. Cover comes first, so no comfort is worth a minute of gap. Next comes how often
+// someone has to leave in a rush.
+pub data Cost { gaps: Int = 0, broken_rushes: Int = 0, discomfort: Int = 0 }
 
 pub Cost is Ordered
 
@@ -56,6 +57,9 @@ pub fn Meter.add_minute(edit self, outlook: Outlook, tower: Tower) {
     if @stints[position] is some(stint) {
       if stint.who == seat.responsible { continue }
       @cost.discomfort += change_cost(outlook, stint, tower.now)
+      if seat.responsible is none and outlook.is_in_rush(position, tower.now) {
+        @cost.broken_rushes += 1
+      }
     }
 
     // Whoever fills a gap needs a handover too, so one long gap is better than several short ones.

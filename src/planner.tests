@@ -551,6 +551,23 @@ test "a merge that ends during a rush needn't be split before it" {
   expect rotation.is_fully_covered() and stints(rotation, 0) == "Ana 120"
 }
 
+test "of two equal gaps, the one that would break up a rush is filled, whatever the comfort" {
+  facts = """
+    position LC
+    position GC
+    controller Ana LC
+    controller Ben GC
+    controller Cy LC GC
+    duty Ana 06:00-08:00
+    duty Ben 06:00-08:00
+    duty Cy 07:20-08:15
+
+    """
+  (rush, other) = each(("LC", "GC"), ("GC", "LC"))
+  lines = "no-relief {rush} 07:30-08:15\npractice Cy {other} 1h"
+  expect plan_for("06:00-08:15", facts + lines).gaps(Int(rush == "GC")).is_empty()
+}
+
 // The check allows a handover that leads nowhere, but it would waste someone's time.
 fn expect_handovers_to_finish(rotation: Rotation) {
   for minute, row in rotation.rows {
