@@ -542,3 +542,37 @@ pub proof fn both_sit_through_a_handover(rotation: Rotation, minute: Int, positi
     both_sit_through_a_handover(rotation, minute, position, ago - 1)
   }
 }
+
+// Nobody has to give a briefing in a rush: only a trainee is ever beside whoever is in charge.
+pub proof fn nobody_is_briefed_in_a_rush(
+  rotation: Rotation,
+  position: Int,
+  rush: Span,
+  minute: Int,
+) {
+  require 0 <= position < rotation.shift.positions.size
+  require rotation.shift.positions[position].rushes.has(rush) and rush.start <= minute < rush.end
+  require rotation.shift.now() <= minute < rotation.rows.size
+  claim rotation.rows[minute][position].incoming is none
+    and rotation.rows[minute][position].sat.is_empty()
+}
+
+// Nobody is dropped into a rush that's under way, however many periods it's made of. While the
+// position stays open, whoever is in charge in it, or just after it, has been there all along.
+pub proof fn nobody_joins_a_rush(rotation: Rotation, position: Int, from: Int, to: Int) {
+  require 0 <= position < rotation.shift.positions.size
+  require rotation.shift.now() <= from <= to < rotation.rows.size
+  require every minute in from..to {
+    rotation.shift.positions[position].is_open(minute)
+      and rotation.shift.positions[position].rushes.any(rush => rush.start <= minute < rush.end)
+  }
+
+  claim if rotation.rows[to][position].responsible is some(who) {
+    rotation.rows[from][position].responsible == who
+  }
+
+  if from < to {
+    both_sit_through_a_handover(rotation, to, position, 1)
+    nobody_joins_a_rush(rotation, position, from, to - 1)
+  }
+}
