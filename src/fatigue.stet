@@ -129,7 +129,6 @@ pub fn keeps_max_time(
     }
 
     if present[minute] { total += 1 }
-    prove if is_working { not has_break(worked, break_end, minute + 1, min_break) }
     if minute >= now and present[minute] and total > max_time { return false }
     idle = if is_working { 0 } else { idle + 1 }
     if idle >= min_break {

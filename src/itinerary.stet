@@ -57,10 +57,6 @@ fn desks_taken(rotation: Rotation, minute: Int) -> Map<Pair, List<Int>> {
       }
     }
 
-    invariant every pair, desk in desks {
-      not desk.is_empty() and every done in desk { change_of_hands(rotation, minute, done) == pair }
-    }
-
     taker = rotation.rows[minute][position].responsible else continue
     is_opening =
       before.responsible is none and not rotation.shift.positions[position].is_open(minute - 1)

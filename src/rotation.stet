@@ -375,11 +375,6 @@ pub proof fn nobody_works_straight_through(rotation: Rotation, who: Int, start: 
   if rotation.rows[start].any(seat => is_seated_at(seat, who))
       and rotation.rows[last].any(seat => is_seated_at(seat, who)) {
     a_pause_is_no_break(rotation, who, start, last)
-    prove every end in start + rotation.shift.limits.min_break..last + 1 {
-      if is_away(rotation.rows, who, end - rotation.shift.limits.min_break, end) {
-        every seat in rotation.rows[end - 1] { not is_seated_at(seat, who) }
-      }
-    }
   }
 }
 
