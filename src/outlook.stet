@@ -11,6 +11,7 @@ pub type Outlook {
   closed: List<Deadlines>,
   held_up: List<Deadlines>,  // while a handover that started would run into a rush
   no_new_rush: Deadlines,
+  last_rush_end: Int,
   qualified: List<List<List<Int>>>,  // by minute and position, with only those who are on duty
   trainees: List<List<Int>>,
   on_duty: List<Deadlines>,
@@ -31,6 +32,8 @@ pub fn Outlook.new(take shift: Shift) -> Outlook {
     no_new_rush: deadlines(length, minute => {
       shift.positions.all(position => position.rushes.all(rush => rush.start != minute))
     }),
+    last_rush_end: shift.positions.flat_map(position => position.rushes.map(rush => rush.end)).max()
+      else 0,
     qualified: List.filled_by(length, minute => {
       people_by_position(
         shift,
@@ -109,10 +112,13 @@ pub fn Outlook.is_opening(self, position: Int, now: Int) -> Bool {
 pub fn Outlook.next_rush(self, now: Int) -> Int { @no_new_rush[now] }
 
 // The first minute from `now` on at which no rush keeps a relief from starting.
-pub fn Outlook.next_relief(self, position: Int, now: Int) -> Int { @held_up[position][now] }
+pub fn Outlook.next_relief(self, position: Int, now: Int) -> Int {
+  if now >= @last_rush_end { now } else { @held_up[position][now] }
+}
 
 // The last minute in `now..=wanted` at which no rush keeps a relief of this desk from starting.
 pub fn Outlook.last_relief(self, desk: [Int], now: Int, wanted: Int) -> Int? {
+  if now >= @last_rush_end { return wanted }
   var start = wanted
   while start >= now {
     held = desk.first_where(position => @next_relief(position, start) > start) else return start

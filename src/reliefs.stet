@@ -190,6 +190,7 @@ fn Dispatcher.shortest_chain(self, tower: Tower, need: Need) -> Chain? {
           keep_better(edit best, @relieving_link(tower, need, who, vacancy, until))
         } else if kept.all(position => tower.seats[position].responsible == who) {
           visited.push(who)
+          if best is not none { continue }  // No longer chain will be needed.
           if @vacancy_before(tower, vacancy, kept) is some(whole) { further.push(whole) }
           if @tactic.splits_desks and kept.size > 1 {
             for position in kept {
