@@ -49,3 +49,14 @@ code=0
 [ "$code" = "$(grep -c '^NEEDS ANOTHER PERSON$' replan)" ]
 grep -q '^Draft rotation for 01:02-06:00$' replan
 if sed -n '/^BOARD/,/^$/p' replan | grep -qw C4; then exit 1; fi
+
+# With rushes, it's still covered, and the log of the whole shift has no handover in one.
+{ cat shift.txt; echo 'no-relief P0 18:40-19:20 21:00-21:45'; echo 'no-relief P4 19:30-20:45'; } > rush.txt
+"$PROGRAM" rush.txt --searches 4 --log 06:00 > rushed
+grep -q '^sat .* P0 ' rushed
+awk '$1 == "sat" {
+  split($4, time, "-")
+  if ($3 == "P0" && time[1] < "19:20" && time[2] > "18:40") exit 1
+  if ($3 == "P0" && time[1] < "21:45" && time[2] > "21:00") exit 1
+  if ($3 == "P4" && time[1] < "20:45" && time[2] > "19:30") exit 1
+}' rushed
