@@ -8,6 +8,10 @@ Neither SPEC.md nor a ticket settles these, so the program does what each says.
    and the gap lasts until a handover after the period.
 2. Is seeing a rush through worth a longer gap elsewhere? Today it isn't, since cover comes first. Of
    drafts with equal cover, the planner prefers one in which nobody leaves during a rush.
+3. Should someone with no relief take their break early, to be back for a rush? Today nobody leaves
+   before they must. Take one controller for 06:00-09:00, with `max-work 2h`, `min-break 20m`,
+   `handover 5m` and `no-relief` for 07:45-08:55. The draft flags 08:00-09:00, though a break before
+   the rush would leave only 25 minutes.
 
 ## Rules that must always hold
 These are about what's drafted, from `now` on. The log is fact, even where it broke one of them.
@@ -77,8 +81,8 @@ These are about what's drafted, from `now` on. The log is fact, even where it br
   for positions that the log has together at `now` too. But a position that's in a `no-relief` period,
   even its first minute, comes before any that isn't, and they keep what may still be worked with it.
 - A closed position with no traffic figure counts as having no traffic.
-- Cover comes first. After it, the planner weighs training, practice, few handovers, an even share
-  of work, and reliefs that start on a multiple of five minutes.
+- Cover comes first. Next is that nobody leaves in a rush. After those, the planner weighs training,
+  practice, few handovers, an even share of work, and reliefs that start on a multiple of five minutes.
 - Meeting someone's hours in full counts for more than the minutes alone. Someone who still needs
   hours may make way for another, and a merged desk may be split so that its instructor can teach.
 - Time in charge of merged positions counts as practice on each. Time spent taking over doesn't count.
