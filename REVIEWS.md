@@ -85,7 +85,7 @@ These look deliberate, but each could hurt. I ran them all.
    its `--log 08:00` and `duty Dee 07:00-08:00` to examples/morning.txt. It says that everything is
    covered, and has Dee on LC as late as 11:00. Replacing her old line flags 08:00-08:40. Should
    overlapping duty be refused?
-2. **`--log` needs the same `--searches` as the draft that was followed,** and nothing says so. For
+2. **`--log` needs the same `--searches` as the draft that was followed,** as README.md now says. For
    examples/morning.txt, `--log 09:00` has Ben open LC, and with `--searches 100` it has Ana. A replan
    from the wrong one counts on breaks that nobody had.
 3. **A rush as long as `max-time` leaves a gap, even with people free,** since the handovers on each
