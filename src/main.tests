@@ -865,3 +865,51 @@ test "a relief comes early, to end just as a rush starts" with scenarios {
     """
   expect_draft(shift, draft)
 }
+
+test "a duty line that overlaps an earlier one is refused" with scenarios {
+  shift = """
+    shift 07:00-09:00
+    max-work 2h
+    min-break 30m
+    handover 5m
+    position LC
+    controller Dee LC
+    duty Dee 07:00-09:00
+    now 08:00
+    worked Dee LC 07:00-08:00
+    duty Dee 07:00-08:00
+    """
+  message = "Dee already has duty for part of 07:00-08:00, so change the earlier duty line instead"
+  with_tool(() => {
+    expect run_command("", input: shift) == refusal("line 10: {message}")
+    expect run_command("--log 08:30", input: shift) == refusal("line 10: {message}")
+  })
+}
+
+test "duty lines that touch add up, and so do the periods of one line" with scenarios {
+  shift = """
+    shift 23:00-01:00
+    max-work 2h
+    min-break 30m
+    handover 5m
+    position LC
+    controller Dee LC
+    duty Dee 00:00-00:40 00:30-01:00
+    duty Dee 23:00-00:00
+    """
+  draft = """
+    Draft rotation for 23:00-01:00
+
+    Every open position is covered.
+
+    BOARD ("A > B" is a handover from A to B, and "A + T" is A instructing T)
+      From   LC
+      23:00  Dee
+
+    CONTROLLERS
+      Dee  works 2h
+           23:00-01:00  LC
+
+    """
+  expect_draft(shift, draft)
+}
