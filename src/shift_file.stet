@@ -119,6 +119,15 @@ fn Reader.add_controller(edit self, name: Str, positions: [Str]) {
 }
 
 fn Reader.add_duty(edit self, name: Str, periods: [Str]) {
+  // A line that's meant to cut someone's duty short is never taken as adding to it.
+  claim if succeeds {
+    every who, before in old @controllers {
+      every added in @controllers[who].duty[before.duty.size..] {
+        every minute in added.start..added.end { not before.is_on_duty(minute) }
+      }
+    }
+  }
+
   who = @find_controller(name)
   spans = periods.map(period => @period_in_shift(period))
   @controllers[who].duty.extend(spans)

@@ -1,3 +1,5 @@
+import random
+
 // Its lines are numbered 1 to 7.
 const night = """
   shift 22:00-06:00  # over midnight
@@ -89,6 +91,30 @@ test "several lines about one person add up" {
   ana = parse(night + lines).controllers[0]
   expect ana.duty == [Span { start: 0, end: 60 }, Span { start: 180, end: 240 }]
   expect ana.instructs == [0, 1]
+}
+
+// The periods all lie within a quarter of an hour over midnight, so they often touch or overlap.
+test "duty lines add up, unless two of one person's share a minute" (seed: Int) {
+  var rng = random.new(seed), file = night + "controller Ben\n", on_duty = Set<(Int, Int)>()
+  loop {
+    who = rng.below(2)
+    file.add("duty {[["Ana", "ANA"], ["Ben", "ben"]][who][rng.below(2)]}")
+    var named = Set<(Int, Int)>()
+    for _ in 0..rng.between(1, 3) {
+      start = rng.between(114, 126)
+      end = start + rng.between(1, 3)
+      file.add(" {times.format_time(22 * 60 + start)}-{times.format_time(22 * 60 + end)}")
+      for minute in start..end { named.add((who, minute)) }
+    }
+
+    file.add("\n")
+    if on_duty.has_any(named) { break }
+    on_duty.add_all(named)
+    person = parse(file).controllers[who]
+    expect every minute in 0..480 { person.is_on_duty(minute) == on_duty.has((who, minute)) }
+  }
+
+  expect mistake_in(file[night.size..]).starts_with("{file.count("\n")}: ")
 }
 
 test "traffic and combinations are read" {
