@@ -31,9 +31,11 @@ These are about what's drafted, from `now` on. The log is fact, even where it br
 8. What `--log` prints before the shift's end is accepted in place of that file's own `now`, `worked`
    and `sat` lines, and says exactly who was where.
 9. No drafted minute of a position's handover falls in one of its `no-relief` periods.
+10. A file is never drafted if two of one person's `duty` lines overlap.
 
 ## Other rules
 - Everyone is rested unless the log says otherwise, and time that isn't logged is rest.
+- The periods on one `duty` line add up, even if they overlap.
 - Whoever opens a position needs no handover. The handovers with the shifts before and after aren't
   planned, unless the log has someone in charge up to the shift's start.
 - Whoever is logged in charge up to `now` stays until they're relieved or must leave, which may be at

@@ -130,7 +130,13 @@ fn Reader.add_duty(edit self, name: Str, periods: [Str]) {
 
   who = @find_controller(name)
   spans = periods.map(period => @period_in_shift(period))
-  @controllers[who].duty.extend(spans)
+  edit person = @controllers[who]
+  if spans.find_where(span => person.duty.any(earlier => earlier.overlaps(span))) is some(at) {
+    clash = "{person.name} already has duty for part of {periods[at]}"
+    fail BadLine { message: "{clash}, so change the earlier duty line instead" }
+  }
+
+  person.duty.extend(spans)
 }
 
 fn Reader.add_traffic(edit self, period: Str, pairs: [Str]) {
