@@ -913,3 +913,43 @@ test "duty lines that touch add up, and so do the periods of one line" with scen
     """
   expect_draft(shift, draft)
 }
+
+test "when a merge of three ends, two are kept if another line allows them" with scenarios {
+  shift = """
+    shift 06:00-08:00
+    max-work 2h
+    min-break 30m
+    handover 5m
+    position LC
+    position GC
+    position CD
+    traffic 06:00-07:00 LC 2 GC 2 CD 1
+    traffic 07:00-08:00 LC 4 GC 30 CD 1
+    combine LC GC CD below 10
+    combine LC CD below 10
+    controller Ana LC GC CD
+    no-relief CD 07:03-08:00
+    """
+  draft = """
+    Draft rotation for 06:00-08:00
+
+    NEEDS ANOTHER PERSON
+      07:00-08:00  GC  1h
+
+    BOARD ("A > B" is a handover from A to B, and "A + T" is A instructing T)
+      From   LC   GC   CD
+      06:00  Ana  Ana  Ana
+      07:00  Ana  GAP  Ana
+
+    CONTROLLERS
+      Ana  works 2h
+           06:00-07:00  LC+GC+CD
+           07:00-08:00  LC+CD
+
+    QUIET ENOUGH TO MERGE
+      LC+GC+CD  below 10  06:00-07:00
+      LC+CD     below 10  06:00-08:00
+
+    """
+  expect_draft(shift, draft, exit_code: 1)
+}
