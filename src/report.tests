@@ -229,7 +229,8 @@ fn expect_breaks(world: World, board: Board) {
 }
 
 // Whoever is in charge leaves a gap only if they have to: for a limit, the end of their duty, or a
-// merge that's too busy. In a rush, only a merge with rushes that are listed earlier counts.
+// position that mayn't be worked with those that they keep ahead of it. Positions in a rush come
+// first, and then those that are listed first.
 fn expect_people_to_stay(world: World, board: Board) {
   for minute in world.now..world.length {
     before = board.at(minute - 1)
@@ -245,13 +246,10 @@ fn expect_people_to_stay(world: World, board: Board) {
 
       time_here = stretch.count(earlier => board.at(earlier)[position].people().has(who))
       desk = indexes(row.size).filter(other => {
-        if world.is_in_rush(position, minute) and other != position {
-          return other < position
-            and world.is_in_rush(other, minute)
-            and row[other].responsible == who
-        }
-
-        row[other].is_open and (before[other].responsible == who or row[other].people().has(who))
+        is_kept = row[other].responsible == who and before[other].people().has(who)
+        is_ahead = (not world.is_in_rush(other, minute), other)
+          < (not world.is_in_rush(position, minute), position)
+        other == position or (is_kept and is_ahead)
       })
 
       expect minute - stretch[0] >= world.max_work
@@ -516,6 +514,14 @@ test "drafts with rushes keep every rule on a shift of ordinary length" (seed: I
   set_time_limit(120s)
   var rng = random.new(seed)
   expect_rushes_to_keep_every_rule(worlds.ordinary_world(edit rng), edit rng)
+}
+
+test "drafts keep every rule where merges come and go" {
+  set_time_limit(120s)
+  var rng = random.new(each(0..200))
+  world = worlds.merging_world(edit rng)
+  expect_every_rule(world, render(planner.any_draft(shift_from(world.file()), edit rng)))
+  expect_rushes_to_keep_every_rule(world, edit rng)
 }
 
 test "the quiet periods are listed" {

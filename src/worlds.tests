@@ -182,6 +182,25 @@ pub fn ordinary_world(edit rng: Rng) -> World {
   }
 }
 
+// A few people for more positions, with `combine` lines that overlap and are quiet by turns.
+pub fn merging_world(edit rng: Rng) -> World {
+  length = about(edit rng, 2 * 60, 4 * 60)
+  positions = rng.between(3, 5)
+  World {
+    ..ordinary_world(edit rng),
+    length,
+    positions: List.filled_by(positions, _ => ordinary_position(edit rng, length)),
+    people: List.filled_by(rng.between(1, 3), _ => WorldPerson {
+      ..ordinary_person(edit rng, length, positions),
+      is_qualified: List.filled_by(positions, _ => rng.chance(0.9)),
+    }),
+    combinations: List.filled_by(rng.between(2, 5), _ => WorldCombination {
+      members: rng.sample(indexes(positions), rng.between(2, positions)),
+      limit: rng.between(20, 50),
+    }),
+  }
+}
+
 // Usually a multiple of five, as a supervisor would write it, so that times often coincide.
 pub fn about(edit rng: Rng, low: Int, high: Int) -> Int {
   minutes = rng.between(low, high)
