@@ -32,6 +32,8 @@ These are about what's drafted, from `now` on. The log is fact, even where it br
    and `sat` lines, and says exactly who was where.
 9. No drafted minute of a position's handover falls in one of its `no-relief` periods.
 10. A file is never drafted if two of one person's `duty` lines overlap.
+11. When a merge ends, nobody leaves a position empty that they could still work with the ones that
+    they keep.
 
 ## Other rules
 - Everyone is rested unless the log says otherwise, and time that isn't logged is rest.
@@ -79,9 +81,10 @@ These are about what's drafted, from `now` on. The log is fact, even where it br
 - Quiet positions merge even when there are enough people to keep them apart, where that saves
   enough work to be worth the handovers. Leave out the `combine` line to prevent it.
 - A merge has to be quiet during its handovers too, and is split by the minute that it stops being so.
-- When a merge ends with no relief, the controller keeps the position that's listed first. That goes
+- When a merge ends with no relief, the controller keeps the position that's listed first. Going on in
+  order, they also keep each other one that any `combine` line still allows with those kept. That goes
   for positions that the log has together at `now` too. But a position that's in a `no-relief` period,
-  even its first minute, comes before any that isn't, and they keep what may still be worked with it.
+  even its first minute, comes before any that isn't.
 - A closed position with no traffic figure counts as having no traffic.
 - Cover comes first. Next is that nobody leaves in a rush. After those, the planner weighs training,
   practice, few handovers, an even share of work, and reliefs that start on a multiple of five minutes.

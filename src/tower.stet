@@ -292,26 +292,16 @@ fn Tower.is_overloaded(self, outlook: Outlook, who: Int) -> Bool {
   @is_merged(who) and outlook.together_until(@desk_of(who), @now) <= @now
 }
 
-// Where a merge is no longer quiet, its controller lets go of positions until it is. Those that
-// already have a relief go first, and then those that are listed last, unless any is in a rush.
 fn Tower.split_busy_desks(edit self, outlook: Outlook) {
-  for only_if_relieved in [true, false] {
-    for position in reverse 0..@seats.size {
-      who = @seats[position].responsible else continue
-      if only_if_relieved and @seats[position].incoming is none { continue }
-      if not @is_overloaded(outlook, who) { continue }
-      if @desk_of(who).any(held => outlook.is_in_rush(held, @now)) {
-        @split_around_rush(outlook, who)
-      } else {
-        @seats[position].responsible = none
-      }
-    }
+  for position in 0..@seats.size {
+    who = @seats[position].responsible else continue
+    if @is_overloaded(outlook, who) { @split_desk(outlook, who) }
   }
 }
 
 // Leaves this person each position that may be worked with those that they already keep. Those in
-// a rush come first, so one of them is given up only for another.
-fn Tower.split_around_rush(edit self, outlook: Outlook, who: Int) {
+// a rush come first, and then those that are listed first.
+fn Tower.split_desk(edit self, outlook: Outlook, who: Int) {
   held = rotation.positions_where(@seats, seat => seat.responsible == who)
   for position in held { @seats[position].responsible = none }
   for position in held.sorted_by(position => not outlook.is_in_rush(position, @now)) {
