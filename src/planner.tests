@@ -568,6 +568,21 @@ test "of two equal gaps, the one that would break up a rush is filled, whatever 
   expect plan_for("06:00-08:15", facts + lines).gaps(Int(rush == "GC")).is_empty()
 }
 
+test "a position isn't passed back and forth to join two gaps" {
+  facts = """
+    position LC
+    position GC
+    max-time GC 1h
+    controller Ana LC
+    controller Ben LC
+    controller Cy LC GC
+    """
+  limits = usual_limits.replace("20m", "30m")
+  rotation = plan(shift_from("shift 06:00-09:00\n{limits}{facts}"), default_searches)
+  expect stints(rotation, 1) == "Cy 60, GAP 35, Cy 55, GAP 30"
+  expect minutes_in_charge(rotation, 2, 0) == 0
+}
+
 // The check allows a handover that leads nowhere, but it would waste someone's time.
 fn expect_handovers_to_finish(rotation: Rotation) {
   for minute, row in rotation.rows {
