@@ -136,17 +136,15 @@ fn known_rotation(seed: Int, staff: Staff, absent: Int) -> Rotation {
   }
 }
 
-// The minutes that another person would have to work, counting a handover for each gap.
-fn extra_minutes(rotation: Rotation) -> Int {
+fn gap_minutes(rotation: Rotation) -> Int {
   gaps = indexes(rotation.shift.positions.size).flat_map(position => rotation.gaps(position))
-  gaps.sum(gap => gap.length() + rotation.shift.limits.handover)
+  gaps.sum(gap => gap.length())
 }
 
 // The default runs the first two searches too, so the rest are only tried if those fall short.
 fn expect_no_worse_than(known: Rotation) {
-  if extra_minutes(planner.plan(known.shift, 2)) > extra_minutes(known) {
-    expect extra_minutes(planner.plan(known.shift, planner.default_searches))
-      <= extra_minutes(known)
+  if gap_minutes(planner.plan(known.shift, 2)) > gap_minutes(known) {
+    expect gap_minutes(planner.plan(known.shift, planner.default_searches)) <= gap_minutes(known)
   }
 }
 

@@ -3,6 +3,8 @@
 import random { Rng }
 import ./examples { shift_from }
 import ./planner
+import ./rotation { Rotation }
+import ./times { Span }
 import ./worlds { Periods, World, WorldPerson, WorldPosition, is_during }
 
 // Every time in these shifts is a multiple of this, and a handover takes just this long.
@@ -39,7 +41,10 @@ fn next_states(world: World, state: State, minute: Int) -> List<State> {
       responsible is none or responsible == state.responsible or responsible == state.incoming
     if not is_known and not is_opening { continue }
     for incoming in choices {
-      if incoming is not none and incoming == responsible { continue }
+      if incoming is not none and (incoming == responsible or incoming == state.responsible) {
+        continue
+      }
+
       if incoming is not none and world.is_in_rush(0, minute) { continue }
       people = List.filled_by(world.people.size, who => {
         state.people[who].after_step(world, responsible == who or incoming == who)
@@ -51,11 +56,6 @@ fn next_states(world: World, state: State, minute: Int) -> List<State> {
 
   states
 }
-
-// Fewer minutes come first, and then fewer gaps.
-data Shortfall { minutes: Int = 0, gaps: Int = 0 }
-
-Shortfall is Ordered
 
 // Whether this step keeps to two rules of NOTES.md: nobody leaves a gap before they must, and a gap
 // is filled as soon as it can be.
@@ -73,22 +73,18 @@ fn holds_nobody_back(world: World, state: State, next: State, minute: Int) -> Bo
   }
 }
 
-fn least_shortfall(world: World, may_hold_back: Bool = true) -> Shortfall {
+fn fewest_gap_minutes(world: World, may_hold_back: Bool = true) -> Int {
   rested = world.people.map(_ => Tiredness {})
-  var best = Map<State, Shortfall>()
-  best[State { responsible: none, incoming: none, is_gap: false, people: rested }] = Shortfall {}
+  var best = Map<State, Int>()
+  best[State { responsible: none, incoming: none, is_gap: false, people: rested }] = 0
   for minute in 0..world.length by step {
-    var reached = Map<State, Shortfall>()
+    var reached = Map<State, Int>()
     for state, so_far in best {
       for next in next_states(world, state, minute) {
         if not may_hold_back and not holds_nobody_back(world, state, next, minute) { continue }
-        shortfall = Shortfall {
-          minutes: so_far.minutes + step * Int(next.is_gap),
-          gaps: so_far.gaps + Int(next.is_gap and not state.is_gap),
-        }
-
-        edit least = reached.get_or_insert(next, shortfall)
-        if shortfall < least { least = shortfall }
+        minutes = so_far + step * Int(next.is_gap)
+        edit least = reached.get_or_insert(next, minutes)
+        least = min(least, minutes)
       }
     }
 
@@ -132,28 +128,14 @@ fn short_staffed_world(seed: Int) -> World {
   }
 }
 
-// The planner fills a gap as soon as it can, and nobody leaves a position before they must unless
-// they're relieved. The model is free to do both differently, and so beats it on these seeds.
-// NOTES.md has that as a rule. Take a seed out when the planner catches up with it.
-const seeds_with_one_more_gap = [
-  4, 7, 30, 34, 35, 42, 45, 53, 60, 73, 88, 108, 115, 119, 122, 126, 129, 137, 163, 181, 186, 206,
-  230, 233, 243, 245,
-]
-
-table known_excess(seed: Int) -> Shortfall {
-  110 or 132 or 249 => Shortfall { minutes: 5, gaps: -1 }
-  226               => Shortfall { minutes: 20 }
-  else              => Shortfall { gaps: Int(seeds_with_one_more_gap.has(seed)) }
-}
-
-test "a draft has the fewest minutes of gap and the fewest gaps, but for the known misses" {
+// Nobody leaves a position before they must unless they're relieved, as NOTES.md says. The model is
+// freer, and so beats the planner on one seed.
+test "a draft has the fewest minutes of gap, but for a known miss" {
   set_time_limit(120s)
   seed = each(0..250)
   world = short_staffed_world(seed)
-  gaps = planner.plan(shift_from(world.file()), 2).gaps(0)
-  least = least_shortfall(world)
-  expect gaps.sum(gap => gap.length()) - least.minutes == known_excess(seed).minutes
-  expect gaps.size - least.gaps == known_excess(seed).gaps
+  minutes = planner.plan(shift_from(world.file()), 2).gaps(0).sum(gap => gap.length())
+  expect minutes - fewest_gap_minutes(world) == if seed == 226 { 20 } else { 0 }
 }
 
 fn rushed_world(seed: Int) -> World {
@@ -167,15 +149,70 @@ fn rushed_world(seed: Int) -> World {
   world
 }
 
-// Each gap counts for a handover too, as it does for the planner. On two seeds the model uses a
-// stand-in who has to go before the person relieved can be back, which the planner never does.
+// Whether a gap ever has nobody taking it over, though someone who has had a full break could
+// start.
+fn leaves_someone_waiting(world: World, draft: Rotation) -> Bool {
+  any gap in draft.gaps(0) {
+    any minute in gap.start..min(gap.end, world.length - step) {
+      draft.rows[minute][0].incoming is none and any who, person in world.people {
+        draft.rows[..minute].last_items(world.min_break).all(row => not row[0].has(who))
+          and every later in minute..minute + step + 1 {
+            is_during(person.duty, later) and is_during(world.positions[0].open, later)
+          }
+      }
+    }
+  }
+}
+
+// It could save minutes to hold someone back, but it doesn't on any of these shifts.
+test "nobody who is rested is held back from a gap" {
+  set_time_limit(120s)
+  world = short_staffed_world(each(0..250))
+  draft = planner.plan(shift_from(world.file()), 2)
+  expect not leaves_someone_waiting(world, draft)
+}
+
+// Two people can cover the second position by themselves, so there's no call for the specialist
+// there.
+test "the only person for a position is back at it after each break, whatever else they could work" {
+  set_time_limit(120s)
+  seed = each(0..40)
+  var rng = random.new(-seed)
+  max_time = step * rng.between(6, 12)
+  specialist = WorldPerson {
+    duty: [],
+    is_qualified: [true, true],
+    instructs: [false, false],
+    wanted: [none, none],
+  }
+
+  colleague = WorldPerson { ..specialist, is_qualified: [false, true] }
+  world = World {
+    ..short_staffed_world(seed),
+    positions: [some(max_time), none].map(limit => WorldPosition {
+      open: [],
+      max_time: limit,
+      traffic: [],
+    }),
+    people: [specialist, colleague, colleague],
+  }
+
+  var breaks = List<Span>()
+  for start in max_time..world.length by max_time + world.min_break {
+    breaks.push(Span { start, end: min(start + world.min_break + step, world.length) })
+  }
+
+  expect planner.plan(shift_from(world.file()), 2).gaps(0) == breaks
+}
+
+// On two seeds the model uses a stand-in who has to go before the person relieved can be back,
+// which the planner never does.
 test "around rushes, only a rotation that holds someone back leaves less to fill" {
   set_time_limit(120s)
   seed = each(0..250)
   world = rushed_world(seed)
-  gaps = planner.plan(shift_from(world.file()), 2).gaps(0)
-  least = least_shortfall(world, may_hold_back: false)
-  excess = gaps.sum(gap => gap.length() + step) - (least.minutes + step * least.gaps)
+  minutes = planner.plan(shift_from(world.file()), 2).gaps(0).sum(gap => gap.length())
+  excess = minutes - fewest_gap_minutes(world, may_hold_back: false)
   match seed {
     54 => expect excess == 10
     226 => expect excess == 20

@@ -583,6 +583,21 @@ test "a position isn't passed back and forth to join two gaps" {
   expect minutes_in_charge(rotation, 2, 0) == 0
 }
 
+// At 07:55, relieving GC instead would leave the same 35 minutes as one gap.
+test "someone back from a break fills a gap, rather than relieve a colleague for no fewer minutes" {
+  facts = """
+    position LC
+    position GC
+    max-time LC 45m
+    no-relief LC 07:35-07:55
+    controller Ana LC GC
+    controller Ben LC GC
+    """
+  rotation = plan_for("06:00-08:10", facts)
+  gaps = (rotation.gaps(0) + rotation.gaps(1)).map(gap => rotation.shift.format_span(gap))
+  expect gaps == ["06:45-06:55", "07:35-08:00", "08:00-08:10"]
+}
+
 // The check allows a handover that leads nowhere, but it would waste someone's time.
 fn expect_handovers_to_finish(rotation: Rotation) {
   for minute, row in rotation.rows {

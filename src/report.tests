@@ -193,6 +193,7 @@ fn expect_handovers(world: World, board: Board) {
     for position, cell in board.at(minute) {
       expect cell.incoming is none or not world.is_in_rush(position, minute)
       before = board.at(minute - 1)[position]
+      expect cell.incoming is none or cell.incoming != before.responsible
       if cell.responsible is none or not before.is_open { continue }
       if cell.responsible == before.responsible { continue }
       for ago in 1..=world.handover {

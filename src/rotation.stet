@@ -51,6 +51,7 @@ pub type Rotation { pub readonly shift: Shift, pub readonly rows: Rows }
   claim everyone_is_fit(@shift, @rows)
   claim every_handover_is_whole(@shift, @rows)
   claim no_handover_is_in_a_rush(@shift, @rows)
+  claim nothing_is_taken_straight_back(@shift, @rows)
   claim merges_only_when_quiet(@shift, @rows)
   claim every_trainee_has_an_instructor(@shift, @rows)
   claim everyone_rests_in_time(@shift, @rows)
@@ -62,6 +63,7 @@ pub type Violation =
   | unfit
   | short_handover
   | handover_in_rush
+  | taken_straight_back
   | bad_merge
   | bad_training
   | overworked
@@ -78,6 +80,7 @@ pub fn approve(take shift: Shift, take rows: Rows) -> Rotation {
   if not everyone_is_fit(shift, rows) { fail Violation.unfit }
   if not every_handover_is_whole(shift, rows) { fail Violation.short_handover }
   if not no_handover_is_in_a_rush(shift, rows) { fail Violation.handover_in_rush }
+  if not nothing_is_taken_straight_back(shift, rows) { fail Violation.taken_straight_back }
   if not keeps_traffic_limits(shift, rows) { fail Violation.bad_merge }
   if not every_trainee_has_an_instructor(shift, rows) { fail Violation.bad_training }
   if not keeps_max_work(shift, rows) { fail Violation.overworked }
@@ -91,6 +94,7 @@ spec fn keeps_every_rule(shift: Shift, rows: Rows) -> Bool {
     and everyone_is_fit(shift, rows)
     and every_handover_is_whole(shift, rows)
     and no_handover_is_in_a_rush(shift, rows)
+    and nothing_is_taken_straight_back(shift, rows)
     and merges_only_when_quiet(shift, rows)
     and every_trainee_has_an_instructor(shift, rows)
     and everyone_rests_in_time(shift, rows)
@@ -200,6 +204,17 @@ fn no_handover_is_in_a_rush(shift: Shift, rows: Rows) -> Bool {
   every minute, row in rows {
     minute < shift.now() or every position, seat in row {
       seat.incoming is none or not shift.positions[position].is_in_rush(minute)
+    }
+  }
+}
+
+// Nobody starts taking over a position in the minute that they stop being in charge of it.
+fn nothing_is_taken_straight_back(shift: Shift, rows: Rows) -> Bool {
+  require has_shape(shift, rows)
+
+  every minute in max(shift.now(), 1)..rows.size {
+    every position, seat in rows[minute] {
+      seat.incoming is none or seat.incoming != rows[minute - 1][position].responsible
     }
   }
 }
@@ -535,6 +550,19 @@ pub proof fn both_sit_through_a_handover(rotation: Rotation, minute: Int, positi
 
   if ago > 1 {
     both_sit_through_a_handover(rotation, minute, position, ago - 1)
+  }
+}
+
+// Whoever stops being in charge of a position is then away from it, so no relief can give it to one
+// person while the other "keeps" it. The shift file lets nobody train where they're qualified.
+pub proof fn whoever_gives_up_a_position_leaves_it(rotation: Rotation, minute: Int, position: Int) {
+  require max(rotation.shift.now(), 1) <= minute < rotation.rows.size
+  require 0 <= position < rotation.shift.positions.size
+  claim if rotation.rows[minute - 1][position].responsible is some(giver)
+      and rotation.rows[minute][position].responsible != giver
+      and rotation.shift.controllers.get(giver) is some(person)
+      and person.training.all(goal => goal.position != position) {
+    not is_seated_at(rotation.rows[minute][position], giver)
   }
 }
 

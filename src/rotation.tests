@@ -47,6 +47,13 @@ test "a handover can't begin before a gap and end in it" {
   expect violation("AAA.BBBB ..BB....") == :short_handover
 }
 
+test "nobody starts taking a position back in the minute that they leave it" {
+  expect violation(each("AABBAA.. BBAA....", "AA..AA.. ..AA....")) == :taken_straight_back
+  log = "now 00:02\nworked A LC 00:00-00:02"
+  expect violation("AA..AA.. ..AA....", facts: log) == :taken_straight_back
+  expect violation(each("AABBBA.. BB.AA...", "AA...A.. ...AA...")) is none
+}
+
 test "nobody works or learns two positions at once" {
   expect violation("AA......", each("AA......", "CCA..... AA......")) == :bad_merge
 }
