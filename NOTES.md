@@ -1,17 +1,11 @@
 # Notes
 
 ## Open questions
-Neither SPEC.md nor a ticket settles these, so the program does what each says.
+Neither SPEC.md nor a ticket settles this, so the program does what it says.
 
-1. What should happen when whoever is in charge can't last a `no-relief` period? The ticket says that
-   they stay, but rules 1, 3 and 4 outrank it. Today they stay as long as those allow and then leave,
-   and the gap lasts until a handover after the period.
-2. Is seeing a rush through worth a longer gap elsewhere? Today it isn't, since cover comes first. Of
-   drafts with equal cover, the planner prefers one in which nobody leaves during a rush.
-3. Should someone with no relief take their break early, to be back for a rush? Today nobody leaves
-   before they must. Take one controller for 06:00-09:00, with `max-work 2h`, `min-break 20m`,
-   `handover 5m` and `no-relief` for 07:45-08:55. The draft flags 08:00-09:00, though a break before
-   the rush would leave only 25 minutes.
+1. With equal minutes, and nobody held back, is one gap better than two? Today the number of gaps
+   counts for nothing, so hours wanted, handovers and an even share of work decide. A draft may flag
+   two gaps of 5 minutes where another rotation would leave one of 10.
 
 ## Rules that must always hold
 These are about what's drafted, from `now` on. The log is fact, even where it broke one of them.
@@ -34,6 +28,8 @@ These are about what's drafted, from `now` on. The log is fact, even where it br
 10. A file is never drafted if two of one person's `duty` lines overlap.
 11. When a merge ends, nobody leaves a position empty that they could still work with the ones that
     they keep.
+12. Nobody is drafted to start taking over a position in the minute that they stop being in charge
+    of it.
 
 ## Other rules
 - Everyone is rested unless the log says otherwise, and time that isn't logged is rest.
@@ -56,7 +52,8 @@ These are about what's drafted, from `now` on. The log is fact, even where it br
   that's already whole needs none, so it may end at `now` even in such a period.
 - Whoever is in charge when a `no-relief` period starts, or opens the position during it, stays until
   it ends or the position closes. They leave sooner only for a time limit, the end of their duty, or
-  the end of a merge with another position that's in such a period too.
+  the end of a merge with another position that's in such a period too. The gap then lasts until a
+  handover after the period.
 - `--log` goes back 24 hours even at the shift's end, though the next shift's file takes only 12.
 - Logged time within the shift counts toward hours wanted, each "works" total and the even share of
   work, even where it broke a rule. Time before the shift counts only toward limits and rests.
@@ -67,12 +64,12 @@ These are about what's drafted, from `now` on. The log is fact, even where it br
 - Time on duty before someone's first work, logged or drafted, or after their last, is shown as
   "break". So is the duty of someone who never works. Time off duty gets no line.
 - When a controller reaches a limit and has no relief, they leave, and the gap is flagged. No limit
-  is stretched for cover.
+  is stretched for cover. Nobody with no relief leaves before they must, even to be back for a rush.
 - A gap lasts until the next controller has had a whole handover from whoever fills it. That extra
   person's own handover at the start, and their breaks in a long gap, aren't planned.
-- A gap is filled as soon as it can be, and nobody is held back to join two gaps. Take one controller
-  for 06:00-10:00, with `max-work 95m`, `min-break 25m` and `handover 5m`. The draft flags
-  07:35-08:05 and 09:35-10:00, though a longer break would leave the same 55 minutes as one gap.
+- Fewer minutes of gap always beat fewer gaps, and nobody is held back or given other work to join two
+  gaps. Take one controller for 06:00-10:00, with `max-work 95m`, `min-break 25m` and `handover 5m`.
+  The draft flags 07:35-08:05 and 09:35-10:00, though a longer break would make them one gap.
 - The planner searches no longer than it's asked to, even if the draft has a gap.
 - A relief says that someone "goes off duty" if their duty ends then, even if they're back at work
   before a full break.
@@ -86,8 +83,10 @@ These are about what's drafted, from `now` on. The log is fact, even where it br
   for positions that the log has together at `now` too. But a position that's in a `no-relief` period,
   even its first minute, comes before any that isn't.
 - A closed position with no traffic figure counts as having no traffic.
-- Cover comes first. Next is that nobody leaves in a rush. After those, the planner weighs training,
-  practice, few handovers, an even share of work, and reliefs that start on a multiple of five minutes.
+- Cover comes first. Next is that nobody leaves in a rush. Then comes that nobody who could start on a
+  gap stays idle after a full break, trains or relieves a colleague instead. After those, the planner
+  weighs training, practice, few handovers, an even share of work, and reliefs that start on a
+  multiple of five minutes.
 - Meeting someone's hours in full counts for more than the minutes alone. Someone who still needs
   hours may make way for another, and a merged desk may be split so that its instructor can teach.
 - Time in charge of merged positions counts as practice on each. Time spent taking over doesn't count.

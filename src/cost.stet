@@ -3,8 +3,13 @@ import ./outlook { Outlook }
 import ./tower { Tower }
 
 // Lower is better. Cover comes first, so no comfort is worth a minute of gap. Next comes how often
-// someone has to leave in a rush.
-pub data Cost { gaps: Int = 0, broken_rushes: Int = 0, discomfort: Int = 0 }
+// someone has to leave in a rush, and then the minutes in which someone is held back from a gap.
+pub data Cost {
+  gap_minutes: Int = 0,
+  broken_rushes: Int = 0,
+  held_back: Int = 0,
+  discomfort: Int = 0,
+}
 
 pub Cost is Ordered
 
@@ -53,29 +58,41 @@ pub fn Meter.add_minute(edit self, outlook: Outlook, tower: Tower) {
       @cost.discomfort += per_training_session
     }
 
-    if seat.responsible is none { @cost.gaps += 1 }
+    if seat.responsible is none {
+      @cost.gap_minutes += 1
+      if tower.holds_someone_back(outlook, position) { @cost.held_back += 1 }
+    }
+
     if @stints[position] is some(stint) {
       if stint.who == seat.responsible { continue }
-      @cost.discomfort += change_cost(outlook, stint, tower.now)
-      if seat.responsible is none and outlook.is_in_rush(position, tower.now) {
+
+      // A gap costs only its minutes. Any charge for the gap itself would reward joining two.
+      if stint.who is not none {
+        @cost.discomfort += brevity_cost(outlook, tower.now - stint.start)
+      }
+
+      if seat.responsible is not none {
+        @cost.discomfort += handover_cost(outlook, tower.now)
+      } else if outlook.is_in_rush(position, tower.now) {
         @cost.broken_rushes += 1
       }
     }
 
-    // Whoever fills a gap needs a handover too, so one long gap is better than several short ones.
-    if seat.responsible is none { @cost.gaps += outlook.shift.limits.handover }
     @stints[position] = Stint { who: seat.responsible, start: tower.now }
   }
 }
 
-fn change_cost(outlook: Outlook, ended: Stint, now: Int) -> Int {
+fn brevity_cost(outlook: Outlook, minutes: Int) -> Int {
   shift = outlook.shift
   worthwhile = min(shift.limits.max_work, shift.own_length()).ceil_div(stints_per_limit)
-  too_short = max(worthwhile - (now - ended.start), 0)
-  brevity = per_fleeting_stint * too_short * too_short / (worthwhile * worthwhile)
+  too_short = max(worthwhile - minutes, 0)
+  per_fleeting_stint * too_short * too_short / (worthwhile * worthwhile)
+}
+
+fn handover_cost(outlook: Outlook, takeover: Int) -> Int {
+  shift = outlook.shift
   per_handover
-    + brevity
-    + if shift.is_round_time(now - shift.limits.handover) { 0 } else { per_odd_time }
+    + if shift.is_round_time(takeover - shift.limits.handover) { 0 } else { per_odd_time }
 }
 
 // Adds what can only be judged at the end of the shift. Work is squared, so that it's cheapest when

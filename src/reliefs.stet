@@ -172,7 +172,7 @@ fn Dispatcher.shortest_chain(self, tower: Tower, need: Need) -> Chain? {
     for vacancy in frontier {
       Vacancy { desk, links, .. } = vacancy
       for who in @outlook.available_for(desk[0], tower.now) {
-        if @reserved.has(who) or visited.has(who) { continue }
+        if @reserved.has(who) or visited.has(who) or tower.has_just_held(who, desk) { continue }
         if need.reason is :hours
             and links == 1
             and not tower.gains_hours(@outlook, who, need.position) {

@@ -48,6 +48,8 @@ pub type Tower {
   pub readonly seats: List<Seat>,
   // For each position, when its latest handover ends or ended.
   pub readonly taken_at: List<Int>,
+  // Who was in charge of each position in the minute before.
+  last_holders: List<Int?>,
   // Each minute starts with no trainees seated. These are the ones from the minute before.
   pub readonly last_trainees: List<Int?>,
   pub readonly people: List<Person>,
@@ -64,6 +66,7 @@ pub fn Tower.new(outlook: Outlook) -> Tower {
       responsible: shift.last_in_charge(position),
     }),
     taken_at: List.filled_by(positions, position => shift.stint_start(position)),
+    last_holders: List.filled_by(positions, position => shift.last_in_charge(position)),
     last_trainees: List.filled(positions, none),
     people: List.filled_by(shift.controllers.size, who => Person(shift, who)),
   }
@@ -153,6 +156,11 @@ pub fn Tower.kept_by(self, who: Int) -> Desk {
   )
 }
 
+// Whether this person was in charge of any of these positions in the minute before.
+pub fn Tower.has_just_held(self, who: Int, desk: [Int]) -> Bool {
+  desk.any(position => @last_holders[position] == who)
+}
+
 // Whether this person could add a position from the minute `takeover`, without being in two
 // handovers that end at different times or go in different directions.
 pub fn Tower.can_add_position(self, who: Int, takeover: Int) -> Bool {
@@ -207,6 +215,27 @@ pub fn Tower.can_hand_over(self, outlook: Outlook, position: Int) -> Bool {
     and @holder_stays_until(outlook, position, @takeover_minute(outlook, position))
 }
 
+// Whether nobody is taking over this gap, though someone could have started in this minute.
+pub fn Tower.holds_someone_back(self, outlook: Outlook, position: Int) -> Bool {
+  if @seats[position].incoming is not none or not @can_hand_over(outlook, position) { return false }
+  takeover = @takeover_minute(outlook, position)
+  outlook.available_for(position, @now).any(who => {
+    @is_spare(outlook, who) and @can_see_through(outlook, Handover { who, position, takeover })
+  })
+}
+
+// Whether this person is idle after a full break, training, or just starting to relieve a
+// colleague.
+fn Tower.is_spare(self, outlook: Outlook, who: Int) -> Bool {
+  if @is_free(who) { return @people[who].is_rested() }
+  every position, seat in @seats {
+    seat.responsible != who
+      and (seat.incoming != who
+        or (seat.responsible is not none
+          and @taken_at[position] == @now + outlook.shift.limits.handover))
+  }
+}
+
 fn Tower.holder_stays_until(self, outlook: Outlook, position: Int, takeover: Int) -> Bool {
   holder = @seats[position].responsible else return true
   if @stay_until(outlook, holder, position) < takeover { return false }
@@ -241,6 +270,7 @@ pub fn Tower.seat_trainee(edit self, who: Int, position: Int) { @seats[position]
 // Records that the seats were as they are for this minute, and moves to the next.
 pub fn Tower.advance(edit self, outlook: Outlook) {
   for position, edit seat in @seats {
+    @last_holders[position] = seat.responsible
     @last_trainees[position] = seat.trainee.take()
     for occupant in [seat.responsible, @last_trainees[position]] {
       who = occupant else continue
