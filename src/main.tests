@@ -1059,3 +1059,91 @@ test "a handover carries on to save a minute, though that makes one more gap" wi
     """
   expect_draft(shift, draft, exit_code: 1)
 }
+
+test "a merged desk is handed over whole, though part of it closes early" with scenarios {
+  shift = """
+    shift 06:00-08:30
+    max-work 2h
+    min-break 30m
+    handover 5m
+    position LC
+    position GC
+    position CD 06:00-07:15
+    traffic 06:00-07:30 LC 2 GC 2 CD 2
+    traffic 07:30-08:30 LC 20 GC 20
+    combine LC GC CD below 10
+    controller Ana LC GC CD
+    controller Ben LC GC CD
+    duty Ben 06:50-08:30
+    no-relief GC 07:20-08:30
+    """
+  draft = """
+    Draft rotation for 06:00-08:30
+
+    Every open position is covered.
+
+    BOARD ("A > B" is a handover from A to B, and "A + T" is A instructing T)
+      From   LC         GC         CD
+      06:00  Ana        Ana        Ana
+      06:50  Ana > Ben  Ana > Ben  Ana > Ben
+      06:55  Ben        Ben        Ben
+      07:15  Ben        Ben        -
+      07:25  Ben > Ana  Ben        -
+      07:30  Ana        Ben        -
+
+    RELIEFS
+      06:50-06:55  Ben takes LC+GC+CD from Ana, who takes a break
+      07:25-07:30  Ana takes LC from Ben, who keeps GC
+
+    CONTROLLERS
+      Ana  works 2h
+           06:00-06:55  LC+GC+CD
+           06:55-07:25  break
+           07:25-07:30  taking over LC
+           07:30-08:30  LC
+      Ben  works 1h40m
+           06:50-06:55  taking over LC+GC+CD
+           06:55-07:15  LC+GC+CD
+           07:15-07:30  LC+GC
+           07:30-08:30  GC
+
+    QUIET ENOUGH TO MERGE
+      LC+GC+CD  below 10  06:00-07:30
+
+    """
+  expect_draft(shift, draft)
+}
+
+test "--log has the whole of a merged desk handed over" with scenarios {
+  shift = """
+    shift 06:00-08:30
+    max-work 2h
+    min-break 30m
+    handover 5m
+    position LC
+    position GC
+    position CD 06:00-07:15
+    traffic 06:00-07:30 LC 2 GC 2 CD 2
+    traffic 07:30-08:30 LC 20 GC 20
+    combine LC GC CD below 10
+    controller Ana LC GC CD
+    controller Ben LC GC CD
+    duty Ben 06:50-08:30
+    """
+  log = """
+    now 07:25
+    worked Ana LC 06:00-06:55
+    worked Ana GC 06:00-06:55
+    worked Ana CD 06:00-06:55
+    sat Ben LC 06:50-06:55
+    sat Ben GC 06:50-06:55
+    sat Ben CD 06:50-06:55
+    worked Ben LC 06:55-07:25
+    worked Ben GC 06:55-07:25
+    worked Ben CD 06:55-07:15
+
+    """
+  with_tool(() => {
+    expect run_command("--log 07:25", input: shift) == CommandResult { exit_code: 0, stdout: log }
+  })
+}

@@ -194,6 +194,26 @@ test "someone can give up part of a merged desk, to merge the rest with another 
   expect plan_for("06:00-08:00", ben_is_merged + "combine LC GC below 5").is_fully_covered()
 }
 
+test "a desk that partly closes early is covered, whenever its relief comes on duty" {
+  shift = shift_from("""
+    shift 06:00-08:30
+    max-work 2h
+    min-break 30m
+    handover 5m
+    position LC
+    position GC
+    position CD 06:00-07:15
+    traffic 06:00-07:30 LC 2 GC 2 CD 2
+    traffic 07:30-08:30 LC 20 GC 20
+    combine LC GC CD below 10
+    controller Ana LC GC CD
+    controller Ben LC GC CD
+    duty Ben {each("06:00", "06:30", "06:40")}-08:30
+    {each("", "no-relief GC 07:20-08:30")}
+    """)
+  expect plan(shift, default_searches).is_fully_covered()
+}
+
 fn minutes_in_charge(rotation: Rotation, who: Int, position: Int) -> Int {
   rotation.rows.count(row => row[position].responsible == who)
 }
