@@ -65,9 +65,15 @@ fn Strategy.improve(edit self, outlook: Outlook, seed: Int) {
   for _ in 0..sweeps {
     var playout = Playout(outlook)
     for block in 0..@tactics.size {
+      var ahead = playout.look_ahead(outlook, @tactics[block..])
       for _ in 0..tries_per_block {
         rest = tweaked(@tactics[block..], edit rng, outlook.shift)
-        @cost = (copy playout).final_cost(outlook, rest, @cost) else continue
+        var trial = copy playout
+        if trial.play_until_different(outlook, rest, @tactics[block..], ahead) is some(played) {
+          @cost = trial.final_cost(outlook, rest[played..], @cost) else continue
+          ahead = playout.look_ahead(outlook, rest)
+        }
+
         @tactics.truncate(block)
         @tactics.append(rest)
       }
@@ -108,15 +114,43 @@ fn Playout.play_block(edit self, outlook: Outlook, tactic: Tactic, each_minute: 
     each_minute(@tower)
     @tower.advance(outlook)
   }
+
+  if @tower.now == outlook.shift.length { @meter.add_totals(outlook, @tower) }
+}
+
+// The shift at the end of each block that a short tweak can reach.
+fn Playout.look_ahead(take self, outlook: Outlook, tactics: [Tactic]) -> List<Playout> {
+  tactics.first_items(most_blocks_in_a_short_tweak).map(tactic => {
+    @play_block(outlook, tactic, _ => {})
+    self
+  })
+}
+
+// Plays the tweaked tactics for as long as they're known to give what the current ones do, and
+// returns how many blocks it played. It's none if the tweak ran out without changing anything, so
+// that the rest of the shift and its cost stay as they are.
+fn Playout.play_until_different(
+  edit self,
+  outlook: Outlook,
+  tactics: [Tactic],
+  current: [Tactic],
+  ahead: [Playout],
+) -> Int? {
+  for block, known in ahead {
+    @play_block(outlook, tactics[block], _ => {})
+    if self != known { return block + 1 }
+    if tactics[block + 1..] == current[block + 1..] { return none }
+  }
+
+  ahead.size
 }
 
 // Plays the rest of the shift. Returns none as soon as the cost is known to be above the limit.
 fn Playout.final_cost(take self, outlook: Outlook, tactics: [Tactic], limit: Cost?) -> Cost? {
   for tactic in tactics {
-    @play_block(outlook, tactic, _ => {})
-    if @tower.now == outlook.shift.length { @meter.add_totals(outlook, @tower) }
     if limit is some(most) and @meter.cost > most { return none }
+    @play_block(outlook, tactic, _ => {})
   }
 
-  @meter.cost
+  if limit is some(most) and @meter.cost > most { none } else { @meter.cost }
 }
