@@ -20,7 +20,7 @@ pub type Searches = u16 where it >= 1
 pub const default_searches: Searches = 8
 
 const block_minutes = 15
-const sweeps = 2
+const sweeps = 3
 const tries_per_block = 20
 const most_blocks_in_a_short_tweak = 6
 
