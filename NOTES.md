@@ -82,6 +82,8 @@ These are about what's drafted, from `now` on. The log is fact, even where it br
   order, they also keep each other one that any `combine` line still allows with those kept. That goes
   for positions that the log has together at `now` too. But a position that's in a `no-relief` period,
   even its first minute, comes before any that isn't.
+- Someone may be relieved of a position that they could have kept until it closed, alone or with the
+  rest of their desk, so that they're rested for later.
 - A closed position with no traffic figure counts as having no traffic.
 - Cover comes first. Next is that nobody leaves in a rush. Then comes that nobody who could start on a
   gap stays idle after a full break, trains or relieves a colleague instead. After those, the planner

@@ -19,6 +19,7 @@ type Reason =
   | cover     // it would be a gap
   | hours     // someone else could use the time there
   | teaching  // it's merged with one on which its holder could be instructing
+  | rest      // it keeps its holder from a break
 
 // A desk whose relief would begin a chain of this many links, and when that has to start.
 data Vacancy { desk: Desk, links: Int, start_by: Int }
@@ -53,6 +54,10 @@ pub fn start_reliefs(edit tower: Tower, outlook: Outlook, tactic: Tactic) {
     if dispatcher.need_at(tower, position) is some(need) { dispatcher.meet(edit tower, need) }
   }
 
+  for position in 0..tower.seats.size {
+    if dispatcher.need_for_rest(tower, position) is some(need) { dispatcher.meet(edit tower, need) }
+  }
+
   if not tactic.seeks_hours or dispatcher.is_waiting_for_round_time(tower) { return }
   for position in 0..tower.seats.size {
     if dispatcher.need_for_hours(tower, position) is some(need) {
@@ -75,6 +80,17 @@ fn Dispatcher.need_at(self, tower: Tower, position: Int) -> Need? {
   }
 
   if due < @outlook.open_until(position, tower.now) { Need { position, due } } else { none }
+}
+
+// Someone who could see a position out may still need a break before their next one. If they're
+// handing over part of their desk, the rest is due with it. Otherwise it's due by an early closing.
+fn Dispatcher.need_for_rest(self, tower: Tower, position: Int) -> Need? {
+  if not @tactic.frees_for_rest or tower.seats[position].incoming is not none { return none }
+  holder = try tower.seats[position].responsible
+  is_handing_over =
+    tower.seats.any(seat => seat.responsible == holder and seat.incoming is not none)
+  due = if is_handing_over { tower.now } else { @outlook.open_until(position, tower.now) }
+  if due < @outlook.shift.length { Need { position, due, reason: :rest } } else { none }
 }
 
 fn Dispatcher.need_for_hours(self, tower: Tower, position: Int) -> Need? {
@@ -259,7 +275,10 @@ fn Dispatcher.relieving_link(
 fn Dispatcher.merging_link(self, tower: Tower, need: Need, who: Int, vacancy: Vacancy) -> Chain? {
   Vacancy { desk, links, start_by } = vacancy
   if @outlook.shift.combinations.is_empty() { return none }
-  if not @tactic.prefers_merges and not vacancy.is_urgent(tower, need) { return none }
+  if not (@tactic.prefers_merges or need.reason is :rest or vacancy.is_urgent(tower, need)) {
+    return none
+  }
+
   if not tower.can_add_position(who, tower.takeover_minute(@outlook, desk[0])) { return none }
   until = try @useful_stay(tower, who, desk, tower.desk_of(who) + desk)
   rank = @rank(tower, who, desk, until, if @tactic.prefers_merges { 1 } else { -1 })

@@ -11,6 +11,7 @@ pub data Tactic {
   keeps_round_times: Bool = true,  // whether a relief that isn't urgent waits for a round time
   prefers_merges: Bool = false,  // otherwise a merge is the last resort
   splits_desks: Bool = false,  // whether a chain may split a merged desk to free whoever has it
+  frees_for_rest: Bool = false,  // whether to relieve someone just so that their break can start
   seeks_hours: Bool = true,  // whether to relieve someone just to give another the hours they need
   takes_turns: Bool = false,  // whether someone who still needs hours makes way for another
   trains: Bool = true,
@@ -43,6 +44,7 @@ pub type Tweak =
   | keeps_round_times(Bool)
   | prefers_merges(Bool)
   | splits_desks(Bool)
+  | frees_for_rest(Bool)
   | seeks_hours(Bool)
   | takes_turns(Bool)
   | trains(Bool)
@@ -53,6 +55,7 @@ pub type Tweak =
   | foresees_rushes(Bool)
 
 pub fn Tweak.random(edit rng: random.Rng, shift: Shift) -> Tweak {
+  if has_early_closing(shift) and rng.chance(0.06) { return :frees_for_rest(rng.chance(0.5)) }
   longest = min(shift.limits.max_work, shift.own_length())
   lead = if rng.chance(0.25) { 0 } else { rng.between(0, longest) }
   has_rushes = shift.positions.any(position => not position.rushes.is_empty())
@@ -78,6 +81,10 @@ pub fn Tweak.random(edit rng: random.Rng, shift: Shift) -> Tweak {
   }
 }
 
+fn has_early_closing(shift: Shift) -> Bool {
+  shift.positions.any(position => position.open.any(span => span.end < shift.length))
+}
+
 fn has_several_learners(shift: Shift) -> Bool {
   shift.controllers.count(person => person.practice.size + person.training.size > 0) > 1
 }
@@ -91,6 +98,7 @@ pub fn Tactic.apply(edit self, tweak: Tweak) {
     :keeps_round_times(is_on) => @keeps_round_times = is_on
     :prefers_merges(is_on) => @prefers_merges = is_on
     :splits_desks(is_on) => @splits_desks = is_on
+    :frees_for_rest(is_on) => @frees_for_rest = is_on
     :seeks_hours(is_on) => @seeks_hours = is_on
     :takes_turns(is_on) => @takes_turns = is_on
     :trains(is_on) => @trains = is_on
