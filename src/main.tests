@@ -1147,3 +1147,73 @@ test "--log has the whole of a merged desk handed over" with scenarios {
     expect run_command("--log 07:25", input: shift) == CommandResult { exit_code: 0, stdout: log }
   })
 }
+
+test "a covered draft that's replanned from its own log keeps the rest of its rotation"
+    with scenarios {
+  shift = """
+    shift 06:00-08:30
+    max-work 2h
+    handover 5m
+    min-break 15m
+    position LC
+    position GC
+    position CD 07:15-08:30
+    traffic 06:00-08:30 GC 7 CD 7
+    combine GC CD below 15
+    controller Ana LC GC
+    controller Ben LC CD
+    controller Cy LC GC
+    practice Ben CD 90m
+    training Cy CD 60m
+    now 06:16
+    worked Ana LC 06:00-06:16
+    worked Cy GC 06:00-06:16
+    sat Ben LC 06:15-06:16
+    """
+  draft = """
+    Draft rotation for 06:16-08:30
+
+    Every open position is covered.
+
+    BOARD ("A > B" is a handover from A to B, and "A + T" is A instructing T)
+      From   LC         GC        CD
+      06:16  Ana > Ben  Cy        -
+      06:20  Ben        Cy        -
+      06:35  Ben        Cy > Ana  -
+      06:40  Ben        Ana       -
+      06:55  Ben > Cy   Ana       -
+      07:00  Cy         Ana       -
+      07:15  Cy         Ana       Ben
+
+    RELIEFS
+      06:15-06:20  Ben takes LC from Ana, who takes a break
+      06:35-06:40  Ana takes GC from Cy, who takes a break
+      06:55-07:00  Cy takes LC from Ben, who takes a break
+
+    CONTROLLERS
+      Ana  works 2h15m
+           06:16-06:20  LC
+           06:20-06:35  break
+           06:35-06:40  taking over GC
+           06:40-08:30  GC
+      Ben  works 2h
+           06:16-06:20  taking over LC
+           06:20-07:00  LC
+           07:00-07:15  break
+           07:15-08:30  CD
+      Cy   works 2h15m
+           06:16-06:40  GC
+           06:40-06:55  break
+           06:55-07:00  taking over LC
+           07:00-08:30  LC
+
+    HOURS WANTED
+      Ben  practice  CD  1h15m of 1h30m  15m short
+      Cy   training  CD  0m of 1h        1h short
+
+    QUIET ENOUGH TO MERGE
+      GC+CD  below 15  06:16-08:30
+
+    """
+  expect_draft(shift, draft)
+}
