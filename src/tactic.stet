@@ -59,7 +59,11 @@ pub fn Tweak.random(edit rng: random.Rng, shift: Shift) -> Tweak {
   longest = min(shift.limits.max_work, shift.own_length())
   lead = if rng.chance(0.25) { 0 } else { rng.between(0, longest) }
   has_rushes = shift.positions.any(position => not position.rushes.is_empty())
-  match rng.below(if has_rushes { 17 } else { 16 }) {
+
+  // The draws that this shift has no other use for go to `:lead`. Merges take three of those, so a
+  // shift with merges gets three more.
+  draws = 16 + Int(has_rushes) + if shift.combinations.size > 0 { 3 } else { 0 }
+  match rng.below(draws) {
     0..=1 => :all_leads(lead)
     2..=3 if shift.controllers.size > 0 => {
       :favor(rng.below(shift.controllers.size), rng.between(-longest, longest))
@@ -76,7 +80,7 @@ pub fn Tweak.random(edit rng: random.Rng, shift: Shift) -> Tweak {
     14 if has_several_learners(shift) => :takes_turns(rng.chance(0.6))
     15 if rng.choice(shift.handovers_under_way()) is some(handover) =>
       :carries_on(handover, rng.chance(0.3))
-    16 => :foresees_rushes(rng.chance(0.5))
+    16 if has_rushes => :foresees_rushes(rng.chance(0.5))
     else => :lead(rng.below(shift.positions.size), lead)
   }
 }
