@@ -70,7 +70,7 @@ These are about what's drafted, from `now` on. The log is fact, even where it br
 - Fewer minutes of gap always beat fewer gaps, and nobody is held back or given other work to join two
   gaps. Take one controller for 06:00-10:00, with `max-work 95m`, `min-break 25m` and `handover 5m`.
   The draft flags 07:35-08:05 and 09:35-10:00, though a longer break would make them one gap.
-- The planner searches no longer than it's asked to, even if the draft has a gap.
+- The planner runs no more searches than it's asked to, even if the draft has a gap.
 - A relief says that someone "goes off duty" if their duty ends then, even if they're back at work
   before a full break.
 - A combination of three positions allows any two of them, but the traffic that's compared with the

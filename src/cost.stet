@@ -13,6 +13,8 @@ pub data Cost {
 
 pub Cost is Ordered
 
+pub fn Cost.worst_with_same_cover(self) -> Cost { Cost { ..self, broken_rushes: Int.max_value() } }
+
 // The weights of the discomforts. Only their ratios matter.
 const per_minute_of_missed_training = 60
 const per_minute_of_missed_practice = 40

@@ -20,7 +20,6 @@ pub type Searches = u16 where it >= 1
 pub const default_searches: Searches = 8
 
 const block_minutes = 15
-const sweeps = 3
 const tries_per_block = 20
 const most_blocks_in_a_short_tweak = 6
 
@@ -62,24 +61,36 @@ fn Strategy.uniform(outlook: Outlook, tactic: Tactic) -> Strategy {
 
 fn Strategy.improve(edit self, outlook: Outlook, seed: Int) {
   var rng = random.new(seed)
-  for _ in 0..sweeps {
-    var playout = Playout(outlook)
-    for block in 0..@tactics.size {
-      var ahead = playout.look_ahead(outlook, @tactics[block..])
-      for _ in 0..tries_per_block {
-        rest = tweaked(@tactics[block..], edit rng, outlook.shift)
-        var trial = copy playout
-        if trial.play_until_different(outlook, rest, @tactics[block..], ahead) is some(played) {
-          @cost = trial.final_cost(outlook, rest[played..], @cost) else continue
-          ahead = playout.look_ahead(outlook, rest)
-        }
+  @sweep(outlook, edit rng, cost => cost)
 
-        @tactics.truncate(block)
-        @tactics.append(rest)
+  // Closing a gap may take several early reliefs, each of which only adds discomfort by itself.
+  if @cost.gap_minutes > 0 {
+    var careless = copy self
+    careless.sweep(outlook, edit rng, cost => cost.worst_with_same_cover())
+    if careless.cost < @cost { self = careless }
+  }
+
+  @sweep(outlook, edit rng, cost => cost)
+}
+
+// Goes through the blocks once. `allowed` says how high a tweak may take the cost from where it is.
+fn Strategy.sweep(edit self, outlook: Outlook, edit rng: random.Rng, allowed: fn(Cost) -> Cost) {
+  var playout = Playout(outlook)
+  for block in 0..@tactics.size {
+    var ahead = playout.look_ahead(outlook, @tactics[block..])
+    for _ in 0..tries_per_block {
+      rest = tweaked(@tactics[block..], edit rng, outlook.shift)
+      var trial = copy playout
+      if trial.play_until_different(outlook, rest, @tactics[block..], ahead) is some(played) {
+        @cost = trial.final_cost(outlook, rest[played..], allowed(@cost)) else continue
+        ahead = playout.look_ahead(outlook, rest)
       }
 
-      playout.play_block(outlook, @tactics[block], _ => {})
+      @tactics.truncate(block)
+      @tactics.append(rest)
     }
+
+    playout.play_block(outlook, @tactics[block], _ => {})
   }
 }
 
