@@ -1,11 +1,14 @@
 # Notes
 
 ## Open questions
-Neither SPEC.md nor a ticket settles this, so the program does what it says.
+Neither SPEC.md nor a ticket settles these, so the program does what each says.
 
 1. With equal minutes, and nobody held back, is one gap better than two? Today the number of gaps
    counts for nothing, so hours wanted, handovers and an even share of work decide. A draft may flag
    two gaps of 5 minutes where another rotation would leave one of 10.
+2. Should a replan with a gap also redraft the whole shift, to see whether the first draft still fits
+   the log? That would stop the rare needless gap when nothing has changed, but would make every replan
+   with a gap slower than a first draft. Today it doesn't.
 
 ## Rules that must always hold
 These are about what's drafted, from `now` on. The log is fact, even where it broke one of them.

@@ -1,5 +1,8 @@
 # Reviews
 
+Four of these bugs are still open: the first review's bug 3, and the second's bugs 3, 4 and 5. The
+others are fixed, and overlapping `duty` lines are now refused. The other questions are settled as built.
+
 ## 2027-01-08, at 4baf065
 
 There are three bugs. Two ask for another person where none is needed, and one loses a trainee's
