@@ -57,8 +57,9 @@ fn next_states(world: World, state: State, minute: Int) -> List<State> {
   states
 }
 
-// Whether this step keeps to two rules of NOTES.md: nobody leaves a gap before they must, and a gap
-// is filled as soon as it can be.
+// A gap holds someone back if whoever was at the position could have stayed, or if nobody is taking
+// it over though someone rested could start. NOTES.md rules out the first, and prefers a draft
+// without the second.
 fn holds_nobody_back(world: World, state: State, next: State, minute: Int) -> Bool {
   if not next.is_gap { return true }
   if [state.responsible, state.incoming].any(seated => {
