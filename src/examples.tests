@@ -7,6 +7,23 @@ import ./times { Span }
 
 pub const usual_limits = "max-work 2h\nmin-break 20m\nhandover 5m\n"
 
+// Three positions that can be merged until 07:30, of which one closes before then.
+pub const partly_closing_desk = """
+  shift 06:00-08:30
+  max-work 2h
+  min-break 30m
+  handover 5m
+  position LC
+  position GC
+  position CD 06:00-07:15
+  traffic 06:00-07:30 LC 2 GC 2 CD 2
+  traffic 07:30-08:30 LC 20 GC 20
+  combine LC GC CD below 10
+  controller Ana LC GC CD
+  controller Ben LC GC CD
+
+  """
+
 pub fn shift_from(text: Str) -> Shift {
   shift_file.parse(text) catch e { panic("{e.message}") }
 }

@@ -1,5 +1,6 @@
 // These tests run the real main on a simulated machine.
 import server/scenarios { CommandResult, run_command }
+import ./examples { partly_closing_desk }
 
 const small_shift = """
   shift 06:00-09:00
@@ -17,6 +18,24 @@ fn with_tool(scene: fn()) {
 
 fn refusal(message: Str) -> CommandResult {
   CommandResult { exit_code: 2, stderr: "rotation: {message}\n" }
+}
+
+fn expect_draft(shift: Str, draft: Str, exit_code: u8 = 0) {
+  with_tool(() => {
+    expect run_command("", input: shift) == CommandResult { exit_code, stdout: draft }
+  })
+}
+
+fn expect_log(shift: Str, time: Str, log: Str, exit_code: u8 = 0) {
+  with_tool(() => {
+    expect run_command("--log {time}", input: shift) == CommandResult { exit_code, stdout: log }
+  })
+}
+
+fn expect_refusal(shift: Str, message: Str, options: Str = "") {
+  with_tool(() => {
+    expect run_command(options, input: shift) == refusal(message)
+  })
 }
 
 test "a shift comes from a file or from standard input" with scenarios {
@@ -77,12 +96,6 @@ test "the example is covered, and everyone gets their hours" with scenarios {
     scenarios.write_file("morning.txt", morning)
     result = run_command("morning.txt --searches 2")
     expect result.exit_code == 0 and result.stdout.count("  met\n") == 2
-  })
-}
-
-fn expect_draft(shift: Str, draft: Str, exit_code: u8 = 0) {
-  with_tool(() => {
-    expect run_command("", input: shift) == CommandResult { exit_code, stdout: draft }
   })
 }
 
@@ -393,28 +406,26 @@ test "of two lines that clash, the later is named" with scenarios {
     worked Ben LC 06:30-08:30
     worked Ana LC 08:29-10:00
     """
-  with_tool(() => {
-    expect run_command("", input: shift)
-      == refusal("line 10: Ben is in charge of LC for part of 08:29-10:00")
-  })
+  expect_refusal(shift, "line 10: Ben is in charge of LC for part of 08:29-10:00")
 }
 
+const logged_until_ten = """
+  shift 06:00-12:00
+  max-work 2h
+  min-break 30m
+  handover 5m
+  position LC
+  controller Ana LC
+  controller Ben LC
+  duty Ana 06:00-10:40
+  duty Ben 06:00-08:30 10:20-12:00
+  now 10:00
+  worked Ben LC 06:30-08:30
+  sat Ana LC 08:25-08:30
+  worked Ana LC 08:30-10:00
+  """
+
 test "a logged handover counts toward the next break" with scenarios {
-  shift = """
-    shift 06:00-12:00
-    max-work 2h
-    min-break 30m
-    handover 5m
-    position LC
-    controller Ana LC
-    controller Ben LC
-    duty Ana 06:00-10:40
-    duty Ben 06:00-08:30 10:20-12:00
-    now 10:00
-    worked Ben LC 06:30-08:30
-    sat Ana LC 08:25-08:30
-    worked Ana LC 08:30-10:00
-    """
   draft = """
     Draft rotation for 10:00-12:00
 
@@ -438,7 +449,7 @@ test "a logged handover counts toward the next break" with scenarios {
            10:25-12:00  LC
 
     """
-  expect_draft(shift, draft)
+  expect_draft(logged_until_ten, draft)
 }
 
 test "someone who goes home at now leaves a gap, and has only their total" with scenarios {
@@ -567,21 +578,6 @@ test "a handover under way carries on, and its relief has its whole times" with 
 }
 
 test "--log prints the logged and the drafted work, in place of the draft" with scenarios {
-  shift = """
-    shift 06:00-12:00
-    max-work 2h
-    min-break 30m
-    handover 5m
-    position LC
-    controller Ana LC
-    controller Ben LC
-    duty Ana 06:00-10:40
-    duty Ben 06:00-08:30 10:20-12:00
-    now 10:00
-    worked Ben LC 06:30-08:30
-    sat Ana LC 08:25-08:30
-    worked Ana LC 08:30-10:00
-    """
   log = """
     now 11:00
     worked Ben LC 06:30-08:30
@@ -591,9 +587,7 @@ test "--log prints the logged and the drafted work, in place of the draft" with 
     worked Ben LC 10:25-11:00
 
     """
-  with_tool(() => {
-    expect run_command("--log 11:00", input: shift) == CommandResult { exit_code: 0, stdout: log }
-  })
+  expect_log(logged_until_ten, "11:00", log)
 }
 
 test "--log has the draft's exit code, even for a gap after its time" with scenarios {
@@ -613,12 +607,11 @@ test "--log refuses any other time" with scenarios {
 
 test "a wrong no-relief line is refused by its number" with scenarios {
   shift = small_shift.replace("09:00", "08:00").replace("20m", "30m")
-  with_tool(() => {
-    expect run_command("", input: shift + "no-relief GC 07:00-07:30\n")
-      == refusal("line 7: no earlier line declares the position 'GC'")
-    expect run_command("", input: shift + "no-relief LC 07:30-08:01\n")
-      == refusal("line 7: 07:30-08:01 isn't within the shift")
-  })
+  expect_refusal(
+    shift + "no-relief GC 07:00-07:30\n",
+    "line 7: no earlier line declares the position 'GC'",
+  )
+  expect_refusal(shift + "no-relief LC 07:30-08:01\n", "line 7: 07:30-08:01 isn't within the shift")
 }
 
 test "a handover may start just as a rush ends" with scenarios {
@@ -880,10 +873,7 @@ test "a duty line that overlaps an earlier one is refused" with scenarios {
     duty Dee 07:00-08:00
     """
   message = "Dee already has duty for part of 07:00-08:00, so change the earlier duty line instead"
-  with_tool(() => {
-    expect run_command("", input: shift) == refusal("line 10: {message}")
-    expect run_command("--log 08:30", input: shift) == refusal("line 10: {message}")
-  })
+  expect_refusal(shift, "line 10: {message}", options: each("", "--log 08:30"))
 }
 
 test "duty lines that touch add up, and so do the periods of one line" with scenarios {
@@ -1061,22 +1051,6 @@ test "a handover carries on to save a minute, though that makes one more gap" wi
 }
 
 test "a merged desk is handed over whole, though part of it closes early" with scenarios {
-  shift = """
-    shift 06:00-08:30
-    max-work 2h
-    min-break 30m
-    handover 5m
-    position LC
-    position GC
-    position CD 06:00-07:15
-    traffic 06:00-07:30 LC 2 GC 2 CD 2
-    traffic 07:30-08:30 LC 20 GC 20
-    combine LC GC CD below 10
-    controller Ana LC GC CD
-    controller Ben LC GC CD
-    duty Ben 06:50-08:30
-    no-relief GC 07:20-08:30
-    """
   draft = """
     Draft rotation for 06:00-08:30
 
@@ -1111,25 +1085,10 @@ test "a merged desk is handed over whole, though part of it closes early" with s
       LC+GC+CD  below 10  06:00-07:30
 
     """
-  expect_draft(shift, draft)
+  expect_draft(partly_closing_desk + "duty Ben 06:50-08:30\nno-relief GC 07:20-08:30", draft)
 }
 
 test "--log has the whole of a merged desk handed over" with scenarios {
-  shift = """
-    shift 06:00-08:30
-    max-work 2h
-    min-break 30m
-    handover 5m
-    position LC
-    position GC
-    position CD 06:00-07:15
-    traffic 06:00-07:30 LC 2 GC 2 CD 2
-    traffic 07:30-08:30 LC 20 GC 20
-    combine LC GC CD below 10
-    controller Ana LC GC CD
-    controller Ben LC GC CD
-    duty Ben 06:50-08:30
-    """
   log = """
     now 07:25
     worked Ana LC 06:00-06:55
@@ -1143,9 +1102,7 @@ test "--log has the whole of a merged desk handed over" with scenarios {
     worked Ben CD 06:55-07:15
 
     """
-  with_tool(() => {
-    expect run_command("--log 07:25", input: shift) == CommandResult { exit_code: 0, stdout: log }
-  })
+  expect_log(partly_closing_desk + "duty Ben 06:50-08:30", "07:25", log)
 }
 
 test "a covered draft that's replanned from its own log keeps the rest of its rotation"

@@ -1,4 +1,4 @@
-import ./examples { shift_from, usual_limits }
+import ./examples { partly_closing_desk, shift_from, usual_limits }
 import ./worlds { SmallWorld }
 
 fn plan_for(hours: Str, facts: Str) -> Rotation {
@@ -195,22 +195,9 @@ test "someone can give up part of a merged desk, to merge the rest with another 
 }
 
 test "a desk that partly closes early is covered, whenever its relief comes on duty" {
-  shift = shift_from("""
-    shift 06:00-08:30
-    max-work 2h
-    min-break 30m
-    handover 5m
-    position LC
-    position GC
-    position CD 06:00-07:15
-    traffic 06:00-07:30 LC 2 GC 2 CD 2
-    traffic 07:30-08:30 LC 20 GC 20
-    combine LC GC CD below 10
-    controller Ana LC GC CD
-    controller Ben LC GC CD
-    duty Ben {each("06:00", "06:30", "06:40")}-08:30
-    {each("", "no-relief GC 07:20-08:30")}
-    """)
+  arrival = each("06:00", "06:30", "06:40")
+  rush = each("", "no-relief GC 07:20-08:30")
+  shift = shift_from(partly_closing_desk + "duty Ben {arrival}-08:30\n{rush}")
   expect plan(shift, default_searches).is_fully_covered()
 }
 
