@@ -105,3 +105,61 @@ test "the example is covered, and everyone gets their hours" with scenarios {
     expect result.exit_code == 0 and result.stdout.count("  met\n") == 2
   })
 }
+
+test "a file may have comments, and names in any case" with scenarios {
+  shift = """
+    shift 06:00-08:00
+    max-work 2h
+    min-break 30m
+    handover 5m
+    position LC  # local control
+    position GC
+    position CD
+
+    # Only Ben can follow Ana.
+    controller Ana LC
+    controller Ben lc gc
+    controller Cy GC CD
+    controller Dee CD
+    duty ANA 06:00-07:00
+    duty dee 06:45-08:00
+    """
+  draft = """
+    Draft rotation for 06:00-08:00
+
+    Every open position is covered.
+
+    BOARD ("A > B" is a handover from A to B, and "A + T" is A instructing T)
+      From   LC         GC        CD
+      06:00  Ana        Ben       Cy
+      06:45  Ana        Ben       Cy > Dee
+      06:50  Ana        Ben > Cy  Dee
+      06:55  Ana > Ben  Cy        Dee
+      07:00  Ben        Cy        Dee
+
+    RELIEFS
+      06:45-06:50  Dee takes CD from Cy, who moves on to GC
+      06:50-06:55  Cy takes GC from Ben, who moves on to LC
+      06:55-07:00  Ben takes LC from Ana, who goes off duty
+
+    CONTROLLERS
+      Ana  works 1h
+           06:00-07:00  LC
+      Ben  works 2h
+           06:00-06:55  GC
+           06:55-07:00  taking over LC
+           07:00-08:00  LC
+      Cy   works 2h
+           06:00-06:50  CD
+           06:50-06:55  taking over GC
+           06:55-08:00  GC
+      Dee  works 1h15m
+           06:45-06:50  taking over CD
+           06:50-08:00  CD
+
+    """
+  with_tool(() => {
+    scenarios.write_file("shift.txt", shift)
+    expect run_command("shift.txt --searches 20") == CommandResult { exit_code: 0, stdout: draft }
+  })
+}

@@ -107,3 +107,50 @@ test "a handover carries on to save a minute, though that makes one more gap" wi
     """
   expect_draft(shift, draft, exit_code: 1)
 }
+
+test "a trainee leaves a session to cover a position" with scenarios {
+  shift = """
+    shift 06:00-07:30
+    max-work 2h
+    min-break 30m
+    handover 5m
+    position LC
+    position GC
+    controller Ana GC
+    controller Ben LC
+    controller Tim LC
+    duty Ben 06:00-07:00
+    instructor Ana GC
+    training Tim GC 2h
+    """
+  draft = """
+    Draft rotation for 06:00-07:30
+
+    Every open position is covered.
+
+    BOARD ("A > B" is a handover from A to B, and "A + T" is A instructing T)
+      From   LC         GC
+      06:00  Ben        Ana + Tim
+      06:55  Ben > Tim  Ana
+      07:00  Tim        Ana
+
+    RELIEFS
+      06:55-07:00  Tim takes LC from Ben, who goes off duty
+
+    CONTROLLERS
+      Ana  works 1h30m
+           06:00-06:55  GC, instructing Tim
+           06:55-07:30  GC
+      Ben  works 1h
+           06:00-07:00  LC
+      Tim  works 1h30m
+           06:00-06:55  training on GC
+           06:55-07:00  taking over LC
+           07:00-07:30  LC
+
+    HOURS WANTED
+      Tim  training  GC  55m of 2h  1h05m short
+
+    """
+  expect_draft(shift, draft)
+}

@@ -145,3 +145,77 @@ test "--log has the whole of a merged desk handed over" with scenarios {
     """
   expect_log(partly_closing_desk + "duty Ben 06:50-08:30", "07:25", log)
 }
+
+test "a merge ends at its traffic limit, and doesn't resume without a figure" with scenarios {
+  shift = """
+    shift 06:00-07:30
+    max-work 2h
+    min-break 30m
+    handover 5m
+    position LC
+    position GC
+    traffic 06:00-06:40 LC 5 GC 4
+    traffic 06:40-07:00 LC 5 GC 5
+    traffic 07:00-07:30 LC 1
+    combine LC GC below 10
+    controller Ana LC GC
+    """
+  draft = """
+    Draft rotation for 06:00-07:30
+
+    NEEDS ANOTHER PERSON
+      06:40-07:30  GC  50m
+
+    BOARD ("A > B" is a handover from A to B, and "A + T" is A instructing T)
+      From   LC   GC
+      06:00  Ana  Ana
+      06:40  Ana  GAP
+
+    CONTROLLERS
+      Ana  works 1h30m
+           06:00-06:40  LC+GC
+           06:40-07:30  LC
+
+    QUIET ENOUGH TO MERGE
+      LC+GC  below 10  06:00-06:40
+
+    """
+  expect_draft(shift, draft, exit_code: 1)
+}
+
+test "a merge that ends as a rush starts keeps that position" with scenarios {
+  shift = """
+    shift 06:00-07:00
+    max-work 2h
+    min-break 30m
+    handover 5m
+    position LC
+    position GC
+    traffic 06:00-06:40 LC 5 GC 4
+    traffic 06:40-07:00 LC 5 GC 30
+    combine LC GC below 10
+    no-relief GC 06:40-07:00
+    controller Ana LC GC
+    """
+  draft = """
+    Draft rotation for 06:00-07:00
+
+    NEEDS ANOTHER PERSON
+      06:40-07:00  LC  20m
+
+    BOARD ("A > B" is a handover from A to B, and "A + T" is A instructing T)
+      From   LC   GC
+      06:00  Ana  Ana
+      06:40  GAP  Ana
+
+    CONTROLLERS
+      Ana  works 1h
+           06:00-06:40  LC+GC
+           06:40-07:00  GC
+
+    QUIET ENOUGH TO MERGE
+      LC+GC  below 10  06:00-06:40
+
+    """
+  expect_draft(shift, draft, exit_code: 1)
+}

@@ -1,6 +1,6 @@
 // What the command drafts around `no-relief` periods.
 import server/scenarios
-import /src/main { expect_draft }
+import /src/main { expect_draft, expect_log, expect_refusal }
 
 test "a relief comes early, to end just as a rush starts" with scenarios {
   shift = """
@@ -242,6 +242,98 @@ test "a handover under way in a rush starts afresh after it" with scenarios {
            10:00-10:17  standing by
            10:17-10:22  taking over LC
            10:22-11:00  LC
+
+    """
+  expect_draft(shift, draft)
+}
+
+const rush_past_a_limit = """
+  shift 06:00-09:00
+  max-work 2h
+  min-break 30m
+  handover 5m
+  position LC
+  no-relief LC 07:30-08:15
+  controller Ana LC
+  controller Ben LC
+  duty Ana 06:00-08:30
+  duty Ben 07:26-09:00
+  """
+
+test "someone leaves in a rush for their limit, and the gap outlasts it" with scenarios {
+  draft = """
+    Draft rotation for 06:00-09:00
+
+    NEEDS ANOTHER PERSON
+      08:00-08:20  LC  20m
+
+    BOARD ("A > B" is a handover from A to B, and "A + T" is A instructing T)
+      From   LC
+      06:00  Ana
+      08:00  GAP
+      08:15  GAP > Ben
+      08:20  Ben
+
+    RELIEFS
+      08:15-08:20  Ben takes LC from whoever fills the gap
+
+    CONTROLLERS
+      Ana  works 2h
+           06:00-08:00  LC
+           08:00-08:30  break
+      Ben  works 45m
+           07:26-08:15  break
+           08:15-08:20  taking over LC
+           08:20-09:00  LC
+
+    """
+  expect_draft(rush_past_a_limit, draft, exit_code: 1)
+}
+
+test "--log leaves that gap out, and goes up to the shift's end but no further" with scenarios {
+  log = """
+    now 09:00
+    worked Ana LC 06:00-08:00
+    sat Ben LC 08:15-08:20
+    worked Ben LC 08:20-09:00
+
+    """
+  expect_log(rush_past_a_limit, "09:00", log, exit_code: 1)
+  message = "--log needs a time after 06:00 and by 09:00, not '09:01'"
+  expect_refusal(rush_past_a_limit, message, options: "--log 09:01")
+}
+
+test "a handover that's already whole ends at now, even in a rush" with scenarios {
+  shift = """
+    shift 09:00-11:00
+    max-work 2h
+    min-break 30m
+    handover 5m
+    position LC
+    no-relief LC 09:45-10:30
+    controller Ana LC
+    controller Ben LC
+    duty Ana 09:00-10:00
+    now 10:00
+    worked Ana LC 09:00-10:00
+    sat Ben LC 09:48-10:00
+    """
+  draft = """
+    Draft rotation for 10:00-11:00
+
+    Every open position is covered.
+
+    BOARD ("A > B" is a handover from A to B, and "A + T" is A instructing T)
+      From   LC
+      10:00  Ben
+
+    RELIEFS
+      09:55-10:00  Ben takes LC from Ana, who goes off duty
+
+    CONTROLLERS
+      Ana  works 1h
+      Ben  works 1h12m
+           10:00-11:00  LC
 
     """
   expect_draft(shift, draft)
