@@ -11,8 +11,11 @@ pub const small_shift = """
 
   """
 
-fn with_tool(scene: fn()) {
-  scenarios.run(main, autostart: false, files: [("shift.txt", small_shift)], scene)
+const morning: [u8] = embed "../examples/morning.txt"
+
+pub fn with_tool(scene: fn()) {
+  files = [("shift.txt", small_shift.bytes), ("examples/morning.txt", morning)]
+  scenarios.run(main, autostart: false, files: files, scene)
 }
 
 fn refusal(message: Str) -> CommandResult {
@@ -96,12 +99,9 @@ test "--log refuses any other time" with scenarios {
   })
 }
 
-const morning: [u8] = embed "../examples/morning.txt"
-
 test "the example is covered, and everyone gets their hours" with scenarios {
   with_tool(() => {
-    scenarios.write_file("morning.txt", morning)
-    result = run_command("morning.txt --searches 2")
+    result = run_command("examples/morning.txt --searches 2")
     expect result.exit_code == 0 and result.stdout.count("  met\n") == 2
   })
 }
