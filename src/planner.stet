@@ -10,9 +10,10 @@ import ./outlook { Outlook }
 import ./reliefs
 import ./rotation { Rotation }
 import ./shift { Shift }
-import ./tactic { Tactic, Tweak }
+import ./tactic { Tactic }
 import ./tower { Tower }
 import ./training
+import ./tweaker { Tweaker }
 
 // How many independent searches to run. More of them helps more than longer ones do.
 pub type Searches = u16 where it >= 1
@@ -75,11 +76,12 @@ fn Strategy.improve(edit self, outlook: Outlook, seed: Int) {
 
 // Goes through the blocks once. `allowed` says how high a tweak may take the cost from where it is.
 fn Strategy.sweep(edit self, outlook: Outlook, edit rng: random.Rng, allowed: fn(Cost) -> Cost) {
+  tweaker = Tweaker(outlook.shift)
   var playout = Playout(outlook)
   for block in 0..@tactics.size {
     var ahead = playout.look_ahead(outlook, @tactics[block..])
     for _ in 0..tries_per_block {
-      rest = tweaked(@tactics[block..], edit rng, outlook.shift)
+      rest = tweaked(@tactics[block..], edit rng, tweaker)
       var trial = copy playout
       if trial.play_until_different(outlook, rest, @tactics[block..], ahead) is some(played) {
         @cost = trial.final_cost(outlook, rest[played..], allowed(@cost)) else continue
@@ -95,10 +97,10 @@ fn Strategy.sweep(edit self, outlook: Outlook, edit rng: random.Rng, allowed: fn
 }
 
 // Makes one or more tweaks, each to the first few tactics or to them all. The first always changes.
-fn tweaked(tactics: [Tactic], edit rng: random.Rng, shift: Shift) -> List<Tactic> {
+fn tweaked(tactics: [Tactic], edit rng: random.Rng, tweaker: Tweaker) -> List<Tactic> {
   var changed = copy tactics
   loop {
-    tweak = Tweak.random(edit rng, shift)
+    tweak = tweaker.draw(edit rng)
     most_blocks = min(most_blocks_in_a_short_tweak, changed.size)
     blocks = if rng.chance(0.25) { changed.size } else { rng.between(1, most_blocks) }
     for edit tactic in changed[..blocks] { tactic.apply(tweak) }

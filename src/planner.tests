@@ -623,9 +623,10 @@ test "every shift gets a rotation that passes the check" (small: SmallWorld) {
 // drops nearly all the drafts that it tries, so it would hide a tactic that breaks a rule.
 pub fn any_draft(shift: Shift, edit rng: random.Rng) -> Rotation {
   start = if rng.chance(0.5) { Tactic.plain(shift) } else { Tactic.eager(shift) }
+  tweaker = Tweaker(shift)
   var tactics = List.filled(block_count(shift), start)
   for block in 0..tactics.size {
-    rest = tweaked(tactics[block..], edit rng, shift)
+    rest = tweaked(tactics[block..], edit rng, tweaker)
     tactics.truncate(block)
     tactics.append(rest)
   }

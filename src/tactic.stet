@@ -1,5 +1,4 @@
 // The choices that a supervisor makes by judgment. The planner tries many of them.
-import random
 import ./shift { Handover, Shift }
 
 // How to choose reliefs for a while. No tactic can break a rule: a bad one only leaves more gaps.
@@ -53,45 +52,6 @@ pub type Tweak =
   | cuts_breaks(Bool)
   | carries_on(Handover, Bool)
   | foresees_rushes(Bool)
-
-pub fn Tweak.random(edit rng: random.Rng, shift: Shift) -> Tweak {
-  if has_early_closing(shift) and rng.chance(0.06) { return :frees_for_rest(rng.chance(0.5)) }
-  longest = min(shift.limits.max_work, shift.own_length())
-  lead = if rng.chance(0.25) { 0 } else { rng.between(0, longest) }
-  has_rushes = shift.positions.any(position => not position.rushes.is_empty())
-
-  // The draws that this shift has no other use for go to `:lead`. Merges take three of those, so a
-  // shift with merges gets three more.
-  draws = 16 + Int(has_rushes) + if shift.combinations.size > 0 { 3 } else { 0 }
-  match rng.below(draws) {
-    0..=1 => :all_leads(lead)
-    2..=3 if shift.controllers.size > 0 => {
-      :favor(rng.below(shift.controllers.size), rng.between(-longest, longest))
-    }
-    4 => :shortest_stint(rng.between(1, longest.ceil_div(3)))
-    5 => :moves_on(rng.chance(0.5))
-    6 => :cuts_breaks(rng.chance(0.5))
-    7 => :keeps_round_times(rng.chance(0.5))
-    8..=9 if shift.combinations.size > 0 => :prefers_merges(rng.chance(0.6))
-    10 => :seeks_hours(rng.chance(0.5))
-    11 => :trains(rng.chance(0.7))
-    12 => :uses_stand_ins(rng.chance(0.5))
-    13 if shift.combinations.size > 0 => :splits_desks(rng.chance(0.6))
-    14 if has_several_learners(shift) => :takes_turns(rng.chance(0.6))
-    15 if rng.choice(shift.handovers_under_way()) is some(handover) =>
-      :carries_on(handover, rng.chance(0.3))
-    16 if has_rushes => :foresees_rushes(rng.chance(0.5))
-    else => :lead(rng.below(shift.positions.size), lead)
-  }
-}
-
-fn has_early_closing(shift: Shift) -> Bool {
-  shift.positions.any(position => position.open.any(span => span.end < shift.length))
-}
-
-fn has_several_learners(shift: Shift) -> Bool {
-  shift.controllers.count(person => person.practice.size + person.training.size > 0) > 1
-}
 
 pub fn Tactic.apply(edit self, tweak: Tweak) {
   match tweak {

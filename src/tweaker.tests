@@ -1,4 +1,5 @@
 import ./examples { shift_from, usual_limits }
+import ./tactic { Tactic }
 
 // Whatever else a shift has, the search has to be able to make every choice that it could use.
 test "tweaks can change each part of a tactic" {
@@ -17,10 +18,13 @@ test "tweaks can change each part of a tactic" {
     {[merge, learners, log, rush].join("\n")}
     """)
 
+  tweaker = Tweaker(shift)
+  expect tweaker.bag.count(kind => kind is :lead) >= 3
+
   var rng = random.new(0)
   tactics = List.filled_by(1000, _ => {
     var tactic = Tactic.plain(shift)
-    tactic.apply(Tweak.random(edit rng, shift))
+    tactic.apply(tweaker.draw(edit rng))
     tactic
   })
 
