@@ -13,7 +13,15 @@ pub data Cost {
 
 pub Cost is Ordered
 
-pub fn Cost.worst_with_same_cover(self) -> Cost { Cost { ..self, broken_rushes: Int.max_value() } }
+// How much of the cost a comparison looks at.
+pub type Aim = whole_cost | cover_alone
+
+pub fn Cost.is_worse_than(self, other: Cost, aim: Aim) -> Bool {
+  match aim {
+    :whole_cost => self > other
+    :cover_alone => @gap_minutes > other.gap_minutes
+  }
+}
 
 // The weights of the discomforts. Only their ratios matter.
 const per_minute_of_missed_training = 60

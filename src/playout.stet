@@ -1,0 +1,38 @@
+// Plays a shift a block at a time, and adds up its cost.
+import ./cost { Meter }
+import ./outlook { Outlook }
+import ./reliefs
+import ./shift { Shift }
+import ./tactic { Tactic }
+import ./tower { Tower }
+import ./training
+
+const block_minutes = 15
+
+pub fn block_count(shift: Shift) -> Int { (shift.length - shift.now()).ceil_div(block_minutes) }
+
+// The shift, played as far as the start of some block.
+pub data Playout { tower: Tower, meter: Meter }
+
+pub fn Playout.new(outlook: Outlook) -> Playout {
+  Playout { tower: Tower(outlook), meter: Meter(outlook) }
+}
+
+fn Playout.carry_on(edit self, outlook: Outlook, tactic: Tactic) {
+  under_way = outlook.shift.handovers_under_way()
+  carried = @tower.carry_on(outlook, under_way.filter(handover => not tactic.dropped.has(handover)))
+  @meter.add_dropped_handovers(under_way.size - carried)
+}
+
+pub fn Playout.play_block(edit self, outlook: Outlook, tactic: Tactic, each_minute: fn(Tower)) {
+  if @tower.now == outlook.shift.now() { @carry_on(outlook, tactic) }
+  for _ in 0..min(block_minutes, outlook.shift.length - @tower.now) {
+    reliefs.start_reliefs(edit @tower, outlook, tactic)
+    training.seat_trainees(edit @tower, outlook, tactic)
+    @meter.add_minute(outlook, @tower)
+    each_minute(@tower)
+    @tower.advance(outlook)
+  }
+
+  if @tower.now == outlook.shift.length { @meter.add_totals(outlook, @tower) }
+}

@@ -1,0 +1,78 @@
+// The blocks that a sweep hasn't settled yet, and what it would cost to give them other tactics.
+//
+// The answer is always what playing to the end of the shift would give, but two shortcuts usually
+// find it sooner. A cost never falls, so a trial that's already worse is over. And a tweak that has
+// run out, and left the playout just as it was, can change nothing later.
+import ./cost { Aim, Cost }
+import ./outlook { Outlook }
+import ./playout { Playout }
+import ./tactic { Tactic }
+
+pub type Remainder {
+  pub readonly tactics: List<Tactic>,
+  pub readonly cost: Cost,  // of the whole draft, with the settled blocks
+  settled: Playout,
+  checkpoints: List<Playout> = [],  // at the end of each of the next `reach` blocks
+  reach: Int,
+}
+
+type Trial = changes_nothing | worse | no_worse(Cost)
+
+// Starts with every block. The second shortcut works for tweaks of up to `reach` blocks.
+pub fn Remainder.new(
+  outlook: Outlook,
+  take tactics: List<Tactic>,
+  cost: Cost,
+  reach: Int,
+) -> Remainder {
+  require reach >= 1
+
+  var rest = Remainder { tactics, cost, settled: Playout(outlook), reach }
+  rest.renew_checkpoints(outlook)
+  rest
+}
+
+pub fn Remainder.adopt_unless_worse(
+  edit self,
+  outlook: Outlook,
+  take tactics: List<Tactic>,
+  aim: Aim,
+) {
+  match @trial(outlook, tactics, aim) {
+    :worse => {}
+    :changes_nothing => @tactics = tactics
+    :no_worse(cost) => {
+      @tactics = tactics
+      @cost = cost
+      @renew_checkpoints(outlook)
+    }
+  }
+}
+
+// Moves past the first block, and returns its tactic.
+pub fn Remainder.settle_first_block(edit self, outlook: Outlook) -> Tactic {
+  @settled = @checkpoints.remove(0)
+  tactic = @tactics.remove(0)
+  @renew_checkpoints(outlook)
+  tactic
+}
+
+fn Remainder.trial(self, outlook: Outlook, tactics: [Tactic], aim: Aim) -> Trial {
+  var playout = copy @settled, is_same_so_far = true
+  for block, tactic in tactics {
+    playout.play_block(outlook, tactic, _ => {})
+    if playout.meter.cost.is_worse_than(@cost, aim) { return :worse }
+    is_same_so_far = is_same_so_far and block < @reach and playout == @checkpoints[block]
+    if is_same_so_far and tactics[block + 1..] == @tactics[block + 1..] { return :changes_nothing }
+  }
+
+  :no_worse(playout.meter.cost)
+}
+
+fn Remainder.renew_checkpoints(edit self, outlook: Outlook) {
+  var playout = copy @settled
+  @checkpoints = @tactics.first_items(@reach).map(tactic => {
+    playout.play_block(outlook, tactic, _ => {})
+    playout
+  })
+}
