@@ -1,5 +1,6 @@
 // How the planner compares two rotations.
 import ./outlook { Outlook }
+import ./shift { Handover }
 import ./tower { Tower }
 
 // Lower is better. Cover comes first, so no comfort is worth a minute of gap. Next comes how often
@@ -70,7 +71,7 @@ pub fn Meter.add_minute(edit self, outlook: Outlook, tower: Tower) {
 
     if seat.responsible is none {
       @cost.gap_minutes += 1
-      if tower.holds_someone_back(outlook, position) { @cost.held_back += 1 }
+      if holds_someone_back(tower, outlook, position) { @cost.held_back += 1 }
     }
 
     if @stints[position] is some(stint) {
@@ -89,6 +90,31 @@ pub fn Meter.add_minute(edit self, outlook: Outlook, tower: Tower) {
     }
 
     @stints[position] = Stint { who: seat.responsible, start: tower.now }
+  }
+}
+
+// Whether nobody is taking over this gap, though someone could have started in this minute.
+fn holds_someone_back(tower: Tower, outlook: Outlook, position: Int) -> Bool {
+  if tower.seats[position].incoming is not none or not tower.can_hand_over(outlook, position) {
+    return false
+  }
+
+  takeover = tower.takeover_minute(outlook, position)
+  outlook.available_for(position, tower.now).any(who => {
+    is_spare(tower, outlook, who)
+      and tower.can_see_through(outlook, Handover { who, position, takeover })
+  })
+}
+
+// Whether this person is idle after a full break, training, or just starting to relieve a
+// colleague.
+fn is_spare(tower: Tower, outlook: Outlook, who: Int) -> Bool {
+  if tower.is_free(who) { return tower.people[who].is_rested() }
+  every position, seat in tower.seats {
+    seat.responsible != who
+      and (seat.incoming != who
+        or (seat.responsible is not none
+          and tower.taken_at[position] == tower.now + outlook.shift.limits.handover))
   }
 }
 

@@ -2,46 +2,12 @@
 // Whoever reaches a limit leaves, even if that opens a gap, so no choice of reliefs can overrun
 // one.
 import ./outlook { Outlook }
+import ./person { Person }
 import ./rotation { Seat }
 import ./shift { Handover, Shift }
 
 // The positions that one person works together. Usually there's just one.
 pub type Desk = List<Int>
-
-pub data Person {
-  working_since: Int? = none,  // the first minute of work since the last full break
-  last_worked: Int = 0,
-  time_at: List<Int>,   // minutes at each position since the last full break
-  total_work: Int = 0,  // within the shift
-  wanted: List<Int>,    // minutes of practice or training that they still need at each position
-}
-
-// This person as the log leaves them.
-fn Person.new(shift: Shift, who: Int) -> Person {
-  controller = shift.controllers[who]
-  var wanted = List.filled(shift.positions.size, 0)
-  for goal in controller.practice + controller.training { wanted[goal.position] = goal.minutes }
-  var person = Person { time_at: List.filled(shift.positions.size, 0), wanted }
-  for minute, row in shift.log {
-    for position, seat in row {
-      if not seat.has(who) { continue }
-      person.work(position, minute)
-      is_taking_over = seat.responsible != who and controller.qualified.has(position)
-      if minute >= shift.lead_in and not is_taking_over { person.gain_experience(position) }
-    }
-
-    if minute < shift.lead_in { person.total_work = 0 }
-    person.end_minute(minute, shift.limits.min_break)
-  }
-
-  person
-}
-
-fn Person.gain_experience(edit self, position: Int) {
-  if @wanted[position] > 0 { @wanted[position] -= 1 }
-}
-
-pub fn Person.is_rested(self) -> Bool { @working_since is none }
 
 pub type Tower {
   pub readonly now: Int,
@@ -94,12 +60,6 @@ pub fn Tower.carry_on(edit self, outlook: Outlook, handovers: [Handover]) -> Int
   }
 
   carried
-}
-
-// Whether the taker could stay, and the position be open, for a minute after this handover.
-fn Tower.can_see_through(self, outlook: Outlook, handover: Handover) -> Bool {
-  Handover { who, position, takeover } = handover
-  takeover < min(@stay_until(outlook, who, position), outlook.open_until(position, @now))
 }
 
 // Ends these whole handovers together, since one may free the taker of another. Leaves out any that
@@ -215,25 +175,10 @@ pub fn Tower.can_hand_over(self, outlook: Outlook, position: Int) -> Bool {
     and @holder_stays_until(outlook, position, @takeover_minute(outlook, position))
 }
 
-// Whether nobody is taking over this gap, though someone could have started in this minute.
-pub fn Tower.holds_someone_back(self, outlook: Outlook, position: Int) -> Bool {
-  if @seats[position].incoming is not none or not @can_hand_over(outlook, position) { return false }
-  takeover = @takeover_minute(outlook, position)
-  outlook.available_for(position, @now).any(who => {
-    @is_spare(outlook, who) and @can_see_through(outlook, Handover { who, position, takeover })
-  })
-}
-
-// Whether this person is idle after a full break, training, or just starting to relieve a
-// colleague.
-fn Tower.is_spare(self, outlook: Outlook, who: Int) -> Bool {
-  if @is_free(who) { return @people[who].is_rested() }
-  every position, seat in @seats {
-    seat.responsible != who
-      and (seat.incoming != who
-        or (seat.responsible is not none
-          and @taken_at[position] == @now + outlook.shift.limits.handover))
-  }
+// Whether the taker could stay, and the position be open, for a minute after this handover.
+pub fn Tower.can_see_through(self, outlook: Outlook, handover: Handover) -> Bool {
+  Handover { who, position, takeover } = handover
+  takeover < min(@stay_until(outlook, who, position), outlook.open_until(position, @now))
 }
 
 fn Tower.holder_stays_until(self, outlook: Outlook, position: Int, takeover: Int) -> Bool {
@@ -285,21 +230,6 @@ pub fn Tower.advance(edit self, outlook: Outlook) {
   @now += 1
   for position in 0..@seats.size { @update_seat(outlook, position) }
   @split_busy_desks(outlook)
-}
-
-fn Person.work(edit self, position: Int, now: Int) {
-  if @is_rested() or @last_worked < now { @total_work += 1 }
-  @working_since = @working_since else now
-  @last_worked = now
-  @time_at[position] += 1
-}
-
-// Someone whose rest becomes a full break with this minute starts afresh.
-fn Person.end_minute(edit self, now: Int, min_break: Int) {
-  if not @is_rested() and now - @last_worked >= min_break {
-    @working_since = none
-    for edit minutes in @time_at { minutes = 0 }
-  }
 }
 
 fn Tower.update_seat(edit self, outlook: Outlook, position: Int) {
