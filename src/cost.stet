@@ -44,18 +44,15 @@ pub type Meter { pub readonly cost: Cost = Cost {}, stints: List<Stint?> }
 // The current run of minutes with one person responsible for an open position, or with nobody.
 data Stint { who: Int?, start: Int }
 
-pub fn Meter.new(outlook: Outlook) -> Meter {
+pub fn Meter.new(outlook: Outlook, dropped_handovers: Int) -> Meter {
   shift = outlook.shift
   Meter {
+    cost: Cost { discomfort: per_dropped_handover * dropped_handovers },
     stints: List.filled_by(shift.positions.size, position => {
       if not shift.was_open(position) { return none }
-      Stint { who: shift.last_in_charge(position), start: shift.stint_start(position) }
+      Stint { who: shift.last_in_charge(position), start: outlook.logged_stint_starts[position] }
     }),
   }
-}
-
-pub fn Meter.add_dropped_handovers(edit self, count: Int) {
-  @cost.discomfort += per_dropped_handover * count
 }
 
 pub fn Meter.add_minute(edit self, outlook: Outlook, tower: Tower) {

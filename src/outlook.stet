@@ -1,4 +1,5 @@
 // The shift, with tables of when things next change. The planner asks these questions all the time.
+import ./person { Person }
 import ./shift { Controller, Shift }
 import ./times { Span }
 
@@ -7,6 +8,8 @@ type Deadlines = List<Int>
 
 pub type Outlook {
   pub readonly shift: Shift,
+  pub readonly logged_people: List<Person>,  // as the log leaves them
+  pub readonly logged_stint_starts: List<Int>,
   open: List<Deadlines>,
   closed: List<Deadlines>,
   held_up: List<Deadlines>,  // while a handover that started would run into a rush
@@ -22,6 +25,10 @@ pub type Outlook {
 pub fn Outlook.new(take shift: Shift) -> Outlook {
   length = shift.length
   Outlook {
+    logged_people: List.filled_by(shift.controllers.size, who => Person(shift, who)),
+    logged_stint_starts: List.filled_by(shift.positions.size, position => {
+      shift.stint_start(position)
+    }),
     open: shift.positions.map(position => deadlines(length, minute => position.is_open(minute))),
     closed: shift.positions.map(position => {
       deadlines(length, minute => not position.is_open(minute))

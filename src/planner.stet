@@ -40,7 +40,7 @@ pub fn plan(shift: Shift, searches: Searches) -> Rotation {
 
 // Plays out the shift from the end of its log, with a tactic for each block.
 fn draft(outlook: Outlook, tactics: [Tactic]) -> Rotation {
-  var playout = Playout(outlook), rows = outlook.shift.log
+  var playout = Playout(outlook, tactics[0]), rows = outlook.shift.log
   for tactic in tactics {
     playout.play_block(outlook, tactic, tower => rows.push(tower.seats))
   }
@@ -50,7 +50,7 @@ fn draft(outlook: Outlook, tactics: [Tactic]) -> Rotation {
 
 fn Strategy.uniform(outlook: Outlook, tactic: Tactic) -> Strategy {
   tactics = List.filled(block_count(outlook.shift), tactic)
-  var playout = Playout(outlook)
+  var playout = Playout(outlook, tactic)
   for _ in tactics {
     playout.play_block(outlook, tactic, _ => {})
   }

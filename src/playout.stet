@@ -14,18 +14,15 @@ pub fn block_count(shift: Shift) -> Int { (shift.length - shift.now()).ceil_div(
 // The shift, played as far as the start of some block.
 pub data Playout { tower: Tower, meter: Meter }
 
-pub fn Playout.new(outlook: Outlook) -> Playout {
-  Playout { tower: Tower(outlook), meter: Meter(outlook) }
-}
-
-fn Playout.carry_on(edit self, outlook: Outlook, tactic: Tactic) {
+// Starts at `now`. The first block's tactic says which of the log's handovers carry on.
+pub fn Playout.new(outlook: Outlook, first: Tactic) -> Playout {
   under_way = outlook.shift.handovers_under_way()
-  carried = @tower.carry_on(outlook, under_way.filter(handover => not tactic.dropped.has(handover)))
-  @meter.add_dropped_handovers(under_way.size - carried)
+  resumed = tower.resume(outlook, under_way.filter(handover => not first.dropped.has(handover)))
+  meter = Meter(outlook, dropped_handovers: under_way.size - resumed.handovers_carried)
+  Playout { tower: resumed.tower, meter }
 }
 
 pub fn Playout.play_block(edit self, outlook: Outlook, tactic: Tactic, each_minute: fn(Tower)) {
-  if @tower.now == outlook.shift.now() { @carry_on(outlook, tactic) }
   for _ in 0..min(block_minutes, outlook.shift.length - @tower.now) {
     reliefs.start_reliefs(edit @tower, outlook, tactic)
     training.seat_trainees(edit @tower, outlook, tactic)

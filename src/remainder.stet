@@ -10,8 +10,8 @@ import ./tactic { Tactic }
 
 pub type Remainder {
   pub readonly tactics: List<Tactic>,
-  pub readonly cost: Cost,  // of the whole draft, with the settled blocks
-  settled: Playout,
+  pub readonly cost: Cost,          // of the whole draft, with the settled blocks
+  settled: Playout? = none,         // at the end of those blocks, if there are any
   checkpoints: List<Playout> = [],  // at the end of each of the next `reach` blocks
   reach: Int,
 }
@@ -27,7 +27,7 @@ pub fn Remainder.new(
 ) -> Remainder {
   require reach >= 1
 
-  var rest = Remainder { tactics, cost, settled: Playout(outlook), reach }
+  var rest = Remainder { tactics, cost, reach }
   rest.renew_checkpoints(outlook)
   rest
 }
@@ -53,12 +53,17 @@ pub fn Remainder.adopt_unless_worse(
 pub fn Remainder.settle_first_block(edit self, outlook: Outlook) -> Tactic {
   @settled = @checkpoints.remove(0)
   tactic = @tactics.remove(0)
-  @renew_checkpoints(outlook)
+  if not @tactics.is_empty() { @renew_checkpoints(outlook) }
   tactic
 }
 
+// The playout from which these tactics would go on.
+fn Remainder.start(self, outlook: Outlook, tactics: [Tactic]) -> Playout {
+  @settled else Playout(outlook, tactics[0])
+}
+
 fn Remainder.trial(self, outlook: Outlook, tactics: [Tactic], aim: Aim) -> Trial {
-  var playout = copy @settled, is_same_so_far = true
+  var playout = @start(outlook, tactics), is_same_so_far = true
   for block, tactic in tactics {
     playout.play_block(outlook, tactic, _ => {})
     if playout.meter.cost.is_worse_than(@cost, aim) { return :worse }
@@ -70,7 +75,7 @@ fn Remainder.trial(self, outlook: Outlook, tactics: [Tactic], aim: Aim) -> Trial
 }
 
 fn Remainder.renew_checkpoints(edit self, outlook: Outlook) {
-  var playout = copy @settled
+  var playout = @start(outlook, @tactics)
   @checkpoints = @tactics.first_items(@reach).map(tactic => {
     playout.play_block(outlook, tactic, _ => {})
     playout

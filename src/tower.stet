@@ -1,6 +1,8 @@
 // The tower as the planner steps through the shift: who is where, and how long they may stay.
 // Whoever reaches a limit leaves, even if that opens a gap, so no choice of reliefs can overrun
 // one.
+part resume
+
 import ./outlook { Outlook }
 import ./person { Person }
 import ./rotation { Seat }
@@ -9,6 +11,7 @@ import ./shift { Handover, Shift }
 // The positions that one person works together. Usually there's just one.
 pub type Desk = List<Int>
 
+// Only `resume` makes one.
 pub type Tower {
   pub readonly now: Int,
   pub readonly seats: List<Seat>,
@@ -19,84 +22,6 @@ pub type Tower {
   // Each minute starts with no trainees seated. These are the ones from the minute before.
   pub readonly last_trainees: List<Int?>,
   pub readonly people: List<Person>,
-}
-
-// The tower as the log leaves it. Whoever was in charge stays, unless they have to leave at once.
-// Call `carry_on` before the first minute is played.
-pub fn Tower.new(outlook: Outlook) -> Tower {
-  shift = outlook.shift
-  positions = shift.positions.size
-  var tower = Tower {
-    now: shift.now(),
-    seats: List.filled_by(positions, position => Seat {
-      responsible: shift.last_in_charge(position),
-    }),
-    taken_at: List.filled_by(positions, position => shift.stint_start(position)),
-    last_holders: List.filled_by(positions, position => shift.last_in_charge(position)),
-    last_trainees: List.filled(positions, none),
-    people: List.filled_by(shift.controllers.size, who => Person(shift, who)),
-  }
-
-  for position in 0..positions { tower.update_seat(outlook, position) }
-  tower
-}
-
-// Settles the first minute of the draft. Carries on those of these handovers that can finish, and
-// returns how many that is. Those that end soonest have to come first.
-pub fn Tower.carry_on(edit self, outlook: Outlook, handovers: [Handover]) -> Int {
-  useful = handovers.filter(handover => @can_see_through(outlook, handover))
-  var carried = @change_hands(outlook, useful.filter(handover => handover.takeover == @now))
-  @split_busy_desks(outlook)
-  for handover in useful {
-    if handover.takeover > @now and @can_sit_on(outlook, handover) {
-      @seats[handover.position].incoming = handover.who
-      @taken_at[handover.position] = handover.takeover
-      carried += 1
-    }
-  }
-
-  for position in 0..@seats.size {
-    @last_trainees[position] = @logged_trainee(outlook, position)
-  }
-
-  carried
-}
-
-// Ends these whole handovers together, since one may free the taker of another. Leaves out any that
-// would give someone a desk that's too busy, and returns how many positions changed hands.
-fn Tower.change_hands(edit self, outlook: Outlook, take whole: List<Handover>) -> Int {
-  before = @seats
-  loop {
-    for handover in reverse whole { @seats[handover.position].responsible = handover.who }
-    refused = whole.find_last_where(handover => {
-      @seats[handover.position].responsible == handover.who
-        and @is_overloaded(outlook, handover.who)
-    }) else break
-
-    _ = whole.remove(refused)
-    @seats = before
-  }
-
-  whole.retain(handover => @seats[handover.position].responsible == handover.who)
-  for handover in whole { @taken_at[handover.position] = @now }
-  whole.size
-}
-
-// Whether the rest of this handover can be sat, with the same giver and no busy merge. The taker's
-// other handovers end no later than this one, so it can't cut them short.
-fn Tower.can_sit_on(self, outlook: Outlook, handover: Handover) -> Bool {
-  Handover { who, position, takeover } = handover
-  @seats[position] == Seat { responsible: outlook.shift.last_in_charge(position) }
-    and @holder_stays_until(outlook, position, takeover)
-    and outlook.together_until(@desk_of(who) + [position], @now) > takeover
-}
-
-// Of those who trained here up to now and could carry on, whoever is furthest from their hours.
-fn Tower.logged_trainee(self, outlook: Outlook, position: Int) -> Int? {
-  sat = (try outlook.shift.log.last())[position].sat
-  outlook.trainees_for(position)
-    .filter(who => sat.has(who) and @is_free(who) and @stay_until(outlook, who, position) > @now)
-    .max_by(who => @people[who].wanted[position])
 }
 
 pub fn Tower.is_free(self, who: Int) -> Bool { not @seats.any(seat => seat.has_drafted(who)) }
