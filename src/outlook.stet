@@ -8,6 +8,7 @@ type Deadlines = List<Int>
 
 pub type Outlook {
   pub readonly shift: Shift,
+  pub readonly all_positions: List<Int>,
   pub readonly logged_people: List<Person>,  // as the log leaves them
   pub readonly logged_stint_starts: List<Int>,
   open: List<Deadlines>,
@@ -25,6 +26,7 @@ pub type Outlook {
 pub fn Outlook.new(take shift: Shift) -> Outlook {
   length = shift.length
   Outlook {
+    all_positions: List.filled_by(shift.positions.size, position => position),
     logged_people: List.filled_by(shift.controllers.size, who => Person(shift, who)),
     logged_stint_starts: List.filled_by(shift.positions.size, position => {
       shift.stint_start(position)

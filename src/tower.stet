@@ -35,11 +35,16 @@ pub fn Tower.desk_of(self, who: Int) -> Desk {
 
 // The positions that this person has or is taking, and isn't already handing over.
 pub fn Tower.kept_by(self, who: Int) -> Desk {
-  rotation.positions_where(
-    @seats,
-    seat => seat.incoming == who or (seat.responsible == who and seat.incoming is none),
-  )
+  rotation.positions_where(@seats, seat => is_kept_by(seat, who))
 }
+
+pub fn Tower.keeps_any(self, who: Int) -> Bool { @seats.any(seat => is_kept_by(seat, who)) }
+
+fn is_kept_by(seat: Seat, who: Int) -> Bool {
+  seat.incoming == who or (seat.responsible == who and seat.incoming is none)
+}
+
+pub fn Tower.is_taking_over(self, who: Int) -> Bool { @seats.any(seat => seat.incoming == who) }
 
 // Whether this person was in charge of any of these positions in the minute before.
 pub fn Tower.has_just_held(self, who: Int, desk: [Int]) -> Bool {
