@@ -49,7 +49,7 @@ pub fn Meter.new(outlook: Outlook, dropped_handovers: Int) -> Meter {
   Meter {
     cost: Cost { discomfort: per_dropped_handover * dropped_handovers },
     stints: List.filled_by(shift.positions.size, position => {
-      if not shift.was_open(position) { return none }
+      if not shift.was_open(position, shift.now()) { return none }
       Stint { who: shift.last_in_charge(position), start: outlook.logged_stint_starts[position] }
     }),
   }

@@ -13,7 +13,8 @@ pub type Outlook {
   pub readonly logged_stint_starts: List<Int>,
   open: List<Deadlines>,
   closed: List<Deadlines>,
-  held_up: List<Deadlines>,  // while a handover that started would run into a rush
+  opening: List<List<Bool>>,  // by position and minute
+  held_up: List<Deadlines>,   // while a handover that started would run into a rush
   no_new_rush: Deadlines,
   last_rush_end: Int,
   qualified: List<List<List<Int>>>,  // by minute and position, with only those who are on duty
@@ -34,6 +35,11 @@ pub fn Outlook.new(take shift: Shift) -> Outlook {
     open: shift.positions.map(position => deadlines(length, minute => position.is_open(minute))),
     closed: shift.positions.map(position => {
       deadlines(length, minute => not position.is_open(minute))
+    }),
+    opening: List.filled_by(shift.positions.size, position => {
+      List.filled_by(length, minute => {
+        shift.positions[position].is_open(minute) and not shift.was_open(position, minute)
+      })
     }),
     held_up: List.filled_by(shift.positions.size, position => {
       deadlines(length, minute => is_held_up(shift, position, minute))
@@ -68,13 +74,7 @@ pub fn Outlook.new(take shift: Shift) -> Outlook {
 // Whoever opens a position needs no handover, so no rush holds them up.
 fn is_held_up(shift: Shift, position: Int, start: Int) -> Bool {
   details = shift.positions[position]
-  was_open = if start == shift.now() {
-    shift.was_open(position)
-  } else {
-    details.is_open(start - 1)
-  }
-
-  was_open
+  shift.was_open(position, start)
     and details.is_open(start)
     and details.has_rush_in(Span { start, end: start + shift.limits.handover })
 }
@@ -112,10 +112,7 @@ pub fn Outlook.is_in_rush(self, position: Int, now: Int) -> Bool {
   @shift.positions[position].is_in_rush(now)
 }
 
-pub fn Outlook.is_opening(self, position: Int, now: Int) -> Bool {
-  if not @is_open(position, now) { return false }
-  if now == @shift.now() { not @shift.was_open(position) } else { not @is_open(position, now - 1) }
-}
+pub fn Outlook.is_opening(self, position: Int, now: Int) -> Bool { @opening[position][now] }
 
 // The first minute from `now` on at which a rush starts, at any position.
 pub fn Outlook.next_rush(self, now: Int) -> Int { @no_new_rush[now] }

@@ -35,9 +35,11 @@ pub fn Shift.stint_start(self, position: Int) -> Int {
   before + 1
 }
 
-// Whether taking this position at `now` needs a handover.
-pub fn Shift.was_open(self, position: Int) -> Bool {
-  @positions[position].is_open(@now() - 1) or @last_in_charge(position) is not none
+// Whether this position was already open before this minute, so that taking it needs a handover. It
+// was if the log has someone in charge up to then, whatever its hours are.
+pub fn Shift.was_open(self, position: Int, minute: Int) -> Bool {
+  @positions[position].is_open(minute - 1)
+    or (@log.get(minute - 1) is some(row) and row[position].responsible is not none)
 }
 
 pub data Limits {
@@ -79,8 +81,9 @@ pub fn Shift.handovers_under_way(self) -> List<Handover> {
   var handovers = List<Handover>()
   seats = @log.last() else return handovers
   for position, seat in seats {
+    if not @was_open(position, @now()) { continue }
     for who in seat.sat.sorted() {
-      if not @was_open(position) or not @controllers[who].qualified.has(position) { continue }
+      if not @controllers[who].qualified.has(position) { continue }
       last_away = @log.find_last_where(row => not row[position].sat.has(who)) else -1
       start = max(last_away + 1, @stint_start(position))
       takeover = max(start + @limits.handover, @now())
