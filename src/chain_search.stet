@@ -68,7 +68,7 @@ fn Dispatcher.each_candidate(
   consider: fn(Candidate),
 ) {
   for vacancy in vacancies {
-    for who in @outlook.available_for(vacancy.desk[0], tower.now) {
+    for who in @outlook.available_for(vacancy.desk[0], tower.minute) {
       if visited.has(who) or not @may_ask(tower, need, who, vacancy) { continue }
       until = @useful_stay(tower, who, vacancy.desk, vacancy.desk) else continue
       prospect = @prospect(tower, need, who, until)
@@ -94,7 +94,7 @@ fn Dispatcher.prospect(self, tower: Tower, need: Need, who: Int, until: Int) -> 
 fn Dispatcher.stays_long_enough(self, tower: Tower, need: Need, until: Int) -> Bool {
   limits = @outlook.shift.limits
   until > need.due
-    or (@tactic.uses_stand_ins and until >= tower.now + limits.min_break + 2 * limits.handover)
+    or (@tactic.uses_stand_ins and until >= tower.minute + limits.min_break + 2 * limits.handover)
 }
 
 // Keeps this candidate's offer to merge or to relieve, if it beats the best so far.
@@ -128,10 +128,10 @@ fn Dispatcher.relieving_link(
 ) -> Chain? {
   Vacancy { desk, links, start_by } = vacancy
   person = tower.people[who]
-  is_open = @outlook.is_open(desk[0], tower.now)
+  is_open = @outlook.is_open(desk[0], tower.minute)
   if not person.is_rested() {
     is_urgent = vacancy.is_urgent(tower, need)
-    is_on_break = is_open and person.last_worked < tower.now - 1
+    is_on_break = is_open and person.last_worked < tower.minute - 1
     is_allowed = if is_on_break {
       is_urgent and @tactic.cuts_breaks
     } else {
@@ -163,7 +163,7 @@ fn Dispatcher.merging_link(self, tower: Tower, need: Need, who: Int, vacancy: Va
   if not tower.can_add_position(who, tower.takeover_minute(@outlook, desk[0])) { return none }
   until = try @useful_stay(tower, who, desk, tower.desk_of(who) + desk)
   rank = @rank(tower, who, desk, until, if @tactic.prefers_merges { 1 } else { -1 })
-  Chain { who, desk, links, start_by, is_ready: @outlook.is_open(desk[0], tower.now), rank }
+  Chain { who, desk, links, start_by, is_ready: @outlook.is_open(desk[0], tower.minute), rank }
 }
 
 // Prefers whoever needs the hours, then whoever can stay longest, and then whoever has worked
@@ -193,7 +193,7 @@ fn Dispatcher.useful_stay(self, tower: Tower, who: Int, desk: [Int], together: [
     until = min(until, tower.stay_until(@outlook, who, position))
   }
 
-  opening = @outlook.closed_until(desk[0], tower.now)
+  opening = @outlook.closed_until(desk[0], tower.minute)
   if together.size > 1 {
     until = min(until, @outlook.together_until(together, opening))
   }
@@ -221,26 +221,26 @@ fn Dispatcher.widen(self, tower: Tower, candidate: Candidate, edit further: List
 }
 
 fn Vacancy.is_urgent(self, tower: Tower, need: Need) -> Bool {
-  need.reason is :cover and @start_by <= tower.now
+  need.reason is :cover and @start_by <= tower.minute
 }
 
 // When a direct relief has to start. If it's too late for that, this is as soon as one can.
 fn Dispatcher.start_by(self, tower: Tower, need: Need) -> Int {
   @start_before(tower, [need.position], need.due)
-    else @outlook.next_relief(need.position, tower.now)
+    else @outlook.next_relief(need.position, tower.minute)
 }
 
 // The last start for a handover of this desk that should end by `end`, or that's late already.
-// It's none if a rush is in the way from now until then.
+// It's none if a rush is in the way from this minute until then.
 fn Dispatcher.start_before(self, tower: Tower, desk: [Int], end: Int) -> Int? {
-  wanted = max(end - @outlook.shift.limits.handover, tower.now)
-  if @tactic.foresees_rushes { @outlook.last_relief(desk, tower.now, wanted) } else { wanted }
+  wanted = max(end - @outlook.shift.limits.handover, tower.minute)
+  if @tactic.foresees_rushes { @outlook.last_relief(desk, tower.minute, wanted) } else { wanted }
 }
 
 // The relief of this desk that would free its holder for the next link, unless a rush prevents it.
 fn Dispatcher.vacancy_before(self, tower: Tower, next: Vacancy, take desk: Desk) -> Vacancy? {
   // Opening a position takes no handover, but whoever does it mustn't be in another one by then.
-  end = max(next.start_by, @outlook.closed_until(next.desk[0], tower.now))
+  end = max(next.start_by, @outlook.closed_until(next.desk[0], tower.minute))
   start_by = try @start_before(tower, desk, end)
   Vacancy { desk, links: next.links + 1, start_by }
 }

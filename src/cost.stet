@@ -57,7 +57,7 @@ pub fn Meter.new(outlook: Outlook, dropped_handovers: Int) -> Meter {
 
 pub fn Meter.add_minute(edit self, outlook: Outlook, tower: Tower) {
   for position, seat in tower.seats {
-    if not outlook.is_open(position, tower.now) {
+    if not outlook.is_open(position, tower.minute) {
       @stints[position] = none
       continue
     }
@@ -76,17 +76,17 @@ pub fn Meter.add_minute(edit self, outlook: Outlook, tower: Tower) {
 
       // A gap costs only its minutes. Any charge for the gap itself would reward joining two.
       if stint.who is not none {
-        @cost.discomfort += brevity_cost(outlook, tower.now - stint.start)
+        @cost.discomfort += brevity_cost(outlook, tower.minute - stint.start)
       }
 
       if seat.responsible is not none {
-        @cost.discomfort += handover_cost(outlook, tower.now)
-      } else if outlook.is_in_rush(position, tower.now) {
+        @cost.discomfort += handover_cost(outlook, tower.minute)
+      } else if outlook.is_in_rush(position, tower.minute) {
         @cost.broken_rushes += 1
       }
     }
 
-    @stints[position] = Stint { who: seat.responsible, start: tower.now }
+    @stints[position] = Stint { who: seat.responsible, start: tower.minute }
   }
 }
 
@@ -97,7 +97,7 @@ fn holds_someone_back(tower: Tower, outlook: Outlook, position: Int) -> Bool {
   }
 
   takeover = tower.takeover_minute(outlook, position)
-  outlook.available_for(position, tower.now).any(who => {
+  outlook.available_for(position, tower.minute).any(who => {
     is_spare(tower, outlook, who)
       and tower.can_see_through(outlook, Handover { who, position, takeover })
   })
@@ -111,7 +111,7 @@ fn is_spare(tower: Tower, outlook: Outlook, who: Int) -> Bool {
     seat.responsible != who
       and (seat.incoming != who
         or (seat.responsible is not none
-          and tower.taken_at[position] == tower.now + outlook.shift.limits.handover))
+          and tower.taken_at[position] == tower.minute + outlook.shift.limits.handover))
   }
 }
 

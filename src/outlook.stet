@@ -95,38 +95,43 @@ fn deadlines(length: Int, holds: fn(Int) -> Bool) -> Deadlines {
   ends
 }
 
-pub fn Outlook.available_for(self, position: Int, now: Int) -> [Int] { @qualified[now][position] }
+pub fn Outlook.available_for(self, position: Int, minute: Int) -> [Int] {
+  @qualified[minute][position]
+}
 
 pub fn Outlook.trainees_for(self, position: Int) -> [Int] { @trainees[position] }
 
 pub fn Outlook.duty_minutes(self, who: Int) -> Int { @minutes_on_duty[who] }
 
-// Each of these returns `now` if the condition is already false.
-pub fn Outlook.open_until(self, position: Int, now: Int) -> Int { @open[position][now] }
-pub fn Outlook.closed_until(self, position: Int, now: Int) -> Int { @closed[position][now] }
-pub fn Outlook.on_duty_until(self, who: Int, now: Int) -> Int { @on_duty[who][now] }
+// Each of these returns `minute` if the condition is already false.
+pub fn Outlook.open_until(self, position: Int, minute: Int) -> Int { @open[position][minute] }
+pub fn Outlook.closed_until(self, position: Int, minute: Int) -> Int { @closed[position][minute] }
+pub fn Outlook.on_duty_until(self, who: Int, minute: Int) -> Int { @on_duty[who][minute] }
 
-pub fn Outlook.is_open(self, position: Int, now: Int) -> Bool { @open_until(position, now) > now }
-
-pub fn Outlook.is_in_rush(self, position: Int, now: Int) -> Bool {
-  @shift.positions[position].is_in_rush(now)
+pub fn Outlook.is_open(self, position: Int, minute: Int) -> Bool {
+  @open_until(position, minute) > minute
 }
 
-pub fn Outlook.is_opening(self, position: Int, now: Int) -> Bool { @opening[position][now] }
-
-// The first minute from `now` on at which a rush starts, at any position.
-pub fn Outlook.next_rush(self, now: Int) -> Int { @no_new_rush[now] }
-
-// The first minute from `now` on at which no rush keeps a relief from starting.
-pub fn Outlook.next_relief(self, position: Int, now: Int) -> Int {
-  if now >= @last_rush_end { now } else { @held_up[position][now] }
+pub fn Outlook.is_in_rush(self, position: Int, minute: Int) -> Bool {
+  @shift.positions[position].is_in_rush(minute)
 }
 
-// The last minute in `now..=wanted` at which no rush keeps a relief of this desk from starting.
-pub fn Outlook.last_relief(self, desk: [Int], now: Int, wanted: Int) -> Int? {
-  if now >= @last_rush_end { return wanted }
+pub fn Outlook.is_opening(self, position: Int, minute: Int) -> Bool { @opening[position][minute] }
+
+// The first minute from this one on at which a rush starts, at any position.
+pub fn Outlook.next_rush(self, minute: Int) -> Int { @no_new_rush[minute] }
+
+// The first minute from this one on at which no rush keeps a relief from starting.
+pub fn Outlook.next_relief(self, position: Int, minute: Int) -> Int {
+  if minute >= @last_rush_end { minute } else { @held_up[position][minute] }
+}
+
+// The last minute in `earliest..=wanted` at which no rush keeps a relief of this desk from
+// starting.
+pub fn Outlook.last_relief(self, desk: [Int], earliest: Int, wanted: Int) -> Int? {
+  if earliest >= @last_rush_end { return wanted }
   var start = wanted
-  while start >= now {
+  while start >= earliest {
     held = desk.first_where(position => @next_relief(position, start) > start) else return start
 
     // Go back past all the minutes that the same rush holds up.
@@ -137,16 +142,16 @@ pub fn Outlook.last_relief(self, desk: [Int], now: Int, wanted: Int) -> Int? {
 }
 
 // The minute at which one person could no longer have all these positions.
-pub fn Outlook.together_until(self, positions: [Int], now: Int) -> Int {
-  var end = now
+pub fn Outlook.together_until(self, positions: [Int], minute: Int) -> Int {
+  var end = minute
   for index, combination in @shift.combinations {
     if positions.all(position => combination.positions.has(position)) {
-      end = max(end, @quiet[index][now])
+      end = max(end, @quiet[index][minute])
     }
   }
 
   // A merge needn't be split if all but one of its positions have closed by then.
-  if positions.count(position => @open_until(position, now) > end) > 1 {
+  if positions.count(position => @open_until(position, minute) > end) > 1 {
     end
   } else {
     @shift.length

@@ -23,7 +23,7 @@ pub fn Playout.new(outlook: Outlook, first: Tactic) -> Playout {
 }
 
 pub fn Playout.play_block(edit self, outlook: Outlook, tactic: Tactic, each_minute: fn(Tower)) {
-  for _ in 0..min(block_minutes, outlook.shift.length - @tower.now) {
+  for _ in 0..min(block_minutes, outlook.shift.length - @tower.minute) {
     reliefs.start_reliefs(edit @tower, outlook, tactic)
     training.seat_trainees(edit @tower, outlook, tactic)
     @meter.add_minute(outlook, @tower)
@@ -31,5 +31,5 @@ pub fn Playout.play_block(edit self, outlook: Outlook, tactic: Tactic, each_minu
     @tower.advance(outlook)
   }
 
-  if @tower.now == outlook.shift.length { @meter.add_totals(outlook, @tower) }
+  if @tower.minute == outlook.shift.length { @meter.add_totals(outlook, @tower) }
 }

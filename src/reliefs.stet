@@ -55,16 +55,16 @@ fn Dispatcher.need_for_cover(self, tower: Tower, position: Int) -> Need? {
   seat = tower.seats[position]
   if seat.incoming is not none { return none }
   who = seat.responsible else {
-    due = @outlook.closed_until(position, tower.now)
+    due = @outlook.closed_until(position, tower.minute)
     return if due < @outlook.shift.length { Need { position, due } } else { none }
   }
 
   var due = tower.stay_until(@outlook, who, position)
   if tower.is_merged(who) {
-    due = min(due, @outlook.together_until(tower.kept_by(who), tower.now))
+    due = min(due, @outlook.together_until(tower.kept_by(who), tower.minute))
   }
 
-  if due < @outlook.open_until(position, tower.now) { Need { position, due } } else { none }
+  if due < @outlook.open_until(position, tower.minute) { Need { position, due } } else { none }
 }
 
 // Someone who could see a position out may still need a break before their next one. If they're
@@ -74,7 +74,7 @@ fn Dispatcher.need_for_rest(self, tower: Tower, position: Int) -> Need? {
   holder = try tower.seats[position].responsible
   is_handing_over =
     tower.seats.any(seat => seat.responsible == holder and seat.incoming is not none)
-  due = if is_handing_over { tower.now } else { @outlook.open_until(position, tower.now) }
+  due = if is_handing_over { tower.minute } else { @outlook.open_until(position, tower.minute) }
   if due < @outlook.shift.length { Need { position, due, reason: :rest } } else { none }
 }
 
@@ -82,18 +82,18 @@ fn Dispatcher.need_for_hours(self, tower: Tower, position: Int) -> Need? {
   seat = tower.seats[position]
   holder = try seat.responsible
   if seat.incoming is not none { return none }
-  if tower.now - tower.taken_at[position] < @tactic.shortest_stint { return none }
+  if tower.minute - tower.taken_at[position] < @tactic.shortest_stint { return none }
   if @keeps_from_teaching(tower, holder, position) {
-    return Need { position, due: tower.now, reason: :teaching }
+    return Need { position, due: tower.minute, reason: :teaching }
   }
 
   if not @tactic.takes_turns and tower.gains_hours(@outlook, holder, position) { return none }
-  if not @outlook.available_for(position, tower.now)
+  if not @outlook.available_for(position, tower.minute)
       .any(who => who != holder and tower.gains_hours(@outlook, who, position)) {
     return none
   }
 
-  Need { position, due: tower.now, reason: :hours }
+  Need { position, due: tower.minute, reason: :hours }
 }
 
 fn Dispatcher.keeps_from_teaching(self, tower: Tower, holder: Int, position: Int) -> Bool {
@@ -107,13 +107,13 @@ fn Dispatcher.meet(edit self, edit tower: Tower, need: Need) {
   most_links = tower.seats.size
 
   // Don't search if even the longest chain could wait, and still end before the next rush.
-  soonest_end = min(need.due, @outlook.next_rush(tower.now))
-  if soonest_end - most_links * @outlook.shift.limits.handover - tower.now > lead { return }
+  soonest_end = min(need.due, @outlook.next_rush(tower.minute))
+  if soonest_end - most_links * @outlook.shift.limits.handover - tower.minute > lead { return }
 
   // A link to a position that's just opening takes no time, so the next link follows at once.
   for _ in 0..most_links {
     chain = @shortest_chain(tower, need) else return
-    if chain.start_by - tower.now > lead { return }
+    if chain.start_by - tower.minute > lead { return }
     if not chain.is_ready or not chain.desk.all(taken => tower.can_hand_over(@outlook, taken)) {
       @reserved.push(chain.who)
       return
@@ -129,11 +129,11 @@ fn Dispatcher.meet(edit self, edit tower: Tower, need: Need) {
   }
 }
 
-// How many minutes early a chain for this position may start now.
+// How many minutes early a chain for this position may start.
 fn Dispatcher.lead(self, tower: Tower, position: Int) -> Int {
   if @is_waiting_for_round_time(tower) { 0 } else { @tactic.leads[position] }
 }
 
 fn Dispatcher.is_waiting_for_round_time(self, tower: Tower) -> Bool {
-  @tactic.keeps_round_times and not @outlook.shift.is_round_time(tower.now)
+  @tactic.keeps_round_times and not @outlook.shift.is_round_time(tower.minute)
 }

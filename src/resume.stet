@@ -21,7 +21,7 @@ fn Tower.as_logged(outlook: Outlook) -> Tower {
   shift = outlook.shift
   positions = shift.positions.size
   Tower {
-    now: shift.now(),
+    minute: shift.now(),
     seats: List.filled_by(positions, position => Seat {
       responsible: shift.last_in_charge(position),
     }),
@@ -35,10 +35,10 @@ fn Tower.as_logged(outlook: Outlook) -> Tower {
 // Returns how many carry on. Whole ones come first, since they may save a busy desk from a split.
 fn Tower.carry_on(edit self, outlook: Outlook, handovers: [Handover]) -> Int {
   useful = handovers.filter(handover => @can_see_through(outlook, handover))
-  var carried = @change_hands(outlook, useful.filter(handover => handover.takeover == @now))
+  var carried = @change_hands(outlook, useful.filter(handover => handover.takeover == @minute))
   @split_busy_desks(outlook)
   for handover in useful {
-    if handover.takeover > @now and @can_sit_on(outlook, handover) {
+    if handover.takeover > @minute and @can_sit_on(outlook, handover) {
       @seats[handover.position].incoming = handover.who
       @taken_at[handover.position] = handover.takeover
       carried += 1
@@ -64,7 +64,7 @@ fn Tower.change_hands(edit self, outlook: Outlook, take whole: List<Handover>) -
   }
 
   whole.retain(handover => @seats[handover.position].responsible == handover.who)
-  for handover in whole { @taken_at[handover.position] = @now }
+  for handover in whole { @taken_at[handover.position] = @minute }
   whole.size
 }
 
@@ -74,13 +74,13 @@ fn Tower.can_sit_on(self, outlook: Outlook, handover: Handover) -> Bool {
   Handover { who, position, takeover } = handover
   @seats[position] == Seat { responsible: outlook.shift.last_in_charge(position) }
     and @holder_stays_until(outlook, position, takeover)
-    and outlook.together_until(@desk_of(who) + [position], @now) > takeover
+    and outlook.together_until(@desk_of(who) + [position], @minute) > takeover
 }
 
-// Of those who trained here up to now and could carry on, whoever is furthest from their hours.
+// Of those who trained here up to `now` and could carry on, whoever is furthest from their hours.
 fn Tower.logged_trainee(self, outlook: Outlook, position: Int) -> Int? {
   sat = (try outlook.shift.log.last())[position].sat
   outlook.trainees_for(position)
-    .filter(who => sat.has(who) and @is_free(who) and @stay_until(outlook, who, position) > @now)
+    .filter(who => sat.has(who) and @is_free(who) and @stay_until(outlook, who, position) > @minute)
     .max_by(who => @people[who].wanted[position])
 }

@@ -13,7 +13,7 @@ pub type Desk = List<Int>
 
 // Only `resume` makes one.
 pub type Tower {
-  pub readonly now: Int,
+  pub readonly minute: Int,  // the one being played
   pub readonly seats: List<Seat>,
   // For each position, when its latest handover ends or ended.
   pub readonly taken_at: List<Int>,
@@ -77,38 +77,38 @@ pub fn Tower.has_pupil(self, outlook: Outlook, who: Int, position: Int) -> Bool 
 pub fn Tower.is_ready_to_train(self, outlook: Outlook, who: Int, position: Int) -> Bool {
   person = @people[who]
   person.wanted[position] > 0
-    and outlook.on_duty_until(who, @now) > @now
+    and outlook.on_duty_until(who, @minute) > @minute
     and (person.is_rested() or @last_trainees[position] == who)
 }
 
-// The minute at which this person would have to leave this position, if they were there from now.
+// When this person would have to leave this position, if they were there from this minute on.
 pub fn Tower.stay_until(self, outlook: Outlook, who: Int, position: Int) -> Int {
   person = @people[who]
-  break_due = (person.working_since else @now) + outlook.shift.limits.max_work
-  end = min(break_due, outlook.on_duty_until(who, @now))
+  break_due = (person.working_since else @minute) + outlook.shift.limits.max_work
+  end = min(break_due, outlook.on_duty_until(who, @minute))
   max_time = outlook.shift.positions[position].max_time else return end
-  min(end, @now + max_time - person.time_at[position])
+  min(end, @minute + max_time - person.time_at[position])
 }
 
 // The minute from which a relief that starts as soon as it may would be responsible. Whoever opens
 // a position needs no handover.
 pub fn Tower.takeover_minute(self, outlook: Outlook, position: Int) -> Int {
-  if not outlook.is_open(position, @now) { return outlook.closed_until(position, @now) }
-  if outlook.is_opening(position, @now) { return @now }
-  outlook.next_relief(position, @now) + outlook.shift.limits.handover
+  if not outlook.is_open(position, @minute) { return outlook.closed_until(position, @minute) }
+  if outlook.is_opening(position, @minute) { return @minute }
+  outlook.next_relief(position, @minute) + outlook.shift.limits.handover
 }
 
-// Whether a handover that starts now would be clear of this position's rushes, and whoever is in
-// charge would stay to its end.
+// Whether a handover that starts in this minute would be clear of this position's rushes, and
+// whoever is in charge would stay to its end.
 pub fn Tower.can_hand_over(self, outlook: Outlook, position: Int) -> Bool {
-  outlook.next_relief(position, @now) == @now
+  outlook.next_relief(position, @minute) == @minute
     and @holder_stays_until(outlook, position, @takeover_minute(outlook, position))
 }
 
 // Whether the taker could stay, and the position be open, for a minute after this handover.
 pub fn Tower.can_see_through(self, outlook: Outlook, handover: Handover) -> Bool {
   Handover { who, position, takeover } = handover
-  takeover < min(@stay_until(outlook, who, position), outlook.open_until(position, @now))
+  takeover < min(@stay_until(outlook, who, position), outlook.open_until(position, @minute))
 }
 
 fn Tower.holder_stays_until(self, outlook: Outlook, position: Int, takeover: Int) -> Bool {
@@ -117,23 +117,23 @@ fn Tower.holder_stays_until(self, outlook: Outlook, position: Int, takeover: Int
   if not @is_merged(holder) { return true }
 
   desk = @desk_of(holder)
-  every minute in outlook.together_until(desk, @now)..takeover {
-    outlook.together_until(@still_held(outlook, holder, minute), minute) > minute
+  every later in outlook.together_until(desk, @minute)..takeover {
+    outlook.together_until(@still_held(outlook, holder, later), later) > later
   }
 }
 
 // What's left of this person's desk at a later minute, after closings and the handovers under way.
-fn Tower.still_held(self, outlook: Outlook, who: Int, minute: Int) -> Desk {
+fn Tower.still_held(self, outlook: Outlook, who: Int, later: Int) -> Desk {
   @desk_of(who).filter(position => {
     seat = @seats[position]
-    is_handed_over = seat.incoming is some(taker) and taker != who and @taken_at[position] <= minute
-    outlook.open_until(position, @now) > minute and not is_handed_over
+    is_handed_over = seat.incoming is some(taker) and taker != who and @taken_at[position] <= later
+    outlook.open_until(position, @minute) > later and not is_handed_over
   })
 }
 
 pub fn Tower.start_relief(edit self, outlook: Outlook, who: Int, position: Int) {
   @taken_at[position] = @takeover_minute(outlook, position)
-  if @taken_at[position] == @now {
+  if @taken_at[position] == @minute {
     @seats[position].responsible = who
   } else {
     @seats[position].incoming = who
@@ -149,37 +149,37 @@ pub fn Tower.advance(edit self, outlook: Outlook) {
     @last_trainees[position] = seat.trainee.take()
     for occupant in [seat.responsible, @last_trainees[position]] {
       who = occupant else continue
-      @people[who].work(position, @now)
+      @people[who].work(position, @minute)
       @people[who].gain_experience(position)
     }
 
-    if seat.incoming is some(who) { @people[who].work(position, @now) }
+    if seat.incoming is some(who) { @people[who].work(position, @minute) }
   }
 
-  for edit person in @people { person.end_minute(@now, outlook.shift.limits.min_break) }
-  @now += 1
+  for edit person in @people { person.end_minute(@minute, outlook.shift.limits.min_break) }
+  @minute += 1
   for position in 0..@seats.size { @update_seat(outlook, position) }
   @split_busy_desks(outlook)
 }
 
 fn Tower.update_seat(edit self, outlook: Outlook, position: Int) {
-  if not outlook.is_open(position, @now) {
+  if not outlook.is_open(position, @minute) {
     @seats[position] = Seat {}
     return
   }
 
-  if @taken_at[position] == @now {
+  if @taken_at[position] == @minute {
     @seats[position].responsible = @seats[position].incoming.take()
   }
 
-  if @seats[position].responsible is some(who) and @stay_until(outlook, who, position) <= @now {
+  if @seats[position].responsible is some(who) and @stay_until(outlook, who, position) <= @minute {
     @seats[position].responsible = none
   }
 }
 
-// Whether this person is at positions that mayn't be worked together now.
+// Whether this person is at positions that mayn't be worked together in this minute.
 fn Tower.is_overloaded(self, outlook: Outlook, who: Int) -> Bool {
-  @is_merged(who) and outlook.together_until(@desk_of(who), @now) <= @now
+  @is_merged(who) and outlook.together_until(@desk_of(who), @minute) <= @minute
 }
 
 fn Tower.split_busy_desks(edit self, outlook: Outlook) {
@@ -194,7 +194,7 @@ fn Tower.split_busy_desks(edit self, outlook: Outlook) {
 fn Tower.split_desk(edit self, outlook: Outlook, who: Int) {
   held = rotation.positions_where(@seats, seat => seat.responsible == who)
   for position in held { @seats[position].responsible = none }
-  for position in held.sorted_by(position => not outlook.is_in_rush(position, @now)) {
+  for position in held.sorted_by(position => not outlook.is_in_rush(position, @minute)) {
     @seats[position].responsible = who
     if @is_overloaded(outlook, who) { @seats[position].responsible = none }
   }

@@ -22,7 +22,7 @@ pub fn seat_trainees(edit tower: Tower, outlook: Outlook, tactic: Tactic) {
 fn can_train(tower: Tower, outlook: Outlook, who: Int, position: Int) -> Bool {
   tower.is_ready_to_train(outlook, who, position)
     and tower.is_free(who)
-    and tower.stay_until(outlook, who, position) > tower.now
+    and tower.stay_until(outlook, who, position) > tower.minute
 }
 
 fn continuing_trainee(tower: Tower, outlook: Outlook, position: Int) -> Int? {
@@ -43,7 +43,7 @@ fn best_trainee(
     if not can_train(tower, outlook, who, position) { return false }
     until =
       min(tower.stay_until(outlook, who, position), tower.stay_until(outlook, instructor, position))
-    until - tower.now >= min(tactic.shortest_stint, tower.people[who].wanted[position])
+    until - tower.minute >= min(tactic.shortest_stint, tower.people[who].wanted[position])
   })
 
   candidates.max_by(who => (tactic.favor[who], tower.people[who].wanted[position]))
