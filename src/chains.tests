@@ -2,10 +2,10 @@
 // known rotation in which desks are regrouped at random, and allows little else: people have just
 // the qualifications that it uses, and only its merges are quiet.
 import random { Rng }
-import ./examples { logged_until, shift_from, with_rushes }
+import ./known_rotations { approved, logged_until, person_for, with_rushes }
 import ./planner
 import ./rotation { Rotation, Rows, Seat, positions_where }
-import ./worlds { World, WorldCombination, WorldPerson, WorldPosition, indexes }
+import ./worlds { Periods, World, WorldCombination, WorldPerson, WorldPosition, indexes }
 
 const length = 90
 const handover = 5
@@ -45,15 +45,9 @@ fn regrouping_rows(edit rng: Rng) -> (Rows, Int) {
 }
 
 // They come ten minutes before their first work, and go straight after their last.
-fn person_for(rows: Rows, who: Int) -> WorldPerson {
-  positions = indexes(rows[0].size)
+fn duty_for(rows: Rows, who: Int) -> Periods {
   worked = indexes(length).filter(minute => rows[minute].any(seat => seat.has(who)))
-  WorldPerson {
-    duty: [(max(worked[0] - 10, 0), worked[worked.size - 1])],
-    is_qualified: positions.map(position => rows.any(row => row[position].has(who))),
-    instructs: positions.map(_ => false),
-    wanted: positions.map(_ => none),
-  }
+  [(max(worked[0] - 10, 0), worked[worked.size - 1])]
 }
 
 fn world_for(rows: Rows, people: Int) -> World {
@@ -75,7 +69,7 @@ fn world_for(rows: Rows, people: Int) -> World {
     min_break: 20,
     handover,
     positions: List.filled(rows[0].size, quiet),
-    people: List.filled_by(people, who => person_for(rows, who)),
+    people: List.filled_by(people, who => person_for(rows, who, duty_for(rows, who))),
     combinations,
   }
 }
@@ -83,9 +77,7 @@ fn world_for(rows: Rows, people: Int) -> World {
 fn known_rotation(seed: Int) -> Rotation {
   var rng = random.new(seed)
   (rows, people) = regrouping_rows(edit rng)
-  rotation.approve(shift_from(world_for(rows, people).file()), rows) catch broken {
-    panic("the known rotation broke a rule: {broken}")
-  }
+  approved(world_for(rows, people), rows)
 }
 
 test "a shift that can be covered by regrouping desks is" {

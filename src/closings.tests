@@ -2,25 +2,19 @@
 // made from a known rotation, in which the opener hands a whole desk over, has a break, and comes
 // back for a position when the quiet spell ends. They couldn't last the shift without that break.
 import random { Rng }
-import ./examples { shift_from }
+import ./known_rotations { approved, person_for }
 import ./planner
 import ./rotation { Rotation, Rows, Seat }
-import ./worlds { World, WorldCombination, WorldPerson, WorldPosition, about, indexes }
+import ./worlds { Periods, World, WorldCombination, WorldPerson, WorldPosition, about, indexes }
 
 const handover = 5
 const quiet_until = 90
 const opener = 0
 
-// They're qualified only where they work, and may come on duty before they're needed.
-fn person_for(rows: Rows, who: Int, edit rng: Rng) -> WorldPerson {
-  positions = indexes(rows[0].size)
+// They may come on duty before they're needed, and stay to the end.
+fn duty_for(rows: Rows, who: Int, edit rng: Rng) -> Periods {
   first = rows.find_where(row => row.any(seat => seat.has(who))) else 0
-  WorldPerson {
-    duty: [(about(edit rng, first / 2, first), rows.size - 1)],
-    is_qualified: positions.map(position => rows.any(row => row[position].has(who))),
-    instructs: positions.map(_ => false),
-    wanted: positions.map(_ => none),
-  }
+  [(about(edit rng, first / 2, first), rows.size - 1)]
 }
 
 fn hand_over(edit rows: Rows, position: Int, taker: Int, takeover: Int) {
@@ -67,13 +61,11 @@ fn known_rotation(seed: Int) -> Rotation {
       max_time: none,
       traffic: List.filled(quiet_until / 15, some(1)),
     }),
-    people: indexes(3).map(who => person_for(rows, who, edit rng)),
+    people: indexes(3).map(who => person_for(rows, who, duty_for(rows, who, edit rng))),
     combinations: [WorldCombination { members: indexes(count), limit: 10 }],
   }
 
-  rotation.approve(shift_from(world.file()), rows) catch broken {
-    panic("the known rotation broke a rule: {broken}")
-  }
+  approved(world, rows)
 }
 
 test "a shift that can be covered by a break before a closing is" {

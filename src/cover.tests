@@ -1,7 +1,8 @@
 // Whether the planner finds cover where cover is possible. Each shift here is made from a rotation
 // that passes the check, so a draft with more gaps than that would call someone in for nothing.
 import random { Rng }
-import ./examples { logged_until, shift_from, with_rushes }
+import ./examples { gap_minutes }
+import ./known_rotations { approved, logged_until, with_rushes }
 import ./planner
 import ./rotation { Rotation, Rows, Seat }
 import ./worlds { World, WorldCombination, WorldPerson, WorldPosition, about, indexes }
@@ -101,7 +102,7 @@ fn share_out(stints: [Stint], min_break: Int, edit rng: Rng) -> List<List<Stint>
 
 // Someone who can work these stints. They may want practice or training too, which mustn't cost
 // any cover.
-fn person_for(day: [Stint], staff: Staff, positions: Int, edit rng: Rng) -> WorldPerson {
+fn person_for_stints(day: [Stint], staff: Staff, positions: Int, edit rng: Rng) -> WorldPerson {
   WorldPerson {
     duty: if staff.is_all_day { [] } else { [(day[0].start, day[day.size - 1].end - 1)] },
     is_qualified: indexes(positions).map(position => {
@@ -122,7 +123,7 @@ fn known_rotation(seed: Int, staff: Staff, absent: Int) -> Rotation {
   days = share_out(cover_tower(edit world, edit rng), world.min_break, edit rng)
   var rows: Rows = List.filled(world.length, List.filled(world.positions.size, Seat {}))
   for who, day in days[absent..] {
-    world.people.push(person_for(day, staff, world.positions.size, edit rng))
+    world.people.push(person_for_stints(day, staff, world.positions.size, edit rng))
     for stint in day {
       for position in stint.desk {
         for minute in stint.start..stint.takeover { rows[minute][position].incoming = who }
@@ -131,14 +132,7 @@ fn known_rotation(seed: Int, staff: Staff, absent: Int) -> Rotation {
     }
   }
 
-  rotation.approve(shift_from(world.file()), rows) catch broken {
-    panic("the known rotation broke a rule: {broken}")
-  }
-}
-
-fn gap_minutes(rotation: Rotation) -> Int {
-  gaps = indexes(rotation.shift.positions.size).flat_map(position => rotation.gaps(position))
-  gaps.sum(gap => gap.length())
+  approved(world, rows)
 }
 
 // The default runs the first two searches too, so the rest are only tried if those fall short.

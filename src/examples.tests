@@ -1,9 +1,8 @@
 // Shifts and rotations that the tests write out.
-import random
 import ./rotation { Rotation, Rows, Seat }
 import ./shift { Shift }
 import ./shift_file
-import ./times { Span }
+import ./worlds { indexes }
 
 pub const usual_limits = "max-work 2h\nmin-break 20m\nhandover 5m\n"
 
@@ -43,31 +42,7 @@ fn occupant(roles: Str, role: Int, minute: Int) -> Int? {
   if letter == '.' { none } else { Int(letter - 'A') }
 }
 
-// The same rotation, but with its minutes before `now` as the shift's log.
-pub fn logged_until(known: Rotation, now: Int) -> Rotation {
-  log: Rows = known.rows[..now].map(row => row.map(seat => Seat {
-    responsible: seat.responsible,
-    sat: [seat.incoming, seat.trainee].filter_map(occupant => occupant),
-  }))
-
-  rotation.approve(Shift { ..known.shift, log }, log + known.rows[now..]) catch broken {
-    panic("a log made the rest of its rotation break a rule: {broken}")
-  }
-}
-
-// The same rotation, but with rushes between some of its handovers. Many run right up to one.
-pub fn with_rushes(known: Rotation, seed: Int) -> Rotation {
-  var rng = random.new(seed), shift = copy known.shift
-  for index, edit position in shift.positions {
-    for calm in times.marked_spans(known.rows.map(row => row[index].incoming is none)) {
-      if rng.chance(0.5) { continue }
-      start = if rng.chance(0.5) { calm.start } else { rng.between(calm.start, calm.end - 1) }
-      end = if rng.chance(0.5) { calm.end } else { rng.between(start + 1, calm.end) }
-      position.rushes.push(Span { start, end })
-    }
-  }
-
-  rotation.approve(shift, known.rows) catch broken {
-    panic("a rush made its rotation break a rule: {broken}")
-  }
+pub fn gap_minutes(rotation: Rotation) -> Int {
+  gaps = indexes(rotation.shift.positions.size).flat_map(position => rotation.gaps(position))
+  gaps.sum(gap => gap.length())
 }

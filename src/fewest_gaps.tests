@@ -1,7 +1,7 @@
 // Where gaps can't be avoided, whether the planner flags more than it has to. A slow model tries
 // every rotation of one position, in steps of five minutes.
 import random { Rng }
-import ./examples { shift_from }
+import ./examples { gap_minutes, shift_from }
 import ./planner
 import ./rotation { Rotation }
 import ./times { Span }
@@ -129,13 +129,15 @@ fn short_staffed_world(seed: Int) -> World {
   }
 }
 
+fn draft_for(world: World) -> Rotation { planner.plan(shift_from(world.file()), 2) }
+
 // Nobody leaves a position before they must unless they're relieved, as NOTES.md says. The model is
 // freer, and so beats the planner on one seed.
 test "a draft has the fewest minutes of gap, but for a known miss" {
   set_time_limit(120s)
   seed = each(0..250)
   world = short_staffed_world(seed)
-  minutes = planner.plan(shift_from(world.file()), 2).gaps(0).sum(gap => gap.length())
+  minutes = gap_minutes(draft_for(world))
   expect minutes - fewest_gap_minutes(world) == if seed == 226 { 20 } else { 0 }
 }
 
@@ -169,7 +171,7 @@ fn leaves_someone_waiting(world: World, draft: Rotation) -> Bool {
 test "nobody who is rested is held back from a gap" {
   set_time_limit(120s)
   world = short_staffed_world(each(0..250))
-  draft = planner.plan(shift_from(world.file()), 2)
+  draft = draft_for(world)
   expect not leaves_someone_waiting(world, draft)
 }
 
@@ -203,7 +205,7 @@ test "the only person for a position is back at it after each break, whatever el
     breaks.push(Span { start, end: min(start + world.min_break + step, world.length) })
   }
 
-  expect planner.plan(shift_from(world.file()), 2).gaps(0) == breaks
+  expect draft_for(world).gaps(0) == breaks
 }
 
 // On two seeds the model uses a stand-in who has to go before the person relieved can be back,
@@ -212,7 +214,7 @@ test "around rushes, only a rotation that holds someone back leaves less to fill
   set_time_limit(120s)
   seed = each(0..250)
   world = rushed_world(seed)
-  minutes = planner.plan(shift_from(world.file()), 2).gaps(0).sum(gap => gap.length())
+  minutes = gap_minutes(draft_for(world))
   excess = minutes - fewest_gap_minutes(world, may_hold_back: false)
   match seed {
     54 => expect excess == 10

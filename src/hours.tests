@@ -1,7 +1,7 @@
 // Whether people get their hours where they could. Each shift is made from a known rotation, in
 // which they take turns to practice or train on one position, and each asks for part of their turn.
 import random { Rng }
-import ./examples { shift_from }
+import ./known_rotations { approved }
 import ./planner
 import ./rotation { Rotation, Rows, Seat }
 import ./worlds { World, WorldCombination, WorldPerson, WorldPosition, about, indexes }
@@ -84,9 +84,7 @@ fn known_rotation(seed: Int) -> Rotation {
     world.people.push(person)
   }
 
-  rotation.approve(shift_from(world.file()), rows) catch broken {
-    panic("the known rotation broke a rule: {broken}")
-  }
+  approved(world, rows)
 }
 
 fn minutes_short(rotation: Rotation) -> Int {
