@@ -5,6 +5,7 @@ import random { Rng }
 import ./known_rotations { approved, logged_until, person_for, with_rushes }
 import ./planner
 import ./rotation { Rotation, Rows, Seat, positions_where }
+import ./times { Span }
 import ./worlds { Periods, World, WorldCombination, WorldPerson, WorldPosition, indexes }
 
 const length = 90
@@ -46,8 +47,8 @@ fn regrouping_rows(edit rng: Rng) -> (Rows, Int) {
 
 // They come ten minutes before their first work, and go straight after their last.
 fn duty_for(rows: Rows, who: Int) -> Periods {
-  worked = indexes(length).filter(minute => rows[minute].any(seat => seat.has(who)))
-  [(max(worked[0] - 10, 0), worked[worked.size - 1])]
+  spells = times.marked_spans(rotation.minutes_worked(rows, who))
+  [Span { start: max(spells[0].start - 10, 0), end: spells[spells.size - 1].end }]
 }
 
 fn world_for(rows: Rows, people: Int) -> World {

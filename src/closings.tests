@@ -5,6 +5,7 @@ import random { Rng }
 import ./known_rotations { approved, person_for }
 import ./planner
 import ./rotation { Rotation, Rows, Seat }
+import ./times { Span }
 import ./worlds { Periods, World, WorldCombination, WorldPerson, WorldPosition, about, indexes }
 
 const handover = 5
@@ -14,7 +15,7 @@ const opener = 0
 // They may come on duty before they're needed, and stay to the end.
 fn duty_for(rows: Rows, who: Int, edit rng: Rng) -> Periods {
   first = rows.find_where(row => row.any(seat => seat.has(who))) else 0
-  [(about(edit rng, first / 2, first), rows.size - 1)]
+  [Span { start: about(edit rng, first / 2, first), end: rows.size }]
 }
 
 fn hand_over(edit rows: Rows, position: Int, taker: Int, takeover: Int) {
@@ -35,15 +36,15 @@ fn known_rotation(seed: Int) -> Rotation {
   count = rng.between(2, 4)
   order = rng.sample(indexes(count), count)
   var rows: Rows = List.filled(length, List.filled(count, Seat {}))
-  var periods = List.filled(count, (0, length))
-  periods[order[0]] = (0, about(edit rng, quiet_until - 15, quiet_until))
+  var periods = List.filled(count, Span { start: 0, end: length })
+  periods[order[0]].end = about(edit rng, quiet_until - 15, quiet_until)
   if count == 4 {
-    periods[order[1]] = (0, about(edit rng, relieved + 1, quiet_until))
+    periods[order[1]].end = about(edit rng, relieved + 1, quiet_until)
   }
 
   last = order[count - 1]
-  if count == 2 or rng.chance(0.3) { periods[last] = (quiet_until, length) }
-  for position, (start, end) in periods {
+  if count == 2 or rng.chance(0.3) { periods[last].start = quiet_until }
+  for position, Span { start, end } in periods {
     for edit row in rows[start..end] { row[position].responsible = opener }
     if start > 0 { continue }
     hand_over(edit rows, position, if rng.chance(0.8) { 1 } else { 2 }, relieved)
@@ -56,8 +57,8 @@ fn known_rotation(seed: Int) -> Rotation {
     max_work,
     min_break,
     handover,
-    positions: periods.map(((start, end)) => WorldPosition {
-      open: [(start, end - 1)],
+    positions: periods.map(period => WorldPosition {
+      open: [period],
       max_time: none,
       traffic: List.filled(quiet_until / 15, some(1)),
     }),

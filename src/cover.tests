@@ -5,6 +5,7 @@ import ./examples { gap_minutes }
 import ./known_rotations { approved, logged_until, with_rushes }
 import ./planner
 import ./rotation { Rotation, Rows, Seat }
+import ./times { Span }
 import ./worlds { World, WorldCombination, WorldPerson, WorldPosition, about, indexes }
 
 // One person's turn at a desk. They arrive at `start`, and are in charge from `takeover`.
@@ -28,7 +29,7 @@ fn empty_tower(edit rng: Rng) -> World {
     min_break: about(edit rng, 15, 30),
     handover: rng.between(2, 5),
     positions: List.filled_by(rng.between(1, 4), _ => {
-      period = (about(edit rng, 0, 90), length - about(edit rng, 0, 90) - 1)
+      period = Span { start: about(edit rng, 0, 90), end: length - about(edit rng, 0, 90) }
       WorldPosition {
         open: if rng.chance(0.3) { [period] } else { [] },
         max_time: if rng.chance(0.25) { about(edit rng, 60, 90) } else { none },
@@ -78,9 +79,9 @@ fn cover_tower(edit world: World, edit rng: Rng) -> List<Stint> {
   }
 
   for position, details in world.positions {
-    (first, last) =
-      details.open.first() else (if position < 2 { split } else { 0 }, world.length - 1)
-    stints.append(cut_stints(world, [position], first, last + 1, edit rng))
+    unmerged = Span { start: if position < 2 { split } else { 0 }, end: world.length }
+    period = details.open.first() else unmerged
+    stints.append(cut_stints(world, [position], period.start, period.end, edit rng))
   }
 
   stints
@@ -104,7 +105,11 @@ fn share_out(stints: [Stint], min_break: Int, edit rng: Rng) -> List<List<Stint>
 // any cover.
 fn person_for_stints(day: [Stint], staff: Staff, positions: Int, edit rng: Rng) -> WorldPerson {
   WorldPerson {
-    duty: if staff.is_all_day { [] } else { [(day[0].start, day[day.size - 1].end - 1)] },
+    duty: if staff.is_all_day {
+      []
+    } else {
+      [Span { start: day[0].start, end: day[day.size - 1].end }]
+    },
     is_qualified: indexes(positions).map(position => {
       staff.is_all_round or day.any(stint => stint.desk.has(position))
     }),

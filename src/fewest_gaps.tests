@@ -98,7 +98,7 @@ fn fewest_gap_minutes(world: World, may_hold_back: Bool = true) -> Int {
 fn some_periods(edit rng: Rng, length: Int, most: Int) -> Periods {
   List.filled_by(rng.between(0, most), _ => {
     start = step * rng.below(length / step)
-    (start, min(start + step * rng.between(4, 36), length) - 1)
+    Span { start, end: min(start + step * rng.between(4, 36), length) }
   })
 }
 

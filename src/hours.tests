@@ -4,6 +4,7 @@ import random { Rng }
 import ./known_rotations { approved }
 import ./planner
 import ./rotation { Rotation, Rows, Seat }
+import ./times { Span }
 import ./worlds { World, WorldCombination, WorldPerson, WorldPosition, about, indexes }
 
 const length = 120
@@ -30,7 +31,7 @@ fn tower_with_helper_from(arrival: Int) -> World {
         wanted: [none, none],
       },
       WorldPerson {
-        duty: [(arrival, length - 1)],
+        duty: [Span { start: arrival, end: length }],
         is_qualified: [false, true],
         instructs: [false, false],
         wanted: [none, none],
@@ -43,7 +44,7 @@ fn tower_with_helper_from(arrival: Int) -> World {
 // They're on duty for the whole shift, or just for their turn.
 fn learner(start: Int, end: Int, edit rng: Rng) -> WorldPerson {
   WorldPerson {
-    duty: if rng.chance(0.5) { [] } else { [(start, end - 1)] },
+    duty: if rng.chance(0.5) { [] } else { [Span { start, end }] },
     is_qualified: [rng.chance(0.5), false],
     instructs: [false, false],
     wanted: [about(edit rng, 15, end - start - 2 * handover), none],

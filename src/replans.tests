@@ -4,6 +4,7 @@ import random { Rng }
 import ./examples { shift_from }
 import ./planner
 import ./position_log
+import ./times { Span }
 import ./worlds { World, WorldCombination, WorldPerson, WorldPosition, about, indexes }
 
 // Three people for three positions, so they all need their breaks before the last one opens. They
@@ -12,7 +13,7 @@ fn late_opening_world(edit rng: Rng) -> World {
   min_break = about(edit rng, 10, 20)
   opening = 3 * (min_break + 5) + about(edit rng, 15, 30)
   length = about(edit rng, 135, 150)
-  periods: List<worlds.Periods> = [[], [], [(opening, length - 1)]]
+  periods: List<worlds.Periods> = [[], [], [Span { start: opening, end: length }]]
   World {
     start: 6 * 60,
     length,

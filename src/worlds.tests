@@ -1,7 +1,7 @@
 // Generated shifts. A World has the facts in a form of its own, so that a test can judge a draft
 // without the program's parser.
 import random { Rng }
-import ./times
+import ./times { Span }
 
 pub data World {
   start: Int,  // in minutes after midnight
@@ -36,29 +36,30 @@ pub data WorldPerson {
   wanted: List<Int?>,
 }
 
-// Each pair is the first and last minute of a period, in either order. None means the whole shift.
-pub type Periods = List<(Int, Int)>
+// No periods at all means the whole shift.
+pub type Periods = List<Span>
 
+// This doesn't call `Span.has`, since the tests judge the program by it.
 pub fn is_during(periods: Periods, minute: Int) -> Bool {
-  periods.is_empty() or periods.any(((a, b)) => min(a, b) <= minute <= max(a, b))
+  periods.is_empty() or periods.any(period => period.start <= minute < period.end)
 }
 
 // The shift file, with positions P0, P1 and so on, and controllers C0, C1 and so on.
 pub fn World.file(self) -> Text {
-  var text = "shift {@periods_text([(0, @length - 1)])}\n"
+  var text = "shift {@period_text(0, @length)}\n"
   text.add("max-work {@max_work}m\nmin-break {@min_break}m\nhandover {@handover}m\n")
   for index, position in @positions {
     text.add("position P{index} {@periods_text(position.open)}\n")
     if position.max_time is some(minutes) { text.add("max-time P{index} {minutes}m\n") }
     for quarter, traffic in position.traffic {
       movements = traffic else continue
-      period = @periods_text([(15 * quarter, min(15 * quarter + 15, @length) - 1)])
+      period = @period_text(15 * quarter, min(15 * quarter + 15, @length))
       text.add("traffic {period} P{index} {movements}\n")
     }
   }
 
   for rush in @rushes {
-    text.add("no-relief P{rush.position} {@time_text(rush.start)}-{@time_text(rush.end)}\n")
+    text.add("no-relief P{rush.position} {@period_text(rush.start, rush.end)}\n")
   }
 
   for combination in @combinations {
@@ -87,20 +88,15 @@ pub fn World.file(self) -> Text {
 
 pub fn World.entry_text(self, entry: WorldEntry) -> Text {
   keyword = if entry.is_in_charge { "worked" } else { "sat" }
-  "{keyword} C{entry.who} P{entry.position} {@time_text(entry.start)}-{@time_text(entry.end)}\n"
+  "{keyword} C{entry.who} P{entry.position} {@period_text(entry.start, entry.end)}\n"
 }
 
 pub fn World.time_text(self, minute: Int) -> Text { times.format_time(@start + minute + 24 * 60) }
 
+fn World.period_text(self, start: Int, end: Int) -> Text { "{@time_text(start)}-{@time_text(end)}" }
+
 fn World.periods_text(self, periods: Periods) -> Text {
-  periods
-    .map(
-      ((
-        a,
-        b,
-      )) => "{times.format_time(@start + min(a, b))}-{times.format_time(@start + max(a, b) + 1)}"
-    )
-    .join(" ")
+  periods.map(period => @period_text(period.start, period.end)).join(" ")
 }
 
 fn position_names(positions: [Int]) -> Text { positions.map(position => "P{position}").join(" ") }
@@ -134,6 +130,11 @@ pub type FewMinutes = Int where 1 <= it <= 8
 pub type Minute = Int where 0 <= it < 60
 pub type SmallPeriods = List<(Minute, Minute)> where it.size <= 2
 
+// Each pair gives the shortest period that has both its minutes, so that any pair will do.
+fn periods_from(pairs: SmallPeriods) -> Periods {
+  pairs.map(((a, b)) => Span { start: min(a, b), end: max(a, b) + 1 })
+}
+
 pub fn SmallWorld.world(self) -> World {
   World {
     start: 23 * 60 + 30,
@@ -142,12 +143,12 @@ pub fn SmallWorld.world(self) -> World {
     min_break: @min_break,
     handover: @handover,
     positions: @positions.map(position => WorldPosition {
-      open: position.open.map(((a, b)) => (Int(a), Int(b))),
+      open: periods_from(position.open),
       max_time: position.max_time,
       traffic: position.traffic.map(figure => figure.map(movements => Int(movements))),
     }),
     people: @people.map(person => WorldPerson {
-      duty: person.duty.map(((a, b)) => (Int(a), Int(b))),
+      duty: periods_from(person.duty),
       is_qualified: copy person.is_qualified[..],
       instructs: copy person.instructs[..],
       wanted: person.wanted.map(goal => goal.map(minutes => Int(minutes))),
@@ -211,7 +212,7 @@ pub fn about(edit rng: Rng, low: Int, high: Int) -> Int {
 fn ordinary_periods(edit rng: Rng, length: Int) -> Periods {
   List.filled_by(if rng.chance(0.6) { 0 } else { rng.between(1, 3) }, _ => {
     start = if rng.chance(0.3) { 0 } else { about(edit rng, 0, length - 1) }
-    (start, min(start + about(edit rng, 15, length), length) - 1)
+    Span { start, end: min(start + about(edit rng, 15, length), length) }
   })
 }
 
