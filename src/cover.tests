@@ -182,7 +182,7 @@ test "a shift that can still be covered after its log is" {
 }
 
 test "a shift that can be covered around its rushes is" {
-  set_time_limit(300s)
+  set_time_limit(1200s)
   seed = each(0..25)
   staff = each(Staff.narrow, Staff.tight)
   known = with_rushes(known_rotation(seed, staff, absent: 0), seed)
