@@ -28,7 +28,7 @@ pub fn Remainder.new(
   require reach >= 1
 
   var rest = Remainder { tactics, cost, reach }
-  rest.renew_checkpoints(outlook)
+  rest.fill_checkpoints(outlook)
   rest
 }
 
@@ -44,7 +44,8 @@ pub fn Remainder.adopt_unless_worse(
     :no_worse(cost) => {
       @tactics = tactics
       @cost = cost
-      @renew_checkpoints(outlook)
+      @checkpoints.clear()
+      @fill_checkpoints(outlook)
     }
   }
 }
@@ -53,7 +54,7 @@ pub fn Remainder.adopt_unless_worse(
 pub fn Remainder.settle_first_block(edit self, outlook: Outlook) -> Tactic {
   @settled = @checkpoints.remove(0)
   tactic = @tactics.remove(0)
-  if not @tactics.is_empty() { @renew_checkpoints(outlook) }
+  @fill_checkpoints(outlook)
   tactic
 }
 
@@ -74,10 +75,11 @@ fn Remainder.trial(self, outlook: Outlook, tactics: [Tactic], aim: Aim) -> Trial
   :no_worse(playout.meter.cost)
 }
 
-fn Remainder.renew_checkpoints(edit self, outlook: Outlook) {
-  var playout = @start(outlook, @tactics)
-  @checkpoints = @tactics.first_items(@reach).map(tactic => {
-    playout.play_block(outlook, tactic, _ => {})
-    playout
-  })
+// Plays on from the last checkpoint, until there are as many as there should be.
+fn Remainder.fill_checkpoints(edit self, outlook: Outlook) {
+  for block in @checkpoints.size..min(@reach, @tactics.size) {
+    var playout = if block == 0 { @start(outlook, @tactics) } else { copy @checkpoints[block - 1] }
+    playout.play_block(outlook, @tactics[block], _ => {})
+    @checkpoints.push(playout)
+  }
 }
